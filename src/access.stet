@@ -1,0 +1,80 @@
+// Who is calling, and which tables they may reach. Everyone works on the same books, so a role
+// decides what a caller may do, and not which rows they see.
+
+import error
+import json { Json }
+import keys
+import sql { Row }
+import server/auth
+import server/http { SignedIn, Staff }
+import server/row_ids
+import server/tables
+import server/verbs
+
+// ## Callers
+
+// The library knows a role by its number, and its Staff is our admin, which has to come last.
+pub type Role = clerk | accountant | admin
+pub Role is Json
+pub Role is Row
+
+// The first migration adds this account.
+const admin_id: Str = "1"
+
+data TokenOwner is Row { id: Int, role: Role }
+
+// The admin's token is a setting. Every other is stored, as its hash.
+pub fn sign_in(request: http.SignInRequest, admin_token: keys.Key) -> auth.SignIn<Text> {
+  proof = auth.verify_key("ADMIN_TOKEN", request.bearer(), admin_token) catch e {
+    return auth.key_unavailable(e)
+  }
+
+  if proof is not none {
+    return auth.by_proof_lookup(proof, _ => :found(copy admin_id, Int(Role.admin)))
+  }
+
+  auth.by_hash(request.bearer(), hash => {
+    owner = Accounts.whole().find_by_token<TokenOwner>("token_hash", hash) else return :unknown
+    :found("{owner.id}", Int(owner.role))
+  })
+}
+
+// Roles don't include each other, so that whoever closes the books can't also write in them.
+fn check_role(caller: SignedIn<Text>, role: Role) {
+  if caller.role != Int(role) { fail error.forbidden(code: "wrong_role") }
+}
+
+pub check Clerk { pub readonly account_id: Int }
+
+pub Clerk is verbs.Caller<Text> {
+  checks = ["clerk"]
+
+  fn admit(take by: SignedIn<Text>, _given: (), edit _tx: verbs.NoDatabase) -> Clerk {
+    check_role(by, :clerk)
+    Clerk { account_id: by.id.to_int() else panic("sign_in gives an account's number") }
+  }
+}
+
+// ## Tables
+
+pub type Accounts {}
+
+Accounts is tables.OfMember {
+  name = "account"
+  member_column = "id"
+}
+
+pub fn accounts_for_staff(staff: Staff<Text>) -> sql.Writable<Accounts, sql.Everyone> {
+  Accounts.whole().for_staff(staff)
+}
+
+pub type Products {}
+Products is tables.Shared { name = "product" }
+
+pub Products is row_ids.Table {
+  Key = Int
+  fn column() -> row_ids.Column { Products.whole().ids_in("id") }
+}
+
+pub fn products() -> sql.Rows<Products> { Products.rows().read_only() }
+pub fn products_for(_: Clerk) -> sql.Writable<Products, sql.Everyone> { Products.rows() }
