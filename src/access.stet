@@ -78,3 +78,14 @@ pub Products is row_ids.Table {
 
 pub fn products() -> sql.Rows<Products> { Products.rows().read_only() }
 pub fn products_for(_: Clerk) -> sql.Writable<Products, sql.Everyone> { Products.rows() }
+
+pub type Customers {}
+Customers is tables.Shared { name = "customer" }
+
+pub Customers is row_ids.Table {
+  Key = Int
+  fn column() -> row_ids.Column { Customers.whole().ids_in("id") }
+}
+
+pub fn customers() -> sql.Rows<Customers> { Customers.rows().read_only() }
+pub fn customers_for(_: Clerk) -> sql.Writable<Customers, sql.Everyone> { Customers.rows() }

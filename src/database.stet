@@ -27,5 +27,9 @@ pub Migrations is db.Schema {
       "create_product",
       "create table product (id bigserial primary key, name text not null unique)",
     ),
+    db.step(
+      "create_customer",
+      "create table customer (id bigserial primary key, name text not null unique)",
+    ),
   ]
 }

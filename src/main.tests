@@ -50,3 +50,16 @@ test "a clerk adds a product, once" {
     expect accountant.get("/products").json_at("items") == `[{"id":1,"name":"Rice"}]`
   })
 }
+
+test "customers are listed a page at a time" {
+  with_server(() => {
+    clerk = add_account("cy", "clerk")
+    expect clerk.post("/customers", `{"name":"Deli"}`).status() == 201
+    expect clerk.post("/customers", `{"name":"Cafe"}`).status() == 201
+    expect clerk.post("/customers", `{"name":"Deli"}`).text_at("code") == "name_taken"
+
+    first = clerk.get("/customers?limit=1")
+    expect first.json_at("items") == `[{"id":1,"name":"Deli"}]`
+    expect clerk.get("/customers?after={first.text_at("next")}").text_at("items.0.name") == "Cafe"
+  })
+}
