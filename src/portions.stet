@@ -1,0 +1,82 @@
+// Goods are tracked as portions: some of one purchase's units, and what those units cost. What's on
+// hand, what a sale drew and what a return brought back are each a list of portions. Cost only ever
+// moves from one list to another, so rounding can't make or lose a cent.
+import json { Json }
+import time { Date }
+
+pub type Money = Decimal(2)
+pub type Cost = Money where it >= 0
+pub type Units = Int where it >= 1
+
+pub data Portion is Json { purchase_id: Int, bought_on: Date, units: Units, cost: Cost }
+
+pub spec fn units_in(portions: [Portion]) -> Int { portions.sum(portion => portion.units) }
+pub spec fn cents_in(portions: [Portion]) -> Int { portions.sum(portion => portion.cost.units) }
+
+pub fn total_units(portions: [Portion]) -> Int { portions.sum(portion => portion.units) }
+
+pub fn total_cost(portions: [Portion]) -> Money {
+  claim result.units == cents_in(portions)
+
+  Money.units(portions.sum(portion => portion.cost.units))
+}
+
+// Returns the part of `amount` that belongs to `units` of its `all_units`, to the nearest cent.
+// Callers share out what's left each time, so the last units get all that remains.
+pub fn share(amount: Cost, units: Units, all_units: Units) -> Cost {
+  require units <= all_units
+  claim result <= amount
+  claim if units == all_units { result == amount }
+  claim 2 * (result.units * all_units - amount.units * units).abs() <= all_units
+
+  Money.units(amount.units.mul_div(units, all_units, :half_up) else panic("a share fits"))
+}
+
+// True if `part` is some of `whole`'s units, at their share of its cost.
+spec fn is_part_of(part: Portion, whole: Portion) -> Bool {
+  part.purchase_id == whole.purchase_id
+    and part.bought_on == whole.bought_on
+    and part.units <= whole.units
+    and 2 * (part.cost.units * whole.units - whole.cost.units * part.units).abs() <= whole.units
+}
+
+// True if `taken` is the front of `list`: whole portions, and then all or part of the next one.
+pub spec fn is_front_of(taken: [Portion], list: [Portion]) -> Bool {
+  last = taken.size - 1
+  0 <= last < list.size and taken[..last] == list[..last] and is_part_of(taken[last], list[last])
+}
+
+// Removes `units` from the front of `list` and returns them. Returns none if it has too few.
+pub fn take_front(edit list: List<Portion>, units: Units) -> List<Portion>? {
+  claim (result is none) == (units_in(old list) < units)
+  claim if result is none { list == old list }
+  claim if result is some(taken) { is_front_of(taken, old list) and units_in(taken) == units }
+  claim if result is some(taken) {
+    units_in(list) == units_in(old list) - units
+      and cents_in(list) == cents_in(old list) - cents_in(taken)
+  }
+
+  var whole = 0, wanted = units
+  while whole < list.size and list[whole].units < wanted {
+    invariant whole <= list.size and wanted == units - units_in(list[..whole])
+
+    wanted -= list[whole].units
+    whole += 1
+  }
+
+  if whole == list.size { return none }
+
+  last = list[whole]
+  part = Portion { ..last, units: wanted, cost: share(last.cost, wanted, last.units) }
+  var taken = copy list[..whole]
+  taken.push(part)
+
+  if wanted == last.units {
+    list.remove_range(0, whole + 1)
+  } else {
+    list[whole] = Portion { ..last, units: last.units - wanted, cost: last.cost - part.cost }
+    list.remove_range(0, whole)
+  }
+
+  taken
+}
