@@ -21,6 +21,19 @@ pub fn total_cost(portions: [Portion]) -> Money {
   Money.units(portions.sum(portion => portion.cost.units))
 }
 
+// Purchases of the same day go by the order in which they were entered.
+fn is_older(a: Portion, b: Portion) -> Bool {
+  a.bought_on < b.bought_on or (a.bought_on == b.bought_on and a.purchase_id < b.purchase_id)
+}
+
+pub spec fn is_oldest_first(list: [Portion]) -> Bool {
+  every i in 0..list.size {
+    every j in i + 1..list.size {
+      (list[i].bought_on, list[i].purchase_id) < (list[j].bought_on, list[j].purchase_id)
+    }
+  }
+}
+
 // Returns the part of `amount` that belongs to `units` of its `all_units`, to the nearest cent.
 // Callers share out what's left each time, so the last units get all that remains.
 pub fn share(amount: Cost, units: Units, all_units: Units) -> Cost {
@@ -49,6 +62,7 @@ pub spec fn is_front_of(taken: [Portion], list: [Portion]) -> Bool {
 // Removes `units` from the front of `list` and returns them. Returns none if it has too few.
 pub fn take_front(edit list: List<Portion>, units: Units) -> List<Portion>? {
   claim (result is none) == (units_in(old list) < units)
+  claim if is_oldest_first(old list) { is_oldest_first(list) }
   claim if result is none { list == old list }
   claim if result is some(taken) { is_front_of(taken, old list) and units_in(taken) == units }
   claim if result is some(taken) {
@@ -79,4 +93,19 @@ pub fn take_front(edit list: List<Portion>, units: Units) -> List<Portion>? {
   }
 
   taken
+}
+
+// Puts `portion` in its place by age, joining it to what `list` has of the same purchase.
+pub fn add(edit list: List<Portion>, portion: Portion) {
+  claim if is_oldest_first(old list) { is_oldest_first(list) }
+  claim units_in(list) == units_in(old list) + portion.units
+  claim cents_in(list) == cents_in(old list) + portion.cost.units
+
+  at = list.partition_point(each => is_older(each, portion))
+  if at < list.size and not is_older(portion, list[at]) {
+    list[at].units += portion.units
+    list[at].cost += portion.cost
+  } else {
+    list.insert(at, portion)
+  }
 }
