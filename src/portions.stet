@@ -109,3 +109,19 @@ pub fn add(edit list: List<Portion>, portion: Portion) {
     list.insert(at, portion)
   }
 }
+
+// Undoes `add`. Panics unless `list` has those units, and that cost.
+pub fn subtract(edit list: List<Portion>, portion: Portion) {
+  claim if is_oldest_first(old list) { is_oldest_first(list) }
+  claim units_in(list) == units_in(old list) - portion.units
+  claim cents_in(list) == cents_in(old list) - portion.cost.units
+
+  at = list.find_where(each => each.purchase_id == portion.purchase_id)
+    else panic("only what was added is subtracted")
+  if list[at] == portion {
+    _ = list.remove(at)
+  } else {
+    list[at].units -= portion.units
+    list[at].cost -= portion.cost
+  }
+}

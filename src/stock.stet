@@ -19,6 +19,8 @@ pub data Entry is Row {
   sale_id: Int? = none,  // the sale that a return is from
 }
 
+fn Entry.returned_sale(self) -> Int { @sale_id else panic("a return names its sale") }
+
 pub type Refusal = out_of_stock(Entry) | not_with_customer(Entry)
 
 pub type Stock {
@@ -121,6 +123,35 @@ pub fn Stock.apply(edit self, entry: Entry) -> List<Portion> {
   match entry.kind {
     :purchase => @buy(entry)
     :sale => @sell(entry)
-    :customer_return => @take_back(entry, entry.sale_id else panic("a return names its sale"))
+    :customer_return => @take_back(entry, entry.returned_sale())
+  }
+}
+
+// Puts the lots back as they were before an entry moved these goods. The latest entry goes first.
+pub fn Stock.undo(edit self, kind: Kind, goods: [Portion]) {
+  claim cents_in(@lots) == cents_in(old @lots) - cents_gained(kind, goods)
+
+  if kind == :sale { return @receive(goods) }
+  for at, portion in goods {
+    invariant is_oldest_first(@lots)
+    invariant cents_in(@lots) == cents_in(old @lots) - cents_in(goods[..at])
+
+    portions.subtract(edit @lots, portion)
+  }
+}
+
+// Notes what an earlier sale, or a return from one, left with the customer. The lots reflect it
+// already.
+pub fn Stock.recall(edit self, entry: Entry, goods: [Portion]) {
+  claim @lots == old @lots
+
+  match entry.kind {
+    :purchase => {}
+    :sale => @sold[entry.id] = goods.reversed()
+    :customer_return => {
+      edit kept =
+        @sold.get(entry.returned_sale()) else panic("a sale is recalled before its returns")
+      for portion in goods { portions.subtract(edit kept, portion) }
+    }
   }
 }

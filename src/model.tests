@@ -1,0 +1,74 @@
+// A slow, plain model of the costing, for the tests to compare with. It's written from SPEC.md and
+// NOTES.md, works everything out from the start each time, and calls none of the program's code.
+import time { Date }
+
+pub type Action = buy(cents: Int) | sell | bring_back(sale_id: Int)
+pub data Event { id: Int, date: Date, units: Int, action: Action }
+
+pub data Outcome {
+  // For each event, the cost of the goods that it moved.
+  cents: Map<Int, Int> = Map(),
+  units_on_hand: Int = 0,
+  cents_on_hand: Int = 0,
+}
+
+data Pile { units: Int, cents: Int }
+
+// Moves as many of the wanted units as `from` has, and returns what it moved.
+fn move(edit from: Pile, edit to: Pile, wanted: Int) -> Pile {
+  units = min(wanted, from.units)
+  if units == 0 { return Pile { units: 0, cents: 0 } }
+
+  cents = (2 * from.cents * units + from.units) / (2 * from.units)
+  from = Pile { units: from.units - units, cents: from.cents - cents }
+  to = Pile { units: to.units + units, cents: to.cents + cents }
+  Pile { units, cents }
+}
+
+fn Event.rank(self) -> Int {
+  match @action {
+    :buy(_) => 0
+    :sell => 1
+    :bring_back(_) => 2
+  }
+}
+
+// Returns none if some sale or return is impossible.
+pub fn work_out(events: [Event]) -> Outcome? {
+  var outcome = Outcome {}
+  var shelves = List<Pile>()           // one for each purchase so far, oldest first
+  var taken = Map<(Int, Int), Pile>()  // by sale and shelf
+  for event in events.sorted_by(event => (event.date, event.rank(), event.id)) {
+    var wanted = event.units, cents = 0
+    for i in 0..shelves.size {
+      moved = match event.action {
+        :buy(_) => continue
+        :sell => {
+          edit bag = taken.get_or_insert((event.id, i), Pile { units: 0, cents: 0 })
+          move(edit shelves[i], edit bag, wanted)
+        }
+        :bring_back(sale_id) => {
+          shelf = shelves.size - 1 - i
+          edit bag = taken.get((sale_id, shelf)) else continue
+          move(edit bag, edit shelves[shelf], wanted)
+        }
+      }
+
+      wanted -= moved.units
+      cents += moved.cents
+    }
+
+    if event.action is :buy(paid) {
+      shelves.push(Pile { units: event.units, cents: paid })
+      cents = paid
+    } else if wanted > 0 {
+      return none
+    }
+
+    outcome.cents[event.id] = cents
+  }
+
+  outcome.units_on_hand = shelves.sum(shelf => shelf.units)
+  outcome.cents_on_hand = shelves.sum(shelf => shelf.cents)
+  outcome
+}
