@@ -1,0 +1,144 @@
+// Reports add up postings, which are only ever added. When an entry's cost changes, the difference
+// is a new posting, in a month that's still open.
+import json { Json }
+import sql { Row }
+import time { YearMonth }
+import ./portions { Money, Portion, cents_in, total_cost }
+import ./rework { History, Revision, cents_revised }
+import ./stock { Entry }
+
+// Any reason but the first makes a posting a correction.
+pub type Reason =
+  | entered
+  | entered_late  // Its own month had been closed.
+  | recosted_by_entry
+
+pub Reason is Json, Row
+
+// `purchased`, `revenue` and `cost_of_sales` are what it adds to its month's figures.
+pub data Posting is Row {
+  month: YearMonth,
+  own_month: YearMonth,  // the month of the entry's date
+  reason: Reason,
+  entry_id: Int,
+  cause_id: Int,
+  customer_id: Int?,
+  purchased: Money = 0,
+  revenue: Money = 0,
+  cost_of_sales: Money = 0,
+  before: json.AsText<List<Portion>>,
+  after: json.AsText<List<Portion>>,
+}
+
+spec fn month_number(month: YearMonth) -> Int { month.year * 12 + month.month }
+
+pub spec fn is_open(month: YearMonth, closed_through: YearMonth?) -> Bool {
+  if closed_through is some(closed) { month_number(month) > month_number(closed) } else { true }
+}
+
+// True if `month` is where something of `own_month` belongs.
+spec fn is_booked_in(month: YearMonth, own_month: YearMonth, closed_through: YearMonth?) -> Bool {
+  if is_open(own_month, closed_through) { return month == own_month }
+  closed_through is some(closed) and month_number(month) == month_number(closed) + 1
+}
+
+fn booking_month(own_month: YearMonth, closed_through: YearMonth?) -> YearMonth {
+  claim is_booked_in(result, own_month, closed_through)
+
+  closed = closed_through else return own_month
+  if own_month > closed { return own_month }
+  closed.plus_months(1) else panic("a month that has ended has another after it")
+}
+
+// Returns none if the entry only draws on other purchases, at the same cost.
+fn posting_for(revision: Revision, cause: Entry, closed_through: YearMonth?) -> Posting? {
+  claim (result is none)
+    == (revision.entry.id != cause.id and cents_in(revision.after) == cents_in(revision.before))
+  claim if result is some(posting) {
+    posting.purchased.units - posting.cost_of_sales.units == cents_revised(revision)
+      and posting.own_month == revision.entry.date.year_month()
+      and is_booked_in(posting.month, posting.own_month, closed_through)
+      and is_explained(posting, cause)
+  }
+
+  entry = revision.entry
+  is_cause = entry.id == cause.id
+  cost = total_cost(revision.after) - total_cost(revision.before)
+  if not is_cause and cost == 0 { return none }
+
+  own_month = entry.date.year_month()
+  month = booking_month(own_month, closed_through)
+  reason: Reason = if not is_cause {
+    :recosted_by_entry
+  } else if month == own_month {
+    :entered
+  } else {
+    :entered_late
+  }
+
+  amount: Money = if is_cause { entry.amount } else { 0 }
+  posting = Posting {
+    month,
+    own_month,
+    reason,
+    entry_id: entry.id,
+    cause_id: cause.id,
+    customer_id: entry.customer_id,
+    before: json.AsText(revision.before),
+    after: json.AsText(revision.after),
+  }
+
+  match entry.kind {
+    :purchase => Posting { ..posting, purchased: cost }
+    :sale => Posting { ..posting, revenue: amount, cost_of_sales: cost }
+    :customer_return => Posting { ..posting, revenue: -amount, cost_of_sales: -cost }
+  }
+}
+
+// A posting names its cause, and only an entry's own posting, in its own month, isn't a correction.
+// Working an entry out again never changes what the customer paid.
+spec fn is_explained(posting: Posting, cause: Entry) -> Bool {
+  is_own = posting.entry_id == cause.id
+  posting.cause_id == cause.id
+    and (posting.reason != :entered or (is_own and posting.month == posting.own_month))
+    and (is_own or posting.revenue == 0)
+}
+
+// All that has to be saved after one change to a product's entries.
+pub data Plan { lots: List<Portion>, revisions: List<Revision>, postings: List<Posting> }
+
+spec fn cents_kept(posting: Posting) -> Int {
+  posting.purchased.units - posting.cost_of_sales.units
+}
+
+// The first entry of the history's tail is the one that has changed.
+pub fn plan(history: History, closed_through: YearMonth?) -> Plan {
+  require not history.tail.is_empty()
+
+  // Purchase cost, less the cost of sales, moves by exactly as much as the value on hand.
+  claim if succeeds {
+    result.postings.sum(cents_kept) == cents_in(result.lots) - cents_in(history.lots)
+  }
+
+  claim if succeeds {
+    every posting in result.postings { is_open(posting.month, closed_through) }
+  }
+
+  claim if succeeds {
+    every posting in result.postings {
+      is_booked_in(posting.month, posting.own_month, closed_through)
+        and is_explained(posting, history.tail[0].entry)
+    }
+  }
+
+  cause = history.tail[0].entry
+  reworked = rework.rework(history)
+  var postings = List<Posting>()
+  for at, revision in reworked.revisions {
+    invariant postings.sum(cents_kept) == reworked.revisions[..at].sum(cents_revised)
+
+    if posting_for(revision, cause, closed_through) is some(posting) { postings.push(posting) }
+  }
+
+  Plan { lots: reworked.lots, revisions: reworked.revisions, postings }
+}
