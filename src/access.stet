@@ -5,8 +5,11 @@ import error
 import json { Json }
 import keys
 import sql { Row }
+import time { YearMonth }
 import server/auth
+import server/db { Tx }
 import server/http { SignedIn, Staff }
+import server/row
 import server/row_ids
 import server/tables
 import server/verbs
@@ -89,3 +92,51 @@ pub Customers is row_ids.Table {
 
 pub fn customers() -> sql.Rows<Customers> { Customers.rows().read_only() }
 pub fn customers_for(_: Clerk) -> sql.Writable<Customers, sql.Everyone> { Customers.rows() }
+
+// ## The books
+// Changes to the books take turns, by locking its one row until they commit. So a clerk costs an
+// entry from stock that nobody else is changing, and no month closes under them.
+
+type Books {}
+Books is tables.Shared { name = "books" }
+
+data BooksRow is Row { id: Int, closed_through: YearMonth? }
+
+fn lock_books(edit tx: Tx) -> YearMonth? {
+  row.required(tx.find_for_update<BooksRow>(Books.rows(), 1)).closed_through
+}
+
+// Shows that a clerk holds the lock. It's the only way to write to the tables below.
+pub check Turn { pub readonly clerk: Clerk, pub readonly closed_through: YearMonth? }
+
+pub fn take_turn(edit tx: Tx, take clerk: Clerk) -> Turn {
+  Turn { clerk, closed_through: lock_books(edit tx) }
+}
+
+pub type Entries {}
+Entries is tables.Shared { name = "entry" }
+
+pub Entries is row_ids.Table {
+  Key = Int
+  fn column() -> row_ids.Column { Entries.whole().ids_in("id") }
+}
+
+pub fn entries() -> sql.Rows<Entries> { Entries.rows().read_only() }
+pub fn Turn.entries(self) -> sql.Writable<Entries, sql.Everyone> { Entries.rows() }
+
+pub type Costings {}
+Costings is tables.Shared { name = "costing" }
+
+pub fn costings() -> sql.Rows<Costings> { Costings.rows().read_only() }
+pub fn Turn.costings(self) -> sql.Writable<Costings, sql.Everyone> { Costings.rows() }
+
+pub type Lots {}
+Lots is tables.Shared { name = "lot" }
+
+pub fn lots() -> sql.Rows<Lots> { Lots.rows().read_only() }
+pub fn Turn.lots(self) -> sql.Writable<Lots, sql.Everyone> { Lots.rows() }
+
+pub type Postings {}
+Postings is tables.Shared { name = "posting" }
+
+pub fn Turn.postings(self) -> sql.Writable<Postings, sql.Everyone> { Postings.rows() }

@@ -1,5 +1,6 @@
 // The tables.
 import server/db
+import server/db_rules
 import server/idempotency_sql
 
 pub type Migrations {}
@@ -30,6 +31,80 @@ pub Migrations is db.Schema {
     db.step(
       "create_customer",
       "create table customer (id bigserial primary key, name text not null unique)",
+    ),
+    // There's one row of books. Months are text such as 2027-01, which sorts in their order.
+    db.step(
+      "create_books",
+      """
+        create table books (
+          id int primary key check (id = 1),
+          closed_through text collate "C");
+        insert into books (id) values (1)
+        """,
+    ),
+    // An entry is what a clerk typed, and its costing is what that comes to as things stand. The
+    // kinds sort in the order that they count within a day.
+    db.step(
+      "create_entry",
+      """
+        create type entry_kind as enum ('purchase', 'sale', 'customer_return');
+        create table entry (
+          id bigserial primary key,
+          kind entry_kind not null,
+          product_id bigint not null references product,
+          date date not null,
+          units bigint not null check (units > 0),
+          amount numeric(18, 2) not null check (amount >= 0),
+          customer_id bigint references customer,
+          sale_id bigint references entry,
+          reference text,
+          recorded_by bigint not null references account,
+          recorded_at timestamptz not null default now(),
+          check ((customer_id is null) = (kind = 'purchase')),
+          check ((sale_id is not null) = (kind = 'customer_return')));
+        create index entry_in_costing_order on entry (product_id, date, kind, id);
+        create index entry_by_sale on entry (sale_id) where sale_id is not null;
+        create table costing (
+          entry_id bigint primary key references entry,
+          cost numeric(18, 2) not null check (cost >= 0),
+          goods jsonb not null);
+        create table lot (
+          purchase_id bigint primary key references entry,
+          product_id bigint not null references product,
+          bought_on date not null,
+          units bigint not null check (units > 0),
+          cost numeric(18, 2) not null check (cost >= 0));
+        create index lot_by_product on lot (product_id, bought_on, purchase_id)
+        """,
+    ),
+    // A product's totals are running sums of its postings.
+    db.step(
+      "create_posting",
+      """
+        create table posting (
+          id bigserial primary key,
+          month text collate "C" not null,
+          own_month text collate "C" not null check (own_month <= month),
+          reason text not null,
+          entry_id bigint not null references entry,
+          cause_id bigint not null references entry,
+          customer_id bigint references customer,
+          purchased numeric(18, 2) not null,
+          revenue numeric(18, 2) not null,
+          cost_of_sales numeric(18, 2) not null,
+          before jsonb not null,
+          after jsonb not null,
+          posted_at timestamptz not null default now());
+        create index posting_by_month on posting (month, customer_id);
+        alter table product
+          add purchased numeric(18, 2) not null default 0,
+          add cost_of_sales numeric(18, 2) not null default 0
+        """,
+    ),
+    db_rules.always(
+      "purchases_are_sold_or_on_hand",
+      "product",
+      "purchased = cost_of_sales + (select coalesce(sum(cost), 0) from lot where product_id = product.id)",
     ),
   ]
 }

@@ -63,3 +63,56 @@ test "customers are listed a page at a time" {
     expect clerk.get("/customers?after={first.text_at("next")}").text_at("items.0.name") == "Cafe"
   })
 }
+
+// ## Entries
+
+// The clock starts on 2027-03-01. The shop has products 1 and 2, and customers 1 and 2.
+type Shop { clerk: TestClient, accountant: TestClient }
+
+fn with_shop(scene: fn(Shop)) {
+  with_server(() => {
+    clerk = add_account("cy", "clerk")
+    for name in ["Rice", "Salt"] { _ = clerk.post("/products", `{"name":"` + name + `"}`) }
+    for name in ["Deli", "Cafe"] { _ = clerk.post("/customers", `{"name":"` + name + `"}`) }
+    scene(Shop { clerk, accountant: add_account("ada", "accountant") })
+  })
+}
+
+fn Shop.buy(self, date: Str, units: Int, amount: Str, product: Int = 1) -> Reply {
+  @clerk.post(
+    "/purchases",
+    "\{\"product_id\":{product},\"date\":\"{date}\",\"units\":{units},\"amount\":{amount}}",
+  )
+}
+
+test "a purchase is recorded with who entered it" {
+  with_shop(shop => {
+    body = `{"product_id":1,"date":"2027-01-05","units":3,"amount":10,"reference":"DN 7"}`
+    expect shop.accountant.post("/purchases", body).status() == 403
+    expect admin().post("/purchases", body).status() == 403
+    expect shop.clerk.post("/purchases", body).status() == 201
+
+    entry = shop.accountant.get("/entries/1")
+    expect entry.text_at("kind") == "purchase" and entry.text_at("reference") == "DN 7"
+    expect entry.json_at("cost") == "10.00" and entry.int_at("recorded_by") == 2
+    expect shop.clerk.get("/entries/2").status() == 404
+  })
+}
+
+test "a purchase that makes no sense is refused" {
+  with_shop(shop => {
+    expect shop.buy("2027-01-05", 0, "1").text_at("field") == "units"
+    expect shop.buy("2027-01-05", 1_000_000_001, "1").text_at("field") == "units"
+    for amount in ["-1", "1.005", "1000000000.01"] {
+      expect shop.buy("2027-01-05", 1, amount).text_at("field") == "amount"
+    }
+
+    for date in ["2027-02-29", "0000-01-01", "2027-03-02", "9999-12-31"] {
+      expect shop.buy(date, 1, "1").text_at("field") == "date"
+    }
+
+    expect shop.buy("2027-01-05", 1, "1", product: 9).text_at("field") == "product_id"
+    expect shop.buy("2027-03-01", 1, "0").int_at("id") == 1
+    expect shop.buy("0001-01-01", 1, "1").text_at("date") == "0001-01-01"
+  })
+}

@@ -2,13 +2,15 @@
 // hand, what a sale drew and what a return brought back are each a list of portions. Cost only ever
 // moves from one list to another, so rounding can't make or lose a cent.
 import json { Json }
+import sql { Row }
 import time { Date }
 
 pub type Money = Decimal(2)
 pub type Cost = Money where it >= 0
 pub type Units = Int where it >= 1
 
-pub data Portion is Json { purchase_id: Int, bought_on: Date, units: Units, cost: Cost }
+pub data Portion is Row { purchase_id: Int, bought_on: Date, units: Units, cost: Cost }
+pub Portion is Json { is_saved = true }
 
 pub spec fn units_in(portions: [Portion]) -> Int { portions.sum(portion => portion.units) }
 pub spec fn cents_in(portions: [Portion]) -> Int { portions.sum(portion => portion.cost.units) }

@@ -1,0 +1,100 @@
+// Loads what a changed entry affects, and saves the plan for it. This is the only code that writes
+// costings, lots and postings.
+import error
+import json
+import sql { Row }
+import time { Date }
+import server/db { Tx }
+import ./access { Turn }
+import ./portions { Money, Portion, total_cost }
+import ./postings { Posting }
+import ./rework { Costed, History, Revision }
+import ./stock { Entry, Refusal }
+
+// Brings a product's books up to date with an entry that has just been saved. Returns how many
+// corrections that took.
+pub fn settle(edit tx: Tx, turn: Turn, product_id: Int, changed: Entry) -> Int {
+  history = load_history(edit tx, product_id, changed)
+  plan = postings.plan(history, turn.closed_through) catch refusal { fail refused(refusal) }
+
+  save_costings(edit tx, turn, plan.revisions)
+  save_lots(edit tx, turn, product_id, history.lots, plan.lots)
+  save_postings(edit tx, turn, product_id, plan.postings)
+  plan.postings.count(posting => posting.reason != :entered)
+}
+
+fn refused(refusal: Refusal) -> error.Error {
+  match refusal {
+    :out_of_stock(sale) => error.conflict(
+      "too little would be in stock on {spelled(sale.date)} for a sale of {sale.units}",
+      code: "out_of_stock",
+    )
+    :not_with_customer(entry) => error.conflict(
+      "the customer wouldn't have {entry.units} of that sale to return on {spelled(entry.date)}",
+      code: "not_with_customer",
+    )
+  }
+}
+
+// A Sentence can hold numbers, but not a Date.
+fn spelled(date: Date) -> error.Sentence {
+  "{date.year}-{date.month / 10}{date.month % 10}-{date.day / 10}{date.day % 10}"
+}
+
+data CostedRow is Row { entry: Entry, goods: json.AsText<List<Portion>>? }
+
+// Only an entry that has just been added has no costing.
+fn costed(take row: CostedRow) -> Costed {
+  Costed { entry: row.entry, goods: row.goods?.value else [] }
+}
+
+fn load_history(edit tx: Tx, product_id: Int, changed: Entry) -> History {
+  lots = tx.all<Portion>("""
+    select * from {access.lots()} where product_id = {product_id} order by bought_on, purchase_id
+    """)
+  tail = tx.all<CostedRow>("""
+    select entry.*, (select goods from {access.costings()} where entry_id = entry.id) as goods
+    from {access.entries()}
+    where product_id = {product_id}
+      and (date, kind, id) >= ({changed.date}, {changed.kind}::entry_kind, {changed.id})
+    order by date, kind, id
+    """)
+  History { lots, tail: tail.map(row => costed(row)), earlier: [] }
+}
+
+data CostingRow is Row { entry_id: Int, cost: Money, goods: json.AsText<List<Portion>> }
+
+fn save_costings(edit tx: Tx, turn: Turn, revisions: [Revision]) {
+  rows = revisions.map(revision => CostingRow {
+    entry_id: revision.entry.id,
+    cost: total_cost(revision.after),
+    goods: json.AsText(revision.after),
+  })
+
+  _ = tx.insert_all(
+    turn.costings(),
+    rows,
+    "(entry_id) do update set cost = excluded.cost, goods = excluded.goods",
+  )
+}
+
+data LotRow is Row { product_id: Int, lot: Portion }
+
+fn save_lots(edit tx: Tx, turn: Turn, product_id: Int, before: [Portion], after: [Portion]) {
+  (had, has) = (Set.of(before), Set.of(after))
+  stale_ids = before.filter(lot => not has.has(lot)).map(lot => lot.purchase_id)
+  fresh = after.filter(lot => not had.has(lot)).map(lot => LotRow { product_id, lot })
+  tx.execute("delete from {turn.lots()} where purchase_id = any({stale_ids})")
+  _ = tx.insert_all(turn.lots(), fresh)
+}
+
+// At the commit, the database checks the product's totals against its lots.
+fn save_postings(edit tx: Tx, turn: Turn, product_id: Int, new: [Posting]) {
+  _ = tx.insert_all(turn.postings(), new)
+  tx.must_change("""
+    update {access.products_for(turn.clerk)}
+    set purchased = purchased + {new.sum(posting => posting.purchased)},
+      cost_of_sales = cost_of_sales + {new.sum(posting => posting.cost_of_sales)}
+    where id = {product_id}
+    """)
+}

@@ -1,0 +1,103 @@
+// The routes by which clerks record purchases, sales and returns.
+import error
+import format
+import json { Json }
+import sql { Row }
+import time { Date }
+import server/db { Tx }
+import server/http { Created, SignedIn }
+import server/row
+import server/row_ids { Id }
+import server/verbs { Verbs }
+import ./access { Clerk, Entries, Turn }
+import ./books
+import ./portions { Money, Portion }
+import ./stock { Entry, Kind }
+
+pub fn add_routes(edit router: http.Router<Text>) {
+  router.change("POST /purchases", record_purchase)
+  router.query("GET /entries/:id", show_entry)
+}
+
+type Units = Int where 1 <= it <= 1_000_000_000
+type Amount = Money where 0 <= it <= 1_000_000_000
+type Day = Date where it.year >= 1  // Postgres has no year 0.
+type Reference = Text where it.char_count() <= 200
+
+// An entry as it stands. `goods` says which purchases its units are from.
+data EntryView is Json, Row {
+  id: Id<Entries>,
+  kind: Kind,
+  product_id: Int,
+  customer_id: Int?,
+  sale_id: Int?,
+  date: Date,
+  units: Int,
+  amount: Money,
+  cost: Money,
+  reference: Text?,
+  recorded_by: Int,
+  recorded_at: Moment,
+}
+
+data Detail is Row { entry: EntryView, goods: json.AsText<List<Portion>> }
+
+// `corrections` is how many the request caused.
+data EntryReply is Json { entry: format.Flat<EntryView>, goods: List<Portion>, corrections: Int? }
+
+fn reply_for(edit tx: Tx, id: Int, corrections: Int? = none) -> EntryReply {
+  found = error.found(tx.one<Detail>("""
+    select * from {access.entries()} join {access.costings()} on entry_id = id where id = {id}
+    """))
+  EntryReply { entry: format.Flat(found.entry), goods: found.goods.value, corrections }
+}
+
+fn show_entry(_: SignedIn<Text>, edit tx: Tx, id: Int) -> EntryReply { reply_for(edit tx, id) }
+
+data NewEntry {
+  kind: Kind,
+  product_id: Int,
+  date: Date,
+  units: Int,
+  amount: Money,
+  reference: Text?,
+  customer_id: Int? = none,
+  sale_id: Int? = none,
+}
+
+fn record(edit tx: Tx, turn: Turn, new: NewEntry) -> Created<EntryReply> {
+  // No clerk's calendar is more than 14 hours ahead of UTC.
+  if new.date > time.date(Clock.now() + 14h) {
+    fail error.with_field(
+      error.bad_request("that date hasn't come yet", code: "future_date"),
+      "date",
+    )
+  }
+
+  product = tx.one<Int>("select id from {access.products()} where id = {new.product_id}")
+  product_id = error.check_field("product_id", product, "names no product")
+
+  entry = row.required(tx.execute_one<Entry>("""
+    insert into {turn.entries()}
+      (kind, product_id, date, units, amount, reference, customer_id, sale_id, recorded_by)
+    values ({new.kind}, {product_id}, {new.date}, {new.units}, {new.amount}, {new.reference},
+      {new.customer_id}, {new.sale_id}, {turn.clerk.account_id})
+    returning *
+    """))
+  corrections = books.settle(edit tx, turn, product_id, entry)
+  Created(reply_for(edit tx, entry.id, corrections))
+}
+
+data NewPurchase is Json {
+  product_id: Int,
+  date: Day,
+  units: Units,
+  amount: Amount,
+  reference: Reference?,
+}
+
+fn record_purchase(clerk: Clerk, edit tx: Tx, new: NewPurchase) -> Created<EntryReply> {
+  turn = access.take_turn(edit tx, clerk)
+  NewPurchase { product_id, date, units, amount, reference } = new
+  record(edit tx, turn, NewEntry { kind: :purchase, product_id, date, units, amount, reference })
+}
