@@ -16,6 +16,7 @@ import ./stock { Entry, Kind }
 
 pub fn add_routes(edit router: http.Router<Text>) {
   router.change("POST /purchases", record_purchase)
+  router.change("POST /sales", record_sale)
   router.query("GET /entries/:id", show_entry)
 }
 
@@ -100,4 +101,23 @@ fn record_purchase(clerk: Clerk, edit tx: Tx, new: NewPurchase) -> Created<Entry
   turn = access.take_turn(edit tx, clerk)
   NewPurchase { product_id, date, units, amount, reference } = new
   record(edit tx, turn, NewEntry { kind: :purchase, product_id, date, units, amount, reference })
+}
+
+data NewSale is Json {
+  product_id: Int,
+  customer_id: Int,
+  date: Day,
+  units: Units,
+  amount: Amount,
+  reference: Reference?,
+}
+
+fn record_sale(clerk: Clerk, edit tx: Tx, new: NewSale) -> Created<EntryReply> {
+  customer = tx.one<Int>("select id from {access.customers()} where id = {new.customer_id}")
+  customer_id = error.check_field("customer_id", customer, "names no customer")
+
+  turn = access.take_turn(edit tx, clerk)
+  NewSale { product_id, date, units, amount, reference, .. } = new
+  sale = NewEntry { kind: :sale, product_id, date, units, amount, reference, customer_id }
+  record(edit tx, turn, sale)
 }

@@ -78,10 +78,15 @@ fn with_shop(scene: fn(Shop)) {
   })
 }
 
+// `amount` is sent just as it's written.
+fn with_goods(take body: json.Writer, date: Str, units: Int, amount: Str) -> Text {
+  body.put("date", date).put("units", units).finish().trim_suffix("}") + `,"amount":` + amount + "}"
+}
+
 fn Shop.buy(self, date: Str, units: Int, amount: Str, product: Int = 1) -> Reply {
   @clerk.post(
     "/purchases",
-    "\{\"product_id\":{product},\"date\":\"{date}\",\"units\":{units},\"amount\":{amount}}",
+    with_goods(json.object().put("product_id", product), date, units, amount),
   )
 }
 
@@ -114,5 +119,113 @@ test "a purchase that makes no sense is refused" {
     expect shop.buy("2027-01-05", 1, "1", product: 9).text_at("field") == "product_id"
     expect shop.buy("2027-03-01", 1, "0").int_at("id") == 1
     expect shop.buy("0001-01-01", 1, "1").text_at("date") == "0001-01-01"
+  })
+}
+
+fn Shop.sell(
+  self,
+  date: Str,
+  units: Int,
+  amount: Str,
+  customer: Int = 1,
+  product: Int = 1,
+) -> Reply {
+  body = json.object().put("product_id", product).put("customer_id", customer)
+  @clerk.post("/sales", with_goods(body, date, units, amount))
+}
+
+// Returns the JSON of some of a reply's fields, with spaces between.
+fn fields(reply: Reply, names: Str, under: Str = "") -> Text {
+  names.words().map(name => reply.json_at("{under}{name}")).join(" ")
+}
+
+// Returns the purchase cost, the cost of sales and the value on hand.
+fn Shop.totals(self) -> Text {
+  fields(@accountant.get("/stock"), "purchased cost_of_sales value_on_hand")
+}
+
+fn Shop.cost_of(self, id: Int) -> Text { @clerk.get("/entries/{id}").json_at("cost") }
+
+test "a sale is drawn from the oldest purchases of its own product" {
+  with_shop(shop => {
+    expect shop.totals() == "0.00 0.00 0.00"
+    _ = shop.buy("2027-01-09", 10, "30")
+    _ = shop.buy("2027-01-05", 10, "20")
+    _ = shop.buy("2027-01-01", 10, "1", product: 2)
+
+    sale = shop.sell("2027-01-10", 12, "60")
+    expect fields(sale, "cost corrections") == "26.00 0"
+    expect fields(sale, "purchase_id units cost", under: "goods.0.") == "2 10 20.00"
+    expect fields(sale, "purchase_id units cost", under: "goods.1.") == "1 2 6.00"
+    expect shop.totals() == "51.00 26.00 25.00"
+
+    rice = shop.clerk.get("/products/1/stock")
+    expect fields(rice, "purchased cost_of_sales value_on_hand units_on_hand")
+      == "50.00 26.00 24.00 8"
+    expect shop.clerk.get("/products/1/lots").json_at("items")
+      == `[{"purchase_id":1,"bought_on":"2027-01-09","units":8,"cost":24.00}]`
+    expect shop.clerk.get("/products/9/stock").status() == 404
+    expect shop.clerk.get("/products/9/lots").status() == 404
+    expect shop.sell("2027-01-10", 1, "1", customer: 9).text_at("field") == "customer_id"
+  })
+}
+
+test "a sale is refused if it, or a later one, would run short" {
+  with_shop(shop => {
+    _ = shop.buy("2027-01-05", 10, "20")
+    _ = shop.sell("2027-01-10", 8, "40")
+    _ = shop.buy("2027-01-20", 10, "30")
+    expect shop.sell("2027-01-04", 1, "5").text_at("code") == "out_of_stock"
+    expect shop.sell("2027-01-19", 3, "5").text_at("code") == "out_of_stock"
+
+    refusal = shop.sell("2027-01-06", 3, "5")
+    expect refusal.status() == 409
+    expect refusal.text_at("error") == "too little would be in stock on 2027-01-10 for a sale of 8"
+    expect shop.totals() == "50.00 16.00 34.00"
+  })
+}
+
+test "a late delivery or sale has the later sales worked out again" {
+  with_shop(shop => {
+    _ = shop.buy("2027-01-05", 20, "40")
+    (first, second) = (shop.sell("2027-01-06", 5, "25"), shop.sell("2027-01-10", 5, "25"))
+    expect shop.buy("2027-01-02", 7, "7").int_at("corrections") == 2
+    expect shop.cost_of(first.int_at("id")) == "5.00"
+      and shop.cost_of(second.int_at("id")) == "8.00"
+
+    expect fields(shop.sell("2027-01-08", 2, "10"), "cost corrections") == "2.00 1"
+    expect shop.cost_of(first.int_at("id")) == "5.00"
+      and shop.cost_of(second.int_at("id")) == "10.00"
+    expect shop.totals() == "47.00 17.00 30.00"
+  })
+}
+
+test "a delivery can supply a sale that was entered earlier on the same day" {
+  with_shop(shop => {
+    _ = shop.buy("2027-01-05", 5, "5")
+    sale_id = shop.sell("2027-01-10", 5, "25").int_at("id")
+    _ = shop.buy("2027-01-10", 5, "15")
+    expect shop.sell("2027-01-06", 5, "25").status() == 201
+    expect shop.cost_of(sale_id) == "15.00"
+  })
+}
+
+test "clerks who sell at once never sell the same unit" {
+  with_shop(shop => {
+    _ = shop.buy("2027-01-05", 3, "10")
+    statuses = tasks.map_index(5, _ => shop.sell("2027-01-06", 1, "5").status())
+    expect statuses.sorted() == [201, 201, 201, 409, 409]
+    expect shop.totals() == "10.00 10.00 0.00"
+  })
+}
+
+test "a sale that's sent again under its key is recorded once, whatever fails" {
+  set_time_limit(5m)
+  with_shop(shop => {
+    _ = shop.buy("2027-01-05", 10, "20")
+    keyed = Shop { ..shop, clerk: shop.clerk.with_header("idempotency-key", "k") }
+    _ = simulate(() => keyed.sell("2027-01-06", 1, "5"))
+    expect keyed.sell("2027-01-06", 1, "5").status() == 201
+    expect shop.totals() == "20.00 2.00 18.00"
   })
 }
