@@ -41,25 +41,36 @@ fn spelled(date: Date) -> error.Sentence {
   "{date.year}-{date.month / 10}{date.month % 10}-{date.day / 10}{date.day % 10}"
 }
 
+type Wanted {}
+type Place {}
+
 data CostedRow is Row { entry: Entry, goods: json.AsText<List<Portion>>? }
 
-// Only an entry that has just been added has no costing.
-fn costed(take row: CostedRow) -> Costed {
-  Costed { entry: row.entry, goods: row.goods?.value else [] }
+// Returns entries in the order that they're costed. Only one that has just been added has no
+// costing.
+fn load_costed(edit tx: Tx, condition: sql.Fragment<Wanted>) -> List<Costed> {
+  rows = tx.all<CostedRow>("""
+    select entry.*, goods
+    from {access.entries()} left join {access.costings()} on entry_id = id
+    where {condition}
+    order by date, kind, id
+    """)
+  rows.map(row => Costed { entry: row.entry, goods: row.goods?.value else [] })
 }
 
 fn load_history(edit tx: Tx, product_id: Int, changed: Entry) -> History {
   lots = tx.all<Portion>("""
     select * from {access.lots()} where product_id = {product_id} order by bought_on, purchase_id
     """)
-  tail = tx.all<CostedRow>("""
-    select entry.*, (select goods from {access.costings()} where entry_id = entry.id) as goods
-    from {access.entries()}
-    where product_id = {product_id}
-      and (date, kind, id) >= ({changed.date}, {changed.kind}::entry_kind, {changed.id})
-    order by date, kind, id
-    """)
-  History { lots, tail: tail.map(row => costed(row)), earlier: [] }
+  in_tail: sql.Fragment<Place> = """
+    (date, kind, id) >= ({changed.date}, {changed.kind}, {changed.id})
+    """
+  tail = load_costed(edit tx, "product_id = {product_id} and {in_tail}")
+
+  sale_ids = tail.filter_map(each => each.entry.sale_id)
+  earlier =
+    load_costed(edit tx, "(id = any({sale_ids}) or sale_id = any({sale_ids})) and not ({in_tail})")
+  History { lots, tail, earlier }
 }
 
 data CostingRow is Row { entry_id: Int, cost: Money, goods: json.AsText<List<Portion>> }

@@ -12,11 +12,13 @@ import server/verbs { Verbs }
 import ./access { Clerk, Entries, Turn }
 import ./books
 import ./portions { Money, Portion }
+import ./refunds { Kept }
 import ./stock { Entry, Kind }
 
 pub fn add_routes(edit router: http.Router<Text>) {
   router.change("POST /purchases", record_purchase)
   router.change("POST /sales", record_sale)
+  router.change("POST /returns", record_return)
   router.query("GET /entries/:id", show_entry)
 }
 
@@ -120,4 +122,40 @@ fn record_sale(clerk: Clerk, edit tx: Tx, new: NewSale) -> Created<EntryReply> {
   NewSale { product_id, date, units, amount, reference, .. } = new
   sale = NewEntry { kind: :sale, product_id, date, units, amount, reference, customer_id }
   record(edit tx, turn, sale)
+}
+
+data NewReturn is Json { sale_id: Int, date: Day, units: Units, reference: Reference? }
+data Sale is Row { product_id: Int, customer_id: Int?, date: Date, kept: Kept }
+
+fn record_return(clerk: Clerk, edit tx: Tx, new: NewReturn) -> Created<EntryReply> {
+  turn = access.take_turn(edit tx, clerk)
+  NewReturn { sale_id, date, units, reference } = new
+  found = tx.one<Sale>("""
+    select sale.product_id, sale.customer_id, sale.date,
+      (sale.units - coalesce(sum(back.units), 0))::bigint as units,
+      sale.amount - coalesce(sum(back.amount), 0) as paid
+    from {access.entries()} sale left join {access.entries()} back on back.sale_id = sale.id
+    where sale.id = {sale_id} and sale.kind = 'sale'
+    group by sale.product_id, sale.customer_id, sale.date, sale.units, sale.amount
+    """)
+  sale = error.check_field("sale_id", found, "names no sale")
+  if date < sale.date {
+    fail error.conflict("that's before the sale", code: "before_sale")
+  }
+
+  amount = refunds.refund(sale.kept, units) else fail error.conflict(
+    "the customer has {sale.kept.units} of that sale left to return",
+    code: "not_with_customer",
+  )
+  Sale { product_id, customer_id, .. } = sale
+  record(edit tx, turn, NewEntry {
+    kind: :customer_return,
+    product_id,
+    date,
+    units,
+    amount,
+    reference,
+    customer_id,
+    sale_id,
+  })
 }

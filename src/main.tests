@@ -229,3 +229,51 @@ test "a sale that's sent again under its key is recorded once, whatever fails" {
     expect shop.totals() == "20.00 2.00 18.00"
   })
 }
+
+// ## Returns
+
+fn Shop.take_back(self, sale_id: Int, date: Str, units: Int) -> Reply {
+  body = json.object().put("sale_id", sale_id).put("date", date).put("units", units)
+  @clerk.post("/returns", body.finish())
+}
+
+test "a return comes back at the cost it left with, though prices have risen" {
+  with_shop(shop => {
+    _ = shop.buy("2027-01-05", 3, "1")
+    sale_id = shop.sell("2027-01-06", 3, "10", customer: 2).int_at("id")
+    _ = shop.buy("2027-01-07", 3, "90")
+
+    returned = [0, 1, 2].map(
+      _ => fields(shop.take_back(sale_id, "2027-01-08", 1), "cost amount customer_id")
+    )
+    expect returned.join(", ") == "0.33 3.33 2, 0.34 3.34 2, 0.33 3.33 2"
+    expect shop.totals() == "91.00 0.00 91.00"
+    expect shop.sell("2027-01-09", 3, "10").json_at("cost") == "1.00"
+  })
+}
+
+test "a return has to be from a sale, after it, and of what the customer still has" {
+  with_shop(shop => {
+    purchase_id = shop.buy("2027-01-05", 10, "20").int_at("id")
+    sale_id = shop.sell("2027-01-10", 5, "25").int_at("id")
+    expect shop.take_back(purchase_id, "2027-01-10", 1).text_at("field") == "sale_id"
+    expect shop.take_back(sale_id, "2027-01-09", 1).text_at("code") == "before_sale"
+    expect shop.take_back(sale_id, "2027-01-20", 3).status() == 201
+    expect shop.take_back(sale_id, "2027-01-10", 3).text_at("code") == "not_with_customer"
+
+    statuses = tasks.map_index(3, _ => shop.take_back(sale_id, "2027-01-10", 2).status())
+    expect statuses.sorted() == [201, 409, 409]
+    expect shop.totals() == "20.00 0.00 20.00"
+  })
+}
+
+test "when a sale is worked out again, so is the return from it" {
+  with_shop(shop => {
+    _ = shop.buy("2027-01-05", 10, "20")
+    sale_id = shop.sell("2027-01-10", 5, "25").int_at("id")
+    return_id = shop.take_back(sale_id, "2027-01-12", 2).int_at("id")
+    expect shop.buy("2027-01-01", 4, "4").int_at("corrections") == 2
+    expect shop.cost_of(sale_id) == "6.00" and shop.cost_of(return_id) == "3.00"
+    expect shop.totals() == "24.00 3.00 21.00"
+  })
+}
