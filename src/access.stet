@@ -58,6 +58,17 @@ pub Clerk is verbs.Caller<Text> {
   }
 }
 
+pub check Accountant {}
+
+pub Accountant is verbs.Caller<Text> {
+  checks = ["accountant"]
+
+  fn admit(take by: SignedIn<Text>, _given: (), edit _tx: verbs.NoDatabase) -> Accountant {
+    check_role(by, :accountant)
+    Accountant {}
+  }
+}
+
 // ## Tables
 
 pub type Accounts {}
@@ -106,6 +117,17 @@ fn lock_books(edit tx: Tx) -> YearMonth? {
   row.required(tx.find_for_update<BooksRow>(Books.rows(), 1)).closed_through
 }
 
+pub fn closed_through(edit tx: Tx) -> YearMonth? {
+  row.required(tx.find<BooksRow>(Books.rows(), 1)).closed_through
+}
+
+// Returns false if the month was closed already.
+pub fn close_through(edit tx: Tx, _: Accountant, month: YearMonth) -> Bool {
+  if lock_books(edit tx) is some(closed) and month <= closed { return false }
+  tx.must_change("update {Books.rows()} set closed_through = {month} where id = 1")
+  true
+}
+
 // Shows that a clerk holds the lock. It's the only way to write to the tables below.
 pub check Turn { pub readonly clerk: Clerk, pub readonly closed_through: YearMonth? }
 
@@ -139,4 +161,5 @@ pub fn Turn.lots(self) -> sql.Writable<Lots, sql.Everyone> { Lots.rows() }
 pub type Postings {}
 Postings is tables.Shared { name = "posting" }
 
+pub fn Accountant.postings(self) -> sql.Rows<Postings> { Postings.rows().read_only() }
 pub fn Turn.postings(self) -> sql.Writable<Postings, sql.Everyone> { Postings.rows() }

@@ -106,5 +106,17 @@ pub Migrations is db.Schema {
       "product",
       "purchased = cost_of_sales + (select coalesce(sum(cost), 0) from lot where product_id = product.id)",
     ),
+    db_rules.on_insert(
+      "posting_is_in_an_open_month",
+      "posting",
+      "not exists (select 1 from books where closed_through >= new.month)",
+    ),
+    db_rules.on_update("posting_is_never_changed", "posting", "false"),
+    db_rules.on_delete("posting_is_never_deleted", "posting", "false"),
+    db_rules.on_update(
+      "month_is_never_reopened",
+      "books",
+      "new.closed_through >= coalesce(old.closed_through, '')",
+    ),
   ]
 }

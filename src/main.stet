@@ -13,12 +13,14 @@ import ./accounts
 import ./catalog
 import ./database
 import ./entries
+import ./months
 import ./on_hand
 
 fn add_routes(edit router: http.Router<Text>) {
   accounts.add_routes(edit router)
   catalog.add_routes(edit router)
   entries.add_routes(edit router)
+  months.add_routes(edit router)
   on_hand.add_routes(edit router)
   router.health("/healthz", () => true)
 }

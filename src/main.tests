@@ -277,3 +277,90 @@ test "when a sale is worked out again, so is the return from it" {
     expect shop.totals() == "24.00 3.00 21.00"
   })
 }
+
+// ## Closing months
+
+fn Shop.close(self, month: Str) -> Reply { @accountant.post("/months/{month}/close", "") }
+
+fn Shop.figures(self, month: Str) -> Text {
+  report = @accountant.get("/months/{month}")
+  fields(report, "opening_value purchased cost_of_sales closing_value revenue margin")
+}
+
+test "the accountant closes a month once it has ended, with those before it" {
+  with_shop(shop => {
+    expect shop.accountant.get("/months").json_at("closed_through") == "null"
+    expect shop.clerk.post("/months/2027-01/close", "").status() == 403
+    expect shop.close("2027-03").text_at("code") == "not_ended"
+    expect shop.close("2027-13").status() == 404
+    expect shop.close("2027-01").status() == 200
+    for month in ["2027-01", "2026-12"] {
+      expect shop.close(month).text_at("code") == "already_closed"
+      expect shop.accountant.get("/months/{month}").json_at("is_closed") == "true"
+    }
+
+    expect shop.accountant.get("/months/2027-02").json_at("is_closed") == "false"
+    expect shop.accountant.get("/months").text_at("closed_through") == "2027-01"
+  })
+}
+
+test "a correction to a closed month lands in the first open one" {
+  with_shop(shop => {
+    _ = shop.buy("2026-12-05", 20, "40")
+    _ = shop.sell("2026-12-10", 5, "25")
+    _ = shop.sell("2027-03-01", 5, "25")
+    _ = shop.close("2027-01")
+    expect shop.figures("2026-12") == "0.00 40.00 10.00 30.00 25.00 15.00"
+
+    _ = shop.buy("2026-12-01", 7, "7")
+    expect shop.figures("2026-12") == "0.00 40.00 10.00 30.00 25.00 15.00"
+    expect shop.figures("2027-01") == "30.00 0.00 0.00 30.00 0.00 0.00"
+    expect shop.figures("2027-02") == "30.00 7.00 -5.00 42.00 0.00 5.00"
+    expect shop.figures("2027-03") == "42.00 0.00 8.00 34.00 25.00 17.00"
+  })
+}
+
+test "a month doesn't change after its closing is answered, though clerks are at work" {
+  closer = each(0, 2, 4)
+  with_shop(shop => {
+    _ = shop.buy("2027-01-05", 20, "40")
+    _ = shop.sell("2027-01-10", 5, "25")
+    seen = tasks.map_index(5, i => {
+      if i == closer {
+        expect shop.close("2027-01").status() == 200
+      } else {
+        expect shop.buy("2027-01-01", 1, "1").status() == 201
+      }
+
+      shop.figures("2027-01")
+    })
+
+    expect shop.figures("2027-01") == seen[closer]
+    expect shop.totals() == "44.00 6.00 38.00"
+  })
+}
+
+fn post_nothing(month: Str) -> Int {
+  db.execute("""
+    insert into posting
+      (month, own_month, reason, entry_id, cause_id, purchased, revenue, cost_of_sales, before, after)
+    values ({month}, '2027-01', 'entered', 1, 1, 0, 0, 0, '[]', '[]')
+    """)
+}
+
+test "the database itself refuses to change a closed month, or to lose a cent" {
+  with_shop(shop => {
+    _ = shop.buy("2027-01-05", 20, "40")
+    _ = shop.close("2027-01")
+    with db.Pool = db.new_pool(), db.Db = test_db.of_scene() {
+      expect db.execute("update posting set purchased = 41") fails _
+      expect db.execute("delete from posting") fails _
+      expect post_nothing("2027-01") fails _
+      expect db.execute("update books set closed_through = '2026-12'") fails _
+      expect db.execute("update books set closed_through = null") fails _
+      expect db.execute("update lot set cost = 39.99") fails _
+      expect db.execute("update product set cost_of_sales = 0.01") fails _
+      expect post_nothing("2027-02") == 1
+    }
+  })
+}

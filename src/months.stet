@@ -1,0 +1,66 @@
+// The accountant closes months, and reads their figures. Those are sums of postings, and a closed
+// month gets no more of them.
+import error
+import format
+import json { Json }
+import sql { Row }
+import time { YearMonth }
+import server/db { Tx }
+import server/http
+import server/row
+import server/verbs { Verbs }
+import ./access { Accountant }
+import ./portions { Money }
+
+pub fn add_routes(edit router: http.Router<Text>) {
+  router.query("GET /months", show_closing)
+  router.query("GET /months/:month", show_month)
+  router.change("POST /months/:month/close", close)
+}
+
+data Closing { closed_through: YearMonth? }
+Closing is Json { writes_null = true }
+
+fn show_closing(_: Accountant, edit tx: Tx) -> Closing {
+  Closing { closed_through: access.closed_through(edit tx) }
+}
+
+// Any earlier month that's still open is closed with it.
+fn close(accountant: Accountant, edit tx: Tx, month: YearMonth) -> Closing {
+  if month >= time.date(Clock.now()).year_month() {
+    fail error.conflict("that month hasn't ended", code: "not_ended")
+  }
+
+  if not access.close_through(edit tx, accountant, month) {
+    fail error.conflict("that month is closed already", code: "already_closed")
+  }
+
+  Closing { closed_through: month }
+}
+
+data Figures is Json, Row {
+  opening_value: Money,
+  purchased: Money,
+  cost_of_sales: Money,
+  closing_value: Money,
+  revenue: Money,
+  margin: Money,
+}
+
+data MonthReport is Json { month: YearMonth, is_closed: Bool, figures: format.Flat<Figures> }
+
+fn show_month(accountant: Accountant, edit tx: Tx, month: YearMonth) -> MonthReport {
+  is_closed = access.closed_through(edit tx) is some(closed) and month <= closed
+  figures = row.required(tx.one<Figures>("""
+    select
+      coalesce(sum(purchased - cost_of_sales) filter (where month < {month}), 0) as opening_value,
+      coalesce(sum(purchased) filter (where month = {month}), 0) as purchased,
+      coalesce(sum(cost_of_sales) filter (where month = {month}), 0) as cost_of_sales,
+      coalesce(sum(purchased - cost_of_sales), 0) as closing_value,
+      coalesce(sum(revenue) filter (where month = {month}), 0) as revenue,
+      coalesce(sum(revenue - cost_of_sales) filter (where month = {month}), 0) as margin
+    from {accountant.postings()}
+    where month <= {month}
+    """))
+  MonthReport { month, is_closed, figures: format.Flat(figures) }
+}
