@@ -364,3 +364,36 @@ test "the database itself refuses to change a closed month, or to lose a cent" {
     }
   })
 }
+
+// ## Margins
+
+fn Shop.margins(self, month: Str) -> Text {
+  report = @accountant.get("/months/{month}/margins")
+  var lines = List<Text>()
+  for i in 0..report.int_at("items.size") {
+    names = "customer_id revenue cost_of_sales margin margin_from_closed_months corrections"
+    lines.push(fields(report, names, under: "items.{i}."))
+  }
+
+  lines.join(", ")
+}
+
+test "margins are by customer, net of returns, and set closed months' corrections apart" {
+  with_shop(shop => {
+    _ = shop.buy("2027-01-05", 20, "40")
+    deli_sale = shop.sell("2027-01-10", 5, "25").int_at("id")
+    _ = shop.sell("2027-01-11", 4, "24", customer: 2)
+    _ = shop.take_back(deli_sale, "2027-01-12", 1)
+    _ = shop.sell("2027-02-01", 1, "7", customer: 2)
+    _ = shop.close("2027-01")
+    january = "1 20.00 8.00 12.00 0.00 0, 2 24.00 8.00 16.00 0.00 0"
+    expect shop.margins("2027-01") == january
+
+    _ = shop.buy("2027-01-02", 20, "20")
+    expect shop.margins("2027-01") == january
+    expect shop.margins("2027-02") == "1 0.00 -4.00 4.00 4.00 2, 2 7.00 -3.00 10.00 4.00 2"
+    expect shop.margins("2027-03") == ""
+    expect shop.accountant.get("/months/2027-02/margins").text_at("items.1.name") == "Cafe"
+    expect shop.clerk.get("/months/2027-02/margins").status() == 403
+  })
+}

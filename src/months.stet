@@ -5,16 +5,18 @@ import format
 import json { Json }
 import sql { Row }
 import time { YearMonth }
-import server/db { Tx }
+import server/db { Page, Tx }
 import server/http
 import server/row
 import server/verbs { Verbs }
 import ./access { Accountant }
+import ./catalog { Paging }
 import ./portions { Money }
 
 pub fn add_routes(edit router: http.Router<Text>) {
   router.query("GET /months", show_closing)
   router.query("GET /months/:month", show_month)
+  router.query("GET /months/:month/margins", list_margins)
   router.change("POST /months/:month/close", close)
 }
 
@@ -63,4 +65,36 @@ fn show_month(accountant: Accountant, edit tx: Tx, month: YearMonth) -> MonthRep
     where month <= {month}
     """))
   MonthReport { month, is_closed, figures: format.Flat(figures) }
+}
+
+// `margin` includes `margin_from_closed_months`, which is what corrections to those have added.
+data CustomerMargin is Json, Row {
+  customer_id: Int,
+  name: Text,
+  revenue: Money,
+  cost_of_sales: Money,
+  margin: Money,
+  margin_from_closed_months: Money,
+  corrections: Int,
+}
+
+fn list_margins(
+  accountant: Accountant,
+  edit tx: Tx,
+  month: YearMonth,
+  paging: Paging,
+) -> Page<CustomerMargin> {
+  rows: sql.Rows<CustomerMargin> = """
+    select customer.id as customer_id, name,
+      sum(revenue) as revenue,
+      sum(cost_of_sales) as cost_of_sales,
+      sum(revenue - cost_of_sales) as margin,
+      coalesce(sum(revenue - cost_of_sales) filter (where own_month < month), 0)
+        as margin_from_closed_months,
+      count(*) filter (where reason <> 'entered') as corrections
+    from {accountant.postings()} join {access.customers()} on customer.id = customer_id
+    where month = {month}
+    group by customer.id, name
+    """
+  tx.page<CustomerMargin>(rows, "customer_id", paging.page())
 }
