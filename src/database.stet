@@ -118,5 +118,15 @@ pub Migrations is db.Schema {
       "books",
       "new.closed_through >= coalesce(old.closed_through, '')",
     ),
+    db.step(
+      "index_corrections",
+      """
+        create index correction_by_month on posting (month, id) where reason <> 'entered';
+        create index correction_by_own_month on posting (own_month, id) where reason <> 'entered';
+        create index correction_by_customer on posting (customer_id, id) where reason <> 'entered';
+        create index correction_by_entry on posting (entry_id, id) where reason <> 'entered';
+        create index correction_by_cause on posting (cause_id, id) where reason <> 'entered'
+        """,
+    ),
   ]
 }

@@ -11,6 +11,7 @@ import server/http
 import ./access { Role }
 import ./accounts
 import ./catalog
+import ./corrections
 import ./database
 import ./entries
 import ./months
@@ -19,6 +20,7 @@ import ./on_hand
 fn add_routes(edit router: http.Router<Text>) {
   accounts.add_routes(edit router)
   catalog.add_routes(edit router)
+  corrections.add_routes(edit router)
   entries.add_routes(edit router)
   months.add_routes(edit router)
   on_hand.add_routes(edit router)

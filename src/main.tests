@@ -397,3 +397,55 @@ test "margins are by customer, net of returns, and set closed months' correction
     expect shop.clerk.get("/months/2027-02/margins").status() == 403
   })
 }
+
+// ## Corrections
+
+fn Shop.explanations(self, query: Str) -> List<Text> {
+  report = @accountant.get("/corrections?{query}")
+  List.filled_by(report.int_at("items.size"), i => report.text_at("items.{i}.explanation"))
+}
+
+test "a late delivery's corrections say what changed, and why" {
+  with_shop(shop => {
+    _ = shop.buy("2027-01-05", 20, "40")
+    _ = shop.sell("2027-01-10", 5, "25")
+    _ = shop.sell("2027-02-10", 3, "15", customer: 2)
+    _ = shop.close("2027-01")
+    expect shop.explanations("").is_empty()
+
+    late = `{"product_id":1,"date":"2027-01-02","units":6,"amount":18,"reference":"DN 7"}`
+    expect shop.clerk.post("/purchases", late).int_at("corrections") == 3
+    [delivery, january, february] = shop.explanations("cause_id=4") else panic("three corrections")
+    cause = "On 2027-03-01, purchase 4 (6 units on 2027-01-02, DN 7) was entered."
+    moved = "2027-01 was closed, so this is booked in 2027-02."
+    expect delivery == "{cause} Purchase cost rose by 18.00. {moved}"
+    expect january
+      == "{cause} That changed the cost of sale 2 (5 units on 2027-01-10) "
+        + "from 10.00 to 15.00. The margin fell by 5.00. {moved}"
+    expect february
+      == "{cause} That changed the cost of sale 3 (3 units on 2027-02-10) "
+        + "from 6.00 to 7.00. The margin fell by 1.00."
+
+    expect shop.explanations("own_month=2027-01") == [delivery, january]
+    expect shop.explanations("month=2027-02&customer_id=2") == [february]
+    expect shop.explanations("month=2027-01").is_empty()
+      and shop.explanations("cause_id=1").is_empty()
+
+    one = shop.accountant.get("/corrections?entry_id=2")
+    names = "reason margin cause.id goods_before.0.purchase_id goods_after.0.purchase_id"
+    expect fields(one, names, under: "items.0.") == `"recosted_by_entry" -5.00 4 1 4`
+    expect shop.clerk.get("/corrections").status() == 403
+  })
+}
+
+test "a sale that's entered after its month has closed is a correction" {
+  with_shop(shop => {
+    _ = shop.buy("2027-01-05", 20, "40")
+    _ = shop.close("2027-01")
+    _ = shop.sell("2027-01-10", 1, "5")
+    expect shop.explanations("").join("")
+      == "On 2027-03-01, sale 2 (1 unit on 2027-01-10) was entered. "
+        + "The margin rose by 3.00. 2027-01 was closed, so this is booked in 2027-02."
+    expect shop.margins("2027-02") == "1 5.00 2.00 3.00 3.00 1"
+  })
+}

@@ -1,0 +1,142 @@
+// Lists the postings that correct something, and says in words why each was made.
+import json { Json }
+import sql { Row }
+import time { Date, YearMonth }
+import server/db { Page, Tx }
+import server/http
+import server/owned
+import server/verbs { Verbs }
+import ./access { Accountant }
+import ./portions { Money, Portion, total_cost }
+import ./postings { Posting, Reason }
+import ./stock { Kind }
+
+pub fn add_routes(edit router: http.Router<Text>) {
+  router.query("GET /corrections", list_corrections)
+}
+
+// `month` is where a correction is booked, and `own_month` is the one that it corrects.
+data Filter is http.Query {
+  month: YearMonth? = none,
+  own_month: YearMonth? = none,
+  customer_id: Int? = none,
+  entry_id: Int? = none,
+  cause_id: Int? = none,
+}
+
+// Only what never changes about an entry, since a closed month's corrections show it.
+data Mention is Json, Row {
+  id: Int,
+  kind: Kind,
+  product_id: Int,
+  date: Date,
+  units: Int,
+  reference: Text?,
+}
+
+data Posted is Row { id: Int, posted_at: Moment, posting: Posting }
+
+data Correction is Json {
+  id: Int,
+  explanation: Text,
+  reason: Reason,
+  month: YearMonth,
+  own_month: YearMonth,
+  posted_at: Moment,
+  customer_id: Int?,
+  entry: Mention,
+  cause: Mention,
+  purchased: Money,
+  revenue: Money,
+  cost_of_sales: Money,
+  margin: Money,
+  goods_before: List<Portion>,
+  goods_after: List<Portion>,
+}
+
+fn list_corrections(
+  accountant: Accountant,
+  edit tx: Tx,
+  filter: Filter,
+  paging: owned.Wanted<100>,
+) -> Page<Correction> {
+  var rows = accountant.postings().where("reason <> 'entered'")
+  if filter.month is some(month) { rows = rows.where("month = {month}") }
+  if filter.own_month is some(month) { rows = rows.where("own_month = {month}") }
+  if filter.customer_id is some(id) { rows = rows.where("customer_id = {id}") }
+  if filter.entry_id is some(id) { rows = rows.where("entry_id = {id}") }
+  if filter.cause_id is some(id) { rows = rows.where("cause_id = {id}") }
+  page = tx.page<Posted>(rows, "id", paging.page())
+
+  ids = page.items.map(item => item.posting.entry_id)
+    + page.items.map(item => item.posting.cause_id)
+  found = tx.all<Mention>("select * from {access.entries()} where id = any({ids})")
+  mentions = Map.of(found, mention => (mention.id, mention))
+  Page { items: page.items.map(item => correction(item, mentions)), next: page.next }
+}
+
+fn correction(posted: Posted, mentions: Map<Int, Mention>) -> Correction {
+  posting = posted.posting
+  entry = mentions.get(posting.entry_id) else panic("a foreign key keeps the entry")
+  cause = mentions.get(posting.cause_id) else panic("a foreign key keeps the cause")
+  Correction {
+    id: posted.id,
+    explanation: explain(posted, entry, cause),
+    reason: posting.reason,
+    month: posting.month,
+    own_month: posting.own_month,
+    posted_at: posted.posted_at,
+    customer_id: posting.customer_id,
+    entry,
+    cause,
+    purchased: posting.purchased,
+    revenue: posting.revenue,
+    cost_of_sales: posting.cost_of_sales,
+    margin: margin_of(posting),
+    goods_before: posting.before.value,
+    goods_after: posting.after.value,
+  }
+}
+
+fn margin_of(posting: Posting) -> Money { posting.revenue - posting.cost_of_sales }
+
+// ## Wording
+
+fn explain(posted: Posted, entry: Mention, cause: Mention) -> Text {
+  posting = posted.posting
+  var text = "On {time.date(posted.posted_at)}, {described(cause)} was entered."
+  if entry.id != cause.id {
+    (before, after) = (total_cost(posting.before.value), total_cost(posting.after.value))
+    text.add(" That changed the cost of {described(entry)} from {before} to {after}.")
+  }
+
+  text.add(
+    if entry.kind == :purchase {
+      " Purchase cost {moved_by(posting.purchased)}."
+    } else {
+      " The margin {moved_by(margin_of(posting))}."
+    }
+  )
+
+  if posting.month != posting.own_month {
+    text.add(" {posting.own_month} was closed, so this is booked in {posting.month}.")
+  }
+
+  text
+}
+
+table noun(kind: Kind) -> Str {
+  :purchase        => "purchase"
+  :sale            => "sale"
+  :customer_return => "return"
+}
+
+fn described(entry: Mention) -> Text {
+  reference = if entry.reference is some(words) { ", {words}" } else { "" }
+  "{noun(entry.kind)} {entry.id} ({entry.units.with_noun("unit", "units")} on {entry.date}{reference})"
+}
+
+fn moved_by(change: Money) -> Text {
+  if change == 0 { return "is unchanged" }
+  if change > 0 { "rose by {change}" } else { "fell by {-change}" }
+}
