@@ -128,5 +128,6 @@ pub Migrations is db.Schema {
         create index correction_by_cause on posting (cause_id, id) where reason <> 'entered'
         """,
     ),
+    db.step("index_customers_entries", "create index entry_by_customer on entry (customer_id, id)"),
   ]
 }

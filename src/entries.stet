@@ -4,13 +4,14 @@ import format
 import json { Json }
 import sql { Row }
 import time { Date }
-import server/db { Tx }
+import server/db { Page, Tx }
 import server/http { Created, SignedIn }
 import server/row
 import server/row_ids { Id }
 import server/verbs { Verbs }
 import ./access { Clerk, Entries, Turn }
 import ./books
+import ./catalog { Paging }
 import ./portions { Money, Portion }
 import ./refunds { Kept }
 import ./stock { Entry, Kind }
@@ -19,6 +20,7 @@ pub fn add_routes(edit router: http.Router<Text>) {
   router.change("POST /purchases", record_purchase)
   router.change("POST /sales", record_sale)
   router.change("POST /returns", record_return)
+  router.read("GET /entries", list_entries)
   router.query("GET /entries/:id", show_entry)
 }
 
@@ -27,7 +29,7 @@ type Amount = Money where 0 <= it <= 1_000_000_000
 type Day = Date where it.year >= 1  // Postgres has no year 0.
 type Reference = Text where it.char_count() <= 200
 
-// An entry as it stands. `goods` says which purchases its units are from.
+// An entry, and its cost as things stand.
 data EntryView is Json, Row {
   id: Id<Entries>,
   kind: Kind,
@@ -45,7 +47,7 @@ data EntryView is Json, Row {
 
 data Detail is Row { entry: EntryView, goods: json.AsText<List<Portion>> }
 
-// `corrections` is how many the request caused.
+// `goods` says which purchases its units are from, and `corrections` how many the request caused.
 data EntryReply is Json { entry: format.Flat<EntryView>, goods: List<Portion>, corrections: Int? }
 
 fn reply_for(edit tx: Tx, id: Int, corrections: Int? = none) -> EntryReply {
@@ -56,6 +58,26 @@ fn reply_for(edit tx: Tx, id: Int, corrections: Int? = none) -> EntryReply {
 }
 
 fn show_entry(_: SignedIn<Text>, edit tx: Tx, id: Int) -> EntryReply { reply_for(edit tx, id) }
+
+data Filter is http.Query {
+  kind: Kind? = none,
+  product_id: Int? = none,
+  customer_id: Int? = none,
+  from: Day? = none,
+  through: Day? = none,
+}
+
+// In the order that they were entered.
+fn list_entries(_: SignedIn<Text>, filter: Filter, paging: Paging) -> Page<EntryView> {
+  var rows: sql.Rows<EntryView> =
+    "select entry.*, cost from {access.entries()} join {access.costings()} on entry_id = id"
+  if filter.kind is some(kind) { rows = rows.where("kind = {kind}") }
+  if filter.product_id is some(id) { rows = rows.where("product_id = {id}") }
+  if filter.customer_id is some(id) { rows = rows.where("customer_id = {id}") }
+  if filter.from is some(date) { rows = rows.where("date >= {date}") }
+  if filter.through is some(date) { rows = rows.where("date <= {date}") }
+  db.page<EntryView>(rows, "id", paging.page())
+}
 
 data NewEntry {
   kind: Kind,

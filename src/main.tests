@@ -230,6 +230,26 @@ test "a sale that's sent again under its key is recorded once, whatever fails" {
   })
 }
 
+test "entries are found by kind, product, customer and date" {
+  with_shop(shop => {
+    _ = shop.buy("2027-01-05", 10, "20")
+    _ = shop.buy("2027-01-06", 10, "20", product: 2)
+    _ = shop.sell("2027-01-07", 1, "5")
+    _ = shop.sell("2027-01-08", 1, "5", customer: 2)
+    for (query, ids) in [
+      ("", "1 2 3 4"),
+      ("kind=sale", "3 4"),
+      ("product_id=2", "2"),
+      ("customer_id=2", "4"),
+      ("from=2027-01-06&through=2027-01-07", "2 3"),
+    ] {
+      list = shop.clerk.get("/entries?{query}")
+      expect List.filled_by(list.int_at("items.size"), i => list.json_at("items.{i}.id")).join(" ")
+        == ids
+    }
+  })
+}
+
 // ## Returns
 
 fn Shop.take_back(self, sale_id: Int, date: Str, units: Int) -> Reply {
