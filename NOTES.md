@@ -7,6 +7,7 @@ SPEC.md is a brief. These are the guesses that the owner should look at first.
 - **Do "returns" include returns to a supplier?** We say no, since the rule about purchase cost has no place for them.
 - **Which units come back when only part of a sale is returned?** We take the ones that the sale drew last, as if it had been smaller.
 - **Is a refund ever less than what was paid?** We say no. It's the returned units' share of the sale's revenue, with no restocking fee.
+- **How is a typing mistake put right?** The brief doesn't say. A clerk voids the entry, and that's costed and explained as a late entry is.
 
 ## What must always hold
 1. What I paid for goods equals the cost of what I sold plus the value of what I have, to the cent.

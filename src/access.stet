@@ -136,7 +136,11 @@ pub fn take_turn(edit tx: Tx, take clerk: Clerk) -> Turn {
 }
 
 pub type Entries {}
-Entries is tables.Shared { name = "entry" }
+
+Entries is tables.Shared {
+  name = "entry"
+  fixed = ["kind", "product_id", "date", "units", "amount", "customer_id", "sale_id", "reference"]
+}
 
 pub Entries is row_ids.Table {
   Key = Int

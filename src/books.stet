@@ -11,8 +11,8 @@ import ./postings { Posting }
 import ./rework { Costed, History, Revision }
 import ./stock { Entry, Refusal }
 
-// Brings a product's books up to date with an entry that has just been saved. Returns how many
-// corrections that took.
+// Brings a product's books up to date with an entry that has just been saved or voided. Returns
+// how many corrections that took.
 pub fn settle(edit tx: Tx, turn: Turn, product_id: Int, changed: Entry) -> Int {
   history = load_history(edit tx, product_id, changed)
   plan = postings.plan(history, turn.closed_through) catch refusal { fail refused(refusal) }

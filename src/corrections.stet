@@ -104,7 +104,7 @@ fn margin_of(posting: Posting) -> Money { posting.revenue - posting.cost_of_sale
 
 fn explain(posted: Posted, entry: Mention, cause: Mention) -> Text {
   posting = posted.posting
-  var text = "On {time.date(posted.posted_at)}, {described(cause)} was entered."
+  var text = "On {time.date(posted.posted_at)}, {described(cause)} was {verb(posting.reason)}."
   if entry.id != cause.id {
     (before, after) = (total_cost(posting.before.value), total_cost(posting.after.value))
     text.add(" That changed the cost of {described(entry)} from {before} to {after}.")
@@ -123,6 +123,11 @@ fn explain(posted: Posted, entry: Mention, cause: Mention) -> Text {
   }
 
   text
+}
+
+table verb(reason: Reason) -> Str {
+  :entered or :entered_late or :recosted_by_entry => "entered"
+  :voided or :recosted_by_void                    => "voided"
 }
 
 table noun(kind: Kind) -> Str {

@@ -129,5 +129,14 @@ pub Migrations is db.Schema {
         """,
     ),
     db.step("index_customers_entries", "create index entry_by_customer on entry (customer_id, id)"),
+    db.step(
+      "void_entries",
+      """
+        alter table entry
+          add voided_by bigint references account,
+          add voided_at timestamptz,
+          add is_void boolean not null generated always as (voided_at is not null) stored
+        """,
+    ),
   ]
 }

@@ -20,6 +20,7 @@ pub fn add_routes(edit router: http.Router<Text>) {
   router.change("POST /purchases", record_purchase)
   router.change("POST /sales", record_sale)
   router.change("POST /returns", record_return)
+  router.change("POST /entries/:id/void", void_entry)
   router.read("GET /entries", list_entries)
   router.query("GET /entries/:id", show_entry)
 }
@@ -43,6 +44,8 @@ data EntryView is Json, Row {
   reference: Text?,
   recorded_by: Int,
   recorded_at: Moment,
+  voided_by: Int?,
+  voided_at: Moment?,
 }
 
 data Detail is Row { entry: EntryView, goods: json.AsText<List<Portion>> }
@@ -156,8 +159,9 @@ fn record_return(clerk: Clerk, edit tx: Tx, new: NewReturn) -> Created<EntryRepl
     select sale.product_id, sale.customer_id, sale.date,
       (sale.units - coalesce(sum(back.units), 0))::bigint as units,
       sale.amount - coalesce(sum(back.amount), 0) as paid
-    from {access.entries()} sale left join {access.entries()} back on back.sale_id = sale.id
-    where sale.id = {sale_id} and sale.kind = 'sale'
+    from {access.entries()} sale
+      left join {access.entries()} back on back.sale_id = sale.id and not back.is_void
+    where sale.id = {sale_id} and sale.kind = 'sale' and not sale.is_void
     group by sale.product_id, sale.customer_id, sale.date, sale.units, sale.amount
     """)
   sale = error.check_field("sale_id", found, "names no sale")
@@ -180,4 +184,22 @@ fn record_return(clerk: Clerk, edit tx: Tx, new: NewReturn) -> Created<EntryRepl
     customer_id,
     sale_id,
   })
+}
+
+data Stored is Row { product_id: Int, entry: Entry }
+
+// Takes a mistaken entry out of the books. It stays on record, since postings refer to it.
+fn void_entry(clerk: Clerk, edit tx: Tx, id: Int) -> EntryReply {
+  turn = access.take_turn(edit tx, clerk)
+  stored = error.found(tx.one<Stored>("select * from {access.entries()} where id = {id}"))
+  if stored.entry.is_void {
+    fail error.conflict("that entry is void already", code: "already_void")
+  }
+
+  tx.must_change("""
+    update {turn.entries()} set voided_by = {turn.clerk.account_id}, voided_at = now() where id = {id}
+    """)
+  corrections =
+    books.settle(edit tx, turn, stored.product_id, Entry { ..stored.entry, is_void: true })
+  reply_for(edit tx, id, corrections)
 }

@@ -469,3 +469,43 @@ test "a sale that's entered after its month has closed is a correction" {
     expect shop.margins("2027-02") == "1 5.00 2.00 3.00 3.00 1"
   })
 }
+
+// ## Mistakes
+
+fn Shop.void(self, id: Int) -> Reply { @clerk.post("/entries/{id}/void", "") }
+
+test "a mistyped purchase is entered again and voided, and its closed month stays as it was" {
+  with_shop(shop => {
+    _ = shop.buy("2027-01-05", 10, "200")
+    _ = shop.sell("2027-01-10", 5, "25")
+    _ = shop.close("2027-01")
+    expect shop.void(1).text_at("code") == "out_of_stock"
+
+    id = shop.buy("2027-01-05", 10, "20").int_at("id")
+    expect shop.accountant.post("/entries/1/void", "").status() == 403
+    expect fields(shop.void(1), "cost voided_by corrections") == "0.00 2 2"
+    expect shop.void(1).text_at("code") == "already_void" and shop.void(id + 1).status() == 404
+
+    expect shop.totals() == "20.00 10.00 10.00"
+    expect shop.figures("2027-01") == "0.00 200.00 100.00 100.00 25.00 -75.00"
+    expect shop.figures("2027-02") == "100.00 -180.00 -90.00 10.00 0.00 90.00"
+    expect shop.explanations("entry_id=2")[0].starts_with(
+      "On 2027-03-01, purchase 1 (10 units on 2027-01-05) was voided. That changed the cost of sale 2"
+    )
+  })
+}
+
+test "a sale can be voided once its returns are, and then has no more of them" {
+  with_shop(shop => {
+    _ = shop.buy("2027-01-05", 10, "20")
+    _ = shop.sell("2027-01-10", 5, "25")
+    _ = shop.take_back(2, "2027-01-11", 5)
+    expect shop.void(3).status() == 200
+    expect fields(shop.take_back(2, "2027-01-11", 4), "id amount") == "4 20.00"
+    expect shop.void(2).text_at("code") == "not_with_customer"
+    expect shop.void(4).status() == 200 and shop.void(2).status() == 200
+    expect shop.take_back(2, "2027-01-11", 1).text_at("field") == "sale_id"
+    expect shop.margins("2027-01") == "1 0.00 0.00 0.00 0.00 3"
+    expect shop.totals() == "20.00 0.00 20.00"
+  })
+}

@@ -11,7 +11,9 @@ import ./stock { Entry }
 pub type Reason =
   | entered
   | entered_late  // Its own month had been closed.
+  | voided
   | recosted_by_entry
+  | recosted_by_void
 
 pub Reason is Json, Row
 
@@ -50,6 +52,14 @@ fn booking_month(own_month: YearMonth, closed_through: YearMonth?) -> YearMonth 
   closed.plus_months(1) else panic("a month that has ended has another after it")
 }
 
+table reason_for(is_cause: Bool, is_cause_void: Bool, is_month_closed: Bool) -> Reason {
+  true  | false | false => :entered
+  true  | false | true  => :entered_late
+  true  | true  | _     => :voided
+  false | false | _     => :recosted_by_entry
+  false | true  | _     => :recosted_by_void
+}
+
 // Returns none if the entry only draws on other purchases, at the same cost.
 fn posting_for(revision: Revision, cause: Entry, closed_through: YearMonth?) -> Posting? {
   claim (result is none)
@@ -68,15 +78,15 @@ fn posting_for(revision: Revision, cause: Entry, closed_through: YearMonth?) -> 
 
   own_month = entry.date.year_month()
   month = booking_month(own_month, closed_through)
-  reason: Reason = if not is_cause {
-    :recosted_by_entry
-  } else if month == own_month {
-    :entered
+  reason = reason_for(is_cause, cause.is_void, month != own_month)
+  amount: Money = if not is_cause {
+    0
+  } else if cause.is_void {
+    -entry.amount
   } else {
-    :entered_late
+    entry.amount
   }
 
-  amount: Money = if is_cause { entry.amount } else { 0 }
   posting = Posting {
     month,
     own_month,
@@ -95,12 +105,13 @@ fn posting_for(revision: Revision, cause: Entry, closed_through: YearMonth?) -> 
   }
 }
 
-// A posting names its cause, and only an entry's own posting, in its own month, isn't a correction.
-// Working an entry out again never changes what the customer paid.
+// A posting names its cause, and only a new entry's own posting, in its own month, isn't a
+// correction. Working an entry out again never changes what the customer paid.
 spec fn is_explained(posting: Posting, cause: Entry) -> Bool {
   is_own = posting.entry_id == cause.id
   posting.cause_id == cause.id
-    and (posting.reason != :entered or (is_own and posting.month == posting.own_month))
+    and (posting.reason != :entered
+      or (is_own and not cause.is_void and posting.month == posting.own_month))
     and (is_own or posting.revenue == 0)
 }
 

@@ -3,7 +3,8 @@
 import ./portions { Portion, cents_in }
 import ./stock { Entry, Stock, cents_gained }
 
-// An entry and the goods that it moves, which are none until it has been worked out.
+// An entry and the goods that it moves, which are none until it has been worked out, or if it's
+// void.
 pub data Costed { entry: Entry, goods: List<Portion> = [] }
 
 pub data History {
@@ -61,7 +62,7 @@ pub fn rework(history: History) -> Reworked {
     invariant cents_in(stock.lots) + cents_moved(history.tail[at..])
       == cents_in(history.lots) + revisions.sum(cents_revised)
 
-    after = stock.apply(costed.entry)
+    after: List<Portion> = if costed.entry.is_void { [] } else { stock.apply(costed.entry) }
     if after != costed.goods {
       revisions.push(Revision { entry: costed.entry, before: costed.goods, after })
     }

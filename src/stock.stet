@@ -16,7 +16,8 @@ pub data Entry is Row {
   units: Units,
   amount: Cost,
   customer_id: Int? = none,
-  sale_id: Int? = none,  // the sale that a return is from
+  sale_id: Int? = none,   // the sale that a return is from
+  is_void: Bool = false,  // It was a mistake, and counts for nothing.
 }
 
 fn Entry.returned_sale(self) -> Int { @sale_id else panic("a return names its sale") }
