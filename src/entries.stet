@@ -17,10 +17,14 @@ import ./refunds { Kept }
 import ./stock { Entry, Kind }
 
 pub fn add_routes(edit router: http.Router<Text>) {
-  router.change("POST /purchases", record_purchase)
-  router.change("POST /sales", record_sale)
-  router.change("POST /returns", record_return)
-  router.change("POST /entries/:id/void", void_entry)
+  // One late entry can have years of sales worked out again, while other clerks wait their turn.
+  router.with(http.Options { cpu: 30s, memory: 2 << 30, time_limit: 5m }, group => {
+    group.change("POST /purchases", record_purchase)
+    group.change("POST /sales", record_sale)
+    group.change("POST /returns", record_return)
+    group.change("POST /entries/:id/void", void_entry)
+  })
+
   router.read("GET /entries", list_entries)
   router.query("GET /entries/:id", show_entry)
 }

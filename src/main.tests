@@ -3,9 +3,9 @@ import json
 import keys { FakeKeys }
 import random
 import tasks
+import time { Date }
 import server/db { Schema }
 import server/scenarios { Reply, TestClient, anonymous, as_user, kill, start }
-import time { Date }
 import server/test_db
 import ./model { Event }
 

@@ -1,0 +1,134 @@
+#!/usr/bin/env python3
+"""Has clerks trade one product through two copies of the server, while the accountant closes a
+month. Then enters a delivery that changes every sale, and tries the largest entries allowed.
+
+Set SALES for a longer run."""
+import http.client
+import json
+import os
+import subprocess
+import time
+from concurrent.futures import ThreadPoolExecutor
+from decimal import Decimal
+
+SALES = int(os.environ.get("SALES", 1500))
+PORTS = [int(os.environ["PORT"]), int(os.environ["PORT"]) + 1]
+ADMIN = "an-admin-token-for-this-test"
+
+
+def call(token, method, path, body=None, copy=0):
+    connection = http.client.HTTPConnection("127.0.0.1", PORTS[copy % 2], timeout=300)
+    headers = {"authorization": f"Bearer {token}", "content-type": "application/json"}
+    connection.request(method, path, body and json.dumps(body), headers)
+    response = connection.getresponse()
+    text = response.read()
+    connection.close()
+    assert response.status in (200, 201), (method, path, response.status, text)
+    return json.loads(text, parse_float=Decimal)
+
+
+def timed(label, work):
+    began = time.monotonic()
+    result = work()
+    print(f"{label}: {time.monotonic() - began:.2f} s", flush=True)
+    return result
+
+
+def wait_until_up(copy):
+    for _ in range(600):
+        try:
+            return call(ADMIN, "GET", "/products", copy=copy)
+        except OSError:
+            time.sleep(0.1)
+    raise SystemExit("the server didn't start")
+
+
+def add_account(role):
+    account = call(ADMIN, "POST", "/accounts", {"name": role, "role": role})
+    return call(ADMIN, "POST", f"/accounts/{account['id']}/token")["token"]
+
+
+def run():
+    clerk, accountant = add_account("clerk"), add_account("accountant")
+    for path in ["/products", "/customers"]:
+        for name in ["A", "B"]:
+            call(clerk, "POST", path, {"name": name})
+
+    def buy(date, units, amount, product=1, copy=0):
+        body = {"product_id": product, "date": date, "units": units, "amount": amount}
+        return call(clerk, "POST", "/purchases", body, copy)
+
+    def sell(date, units, amount, product=1, copy=0):
+        body = {"product_id": product, "customer_id": copy % 2 + 1, "date": date}
+        return call(clerk, "POST", "/sales", body | {"units": units, "amount": amount}, copy)
+
+    def january():
+        return [call(accountant, "GET", f"/months/2020-01{rest}") for rest in ["", "/margins"]]
+
+    # Each round buys 30 units at 2.00, and sells them in ten sales at 5.00.
+    rounds = SALES // 10
+
+    def trade(number):
+        date = f"2020-01-{2 + number * 29 // rounds:02}"
+        buy(date, 30, 60, copy=number)
+        for _ in range(10):
+            sell(date, 3, 15, copy=number)
+        if number == rounds // 2:
+            call(accountant, "POST", "/months/2020-01/close")
+            return january()
+
+    with ThreadPoolExecutor(8) as clerks:
+        seen = timed(f"{rounds * 11} entries", lambda: list(clerks.map(trade, range(rounds))))
+    assert january() == seen[rounds // 2]
+
+    units = rounds * 30
+    late = timed("the late delivery", lambda: buy("2020-01-01", units, units))
+    assert late["corrections"] == rounds * 10 + 1
+    totals = {"purchased": units * 3, "cost_of_sales": units, "value_on_hand": units * 2}
+    assert timed("the totals", lambda: call(accountant, "GET", "/stock")) == totals
+    assert timed("January's reports", january) == seen[rounds // 2]
+    february = timed("February", lambda: call(accountant, "GET", "/months/2020-02"))
+    assert february["margin"] + january()[0]["margin"] == units * 4
+    for path in [
+        "/months/2020-02/margins",
+        f"/corrections?cause_id={late['id']}",
+        "/corrections?month=2020-02&customer_id=2",
+        "/entries?product_id=1&from=2020-01-29",
+        "/products/1/lots",
+    ]:
+        assert timed(path, lambda: call(accountant, "GET", path))["items"]
+
+    everything = timed("a sale from every lot", lambda: sell("2020-02-01", units, 1))
+    assert len(everything["goods"]) == rounds and everything["cost"] == units * 2
+    back = {"sale_id": everything["id"], "date": "2020-02-02", "units": units}
+    assert timed("its return", lambda: call(clerk, "POST", "/returns", back))["cost"] == units * 2
+    timed("voiding the delivery", lambda: void_all(clerk, everything["id"], late["id"]))
+    totals = {"purchased": units * 2, "cost_of_sales": units * 2, "value_on_hand": 0}
+    assert call(accountant, "GET", "/stock") == totals
+
+    most = 1_000_000_000
+    buy("2020-02-01", most - 1, most, product=2)
+    buy("2020-02-01", most, most, product=2)
+    assert sell("2020-02-01", most, most, product=2)["cost"] == most + 1
+
+
+def void_all(clerk, sale_id, purchase_id):
+    [returned] = call(clerk, "GET", "/entries?kind=customer_return")["items"]
+    for entry_id in [returned["id"], sale_id, purchase_id]:
+        call(clerk, "POST", f"/entries/{entry_id}/void")
+
+
+servers = [
+    subprocess.Popen(
+        [os.environ["PROGRAM"]], env=os.environ | {"PORT": str(port), "ADMIN_TOKEN": ADMIN}
+    )
+    for port in PORTS
+]
+try:
+    for copy in range(2):
+        wait_until_up(copy)
+    run()
+finally:
+    for server in servers:
+        server.terminate()
+        server.wait()
