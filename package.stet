@@ -8,3 +8,6 @@ limits src/main.stet
   // One file says which rows a statement can reach. Plain SQL can reach any.
   only src/access may use server/tables
   nobody may use db.unchecked
+
+  // Costings, lots and postings are only written as a proved plan says.
+  only src/books may use src/access.Turn.costings, src/access.Turn.lots, src/access.Turn.postings

@@ -511,6 +511,34 @@ test "a sale can be voided once its returns are, and then has no more of them" {
   })
 }
 
+// ## Roles
+
+test "each route is only for its own role" {
+  with_shop(shop => {
+    callers = [("clerk", shop.clerk), ("accountant", shop.accountant), ("admin", admin())]
+    for (allowed, method, paths) in [
+      ("admin", "POST", "/accounts /accounts/9/token"),
+      ("clerk", "POST", "/products /customers /purchases /sales /returns /entries/9/void"),
+      ("accountant", "POST", "/months/2027-01/close"),
+      ("accountant", "GET", "/months /months/2027-01 /months/2027-01/margins /corrections"),
+      ("anyone", "GET", "/products /customers /entries /entries/9"),
+      ("anyone", "GET", "/stock /products/1/stock /products/1/lots"),
+    ] {
+      for path in paths.words() {
+        expect status_of(anonymous(), method, path) == 401
+        for (role, client) in callers {
+          expect (status_of(client, method, path) != 403)
+            == (allowed == role or allowed == "anyone")
+        }
+      }
+    }
+  })
+}
+
+fn status_of(client: TestClient, method: Str, path: Str) -> Int {
+  if method == "GET" { client.get(path).status() } else { client.post(path, "").status() }
+}
+
 // ## The whole service against the model
 
 // What the books of one product should be. Months are counted from 0, which is October 2026.
