@@ -53,17 +53,18 @@ fn load_costed(edit tx: Tx, condition: sql.Fragment<Wanted>) -> List<Costed> {
     select entry.*, goods
     from {access.entries()} left join {access.costings()} on entry_id = id
     where {condition}
-    order by date, kind, id
+    order by date, kind <> 'purchase', id
     """)
   rows.map(row => Costed { entry: row.entry, goods: row.goods?.value else [] })
 }
 
+// A day's purchases come first, so that a delivery can supply any sale of its own date.
 fn load_history(edit tx: Tx, product_id: Int, changed: Entry) -> History {
   lots = tx.all<Portion>("""
     select * from {access.lots()} where product_id = {product_id} order by bought_on, purchase_id
     """)
   in_tail: sql.Fragment<Place> = """
-    (date, kind, id) >= ({changed.date}, {changed.kind}, {changed.id})
+    (date, kind <> 'purchase', id) >= ({changed.date}, {changed.kind != :purchase}, {changed.id})
     """
   tail = load_costed(edit tx, "product_id = {product_id} and {in_tail}")
 

@@ -42,8 +42,7 @@ pub Migrations is db.Schema {
         insert into books (id) values (1)
         """,
     ),
-    // An entry is what a clerk typed, and its costing is what that comes to as things stand. The
-    // kinds sort in the order that they count within a day.
+    // An entry is what a clerk typed, and its costing is what that comes to as things stand.
     db.step(
       "create_entry",
       """
@@ -62,7 +61,7 @@ pub Migrations is db.Schema {
           recorded_at timestamptz not null default now(),
           check ((customer_id is null) = (kind = 'purchase')),
           check ((sale_id is not null) = (kind = 'customer_return')));
-        create index entry_in_costing_order on entry (product_id, date, kind, id);
+        create index entry_in_costing_order on entry (product_id, date, (kind <> 'purchase'), id);
         create index entry_by_sale on entry (sale_id) where sale_id is not null;
         create table costing (
           entry_id bigint primary key references entry,

@@ -288,6 +288,15 @@ test "a return has to be from a sale, after it, and of what the customer still h
   })
 }
 
+test "goods that come back can be sold again the same day" {
+  with_shop(shop => {
+    _ = shop.buy("2027-01-05", 5, "10")
+    sale_id = shop.sell("2027-01-10", 5, "25").int_at("id")
+    _ = shop.take_back(sale_id, "2027-01-12", 2)
+    expect shop.sell("2027-01-12", 2, "10", customer: 2).json_at("cost") == "4.00"
+  })
+}
+
 test "when a sale is worked out again, so is the return from it" {
   with_shop(shop => {
     _ = shop.buy("2027-01-05", 10, "20")

@@ -25,20 +25,12 @@ fn move(edit from: Pile, edit to: Pile, wanted: Int) -> Pile {
   Pile { units, cents }
 }
 
-fn Event.rank(self) -> Int {
-  match @action {
-    :buy(_) => 0
-    :sell => 1
-    :bring_back(_) => 2
-  }
-}
-
 // Returns none if some sale or return is impossible.
 pub fn work_out(events: [Event]) -> Outcome? {
   var outcome = Outcome {}
   var shelves = List<Pile>()           // one for each purchase so far, oldest first
   var taken = Map<(Int, Int), Pile>()  // by sale and shelf
-  for event in events.sorted_by(event => (event.date, event.rank(), event.id)) {
+  for event in events.sorted_by(event => (event.date, event.action is not :buy(_), event.id)) {
     var wanted = event.units, cents = 0
     for i in 0..shelves.size {
       moved = match event.action {

@@ -10,7 +10,8 @@ pub data Costed { entry: Entry, goods: List<Portion> = [] }
 pub data History {
   // What's on hand now.
   lots: List<Portion>,
-  // The changed entry and all that come after it, by date, then kind, then id.
+  // The changed entry and all that come after it, by date, with a day's purchases first, and then
+  // in the order they were entered.
   tail: List<Costed>,
   // The sales from before the tail that it has returns from, and their other returns from before
   // the tail, in the same order.

@@ -12,7 +12,7 @@ type Books { lots: List<Portion> = [], entries: List<Costed> = [] }
 
 fn Books.record(edit self, entry: Entry) {
   var entries = @entries + [Costed { entry }]
-  entries.sort_by(each => (each.entry.date, Int(each.entry.kind), each.entry.id))
+  entries.sort_by(each => (each.entry.date, each.entry.kind != :purchase, each.entry.id))
   at = entries.find_where(each => each.entry.id == entry.id) else panic("it was added")
 
   reworked = rework(History { lots: @lots, tail: entries[at..], earlier: entries[..at] })

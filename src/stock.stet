@@ -4,7 +4,6 @@ import sql { Row }
 import time { Date }
 import ./portions { Cost, Portion, Units, cents_in, is_front_of, is_oldest_first, units_in }
 
-// In the order that they count within a day, so a delivery can supply any sale of its own date.
 pub type Kind = purchase | sale | customer_return
 pub Kind is Json, Row
 
