@@ -16,3 +16,18 @@ SPEC.md is a brief. These are the guesses that the owner should look at first.
 4. A month that I've closed never changes. A correction to it lands in the first open month.
 5. No margin changes without a correction that says by how much, and which entry caused it.
 6. Only clerks record goods, and only the accountant closes months and reads the margin reports.
+
+## Other rules
+- There's one business, with one currency of two decimal places. Units are whole numbers. An entry has at most 1,000,000,000 units, and an amount from 0 to 1,000,000,000.00.
+- Within a day, a product's purchases count first, and then its sales and returns in the order they were entered.
+- Part of a purchase costs its share of what's left of that purchase, with half a cent rounded up. So three units that cost 10.00 sell one by one at 3.33, 3.34 and 3.33.
+- Returned units rejoin the purchases that they came from, and keep those dates. If their sale is worked out again, so is the return. The refund stays as it was.
+- A return can't be dated before its sale, and counts in the month of its own date.
+- An entry can't be dated in the future, meaning a day that hasn't begun in any time zone. Explanations give the day of entry in UTC.
+- A month can be closed once it has ended in UTC. Nothing reopens it.
+- An entry that's dated in a closed month is accepted, and is itself a correction. A correction to an open month stays in that month, and is explained too.
+- A sale that moves to other purchases at the same total cost gets no correction.
+- An entry shows its cost as things stand. A month's reports show what was booked in that month.
+- A void is refused if a later sale or return depends on the entry. So enter the right purchase before voiding the wrong one, and void a sale's returns before the sale.
+- Products and customers have unique names, and can't be renamed or deleted.
+- Roles don't include each other. Everyone who's signed in can see entries and their costs.

@@ -1,3 +1,72 @@
 # Oldest Cost First
 
-An HTTP service, on Postgres, that costs each sale from the oldest purchases. SPEC.md has the brief, and NOTES.md the rules.
+An HTTP service, on Postgres, that costs each sale from the oldest purchases. When a forgotten delivery is entered under its true date, it works the later sales out again, and explains each margin that changed. NOTES.md has the rules, and the choices that SPEC.md left open.
+
+## Running it
+Build it with `stet build`, and give it an empty database on Postgres 14 or later. It makes its own tables, and any number of copies can share them. It listens on HOST and PORT, which are 127.0.0.1 and 8080 by default.
+
+    export ADMIN_TOKEN=$(openssl rand -hex 16)
+    DATABASE_URL=postgres://user:password@host/database tmp/main
+
+To try it on a development database instead, run `kit/bin/with-database tmp/main`. Then, with the same ADMIN_TOKEN:
+
+```sh
+api() { token=$1 path=$2; shift 2; curl -s "127.0.0.1:8080$path" -H "Authorization: Bearer $token" "$@"; echo; }
+api $ADMIN_TOKEN /accounts --json '{"name": "Cy", "role": "clerk"}'
+api $ADMIN_TOKEN /accounts --json '{"name": "Ada", "role": "accountant"}'
+CLERK=$(api $ADMIN_TOKEN /accounts/2/token -X POST | cut -d'"' -f4)
+ACCOUNTANT=$(api $ADMIN_TOKEN /accounts/3/token -X POST | cut -d'"' -f4)
+
+api $CLERK /products --json '{"name": "Rice"}'
+api $CLERK /customers --json '{"name": "Corner Deli"}'
+api $CLERK /purchases --json '{"product_id": 1, "date": "2026-11-05", "units": 20, "amount": 40.00}'
+api $CLERK /sales --json '{"product_id": 1, "customer_id": 1, "date": "2026-11-10", "units": 5, "amount": 25.00}'
+api $ACCOUNTANT /months/2026-11/close -X POST
+
+# A delivery from before that sale turns up.
+api $CLERK /purchases --json '{"product_id": 1, "date": "2026-11-02", "units": 6, "amount": 18.00, "reference": "DN 7"}'
+api $ACCOUNTANT /months/2026-11/margins   # still 15.00
+api $ACCOUNTANT /months/2026-12/margins   # -5.00
+api $ACCOUNTANT '/corrections?customer_id=1'
+```
+
+The correction has its figures, the purchases that the sale drew on before and after, and this:
+
+> On 2027-01-06, purchase 3 (6 units on 2026-11-02, DN 7) was entered. That changed the cost of sale 2 (5 units on 2026-11-10) from 10.00 to 15.00. The margin fell by 5.00. 2026-11 was closed, so this is booked in 2026-12.
+
+## Routes
+| Who | Route | Takes or gives |
+|-|-|-|
+| Admin | `POST /accounts` | `name`, and `role`: clerk, accountant or admin |
+| | `POST /accounts/:id/token` | A new token, which ends the last one |
+| Clerk | `POST /products`, `POST /customers` | `name` |
+| | `POST /purchases` | `product_id`, `date`, `units`, `amount` |
+| | `POST /sales` | The same, and `customer_id` |
+| | `POST /returns` | `sale_id`, `date`, `units` |
+| | `POST /entries/:id/void` | Takes a mistaken purchase, sale or return out of the books |
+| Accountant | `POST /months/:month/close` | Closes a month, such as 2026-11, and any before it |
+| | `GET /months` | The last month that's closed |
+| | `GET /months/:month` | Opening value, purchases, cost of sales, closing value, revenue and margin |
+| | `GET /months/:month/margins` | Margins by customer, and how much of each corrects a closed month |
+| | `GET /corrections` | Filters: `month` (where it's booked), `own_month` (which it corrects), `customer_id`, `entry_id`, `cause_id` |
+| Any of them | `GET /products`, `GET /customers` | Ids and names |
+| | `GET /entries` | Filters: `kind` (purchase, sale or customer_return), `product_id`, `customer_id`, `from`, `through` |
+| | `GET /entries/:id` | Its cost as things stand, and the purchases that its units are from |
+| | `GET /stock`, `GET /products/:id/stock` | Purchase cost, cost of sales and value on hand |
+| | `GET /products/:id/lots` | What's left of each purchase, in the order it will be sold |
+
+An `amount` is for all of an entry's units together. Any entry can have a `reference`, such as a delivery note's number. A list takes `limit` and `after`, which is the last page's `next`. Send an `idempotency-key` header with a write, and a retry won't record it twice. A refusal has an `error`, and usually a `code` or a `field`.
+
+## What's proved, and what isn't
+**Proved,** of the code that works out the books, whenever it returns:
+- The postings for a change move purchase cost, less the cost of sales, by exactly as much as the value on hand moves.
+- Stock is kept oldest first, and a sale takes its units from the front. Part of a purchase costs its share, to the nearest cent. Drawing a sale fails exactly when that stock is too little.
+- A return takes its units and their cost from what its sale left with the customer, and puts just that cost back in stock. That fails exactly when the customer has too few. Its refund is never more than what remains paid, and the last units get all of that.
+- Each posting is in its entry's own month if that's open, and otherwise in the first open month. It names the entry that caused it, and is marked as a correction unless it's a new entry's own, in its own month.
+
+**Checked by the database at each commit:** each product's purchase cost equals its cost of sales plus its value on hand. No posting is added to a closed month, or ever changed or deleted, and no month is reopened.
+
+**Only tested:** that the right entries are loaded, in the right order, and the results saved; that working them out from the middle gives what starting from scratch would; that each changed margin gets its correction; and the reports, wording, roles, locking and retries. The tests compare months of random entries with a plain model, race clerks with each other and with the accountant, and inject crashes and network faults.
+
+## Size
+Changes to the books take turns, at 100 to 170 a second on a four-core machine. An entry only has the later entries of its own product worked out again. A delivery that changed 100,000 sales took 8 seconds and about 120 MB, and other clerks wait for that time.
