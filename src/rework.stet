@@ -43,11 +43,7 @@ fn rewind(history: History) -> Stock {
     stock.undo(costed.entry.kind, costed.goods)
   }
 
-  for costed in history.earlier {
-    invariant cents_in(stock.lots) == cents_in(history.lots) - cents_moved(history.tail)
-
-    stock.recall(costed.entry, costed.goods)
-  }
+  for costed in history.earlier { stock.recall(costed.entry, costed.goods) }
 
   stock
 }

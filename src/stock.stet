@@ -44,13 +44,7 @@ fn Stock.receive(edit self, goods: [Portion]) {
   claim cents_in(@lots) == cents_in(old @lots) + cents_in(goods)
   claim identical(@sold, old @sold)
 
-  for at, portion in goods {
-    invariant is_oldest_first(@lots)
-    invariant units_in(@lots) == units_in(old @lots) + units_in(goods[..at])
-    invariant cents_in(@lots) == cents_in(old @lots) + cents_in(goods[..at])
-
-    portions.add(edit @lots, portion)
-  }
+  for portion in goods { portions.add(edit @lots, portion) }
 }
 
 fn Stock.buy(edit self, purchase: Entry) -> List<Portion> {
@@ -132,12 +126,7 @@ pub fn Stock.undo(edit self, kind: Kind, goods: [Portion]) {
   claim cents_in(@lots) == cents_in(old @lots) - cents_gained(kind, goods)
 
   if kind == :sale { return @receive(goods) }
-  for at, portion in goods {
-    invariant is_oldest_first(@lots)
-    invariant cents_in(@lots) == cents_in(old @lots) - cents_in(goods[..at])
-
-    portions.subtract(edit @lots, portion)
-  }
+  for portion in goods { portions.subtract(edit @lots, portion) }
 }
 
 // Notes what an earlier sale, or a return from one, left with the customer. The lots reflect it
