@@ -36,13 +36,18 @@ pub spec fn is_oldest_first(list: [Portion]) -> Bool {
   }
 }
 
+// True if `part` is `units` out of `all_units` of `cents`, with half a cent rounded up.
+pub spec fn is_share(part: Int, cents: Int, units: Int, all_units: Int) -> Bool {
+  -all_units < 2 * (part * all_units - cents * units) <= all_units
+}
+
 // Returns the part of `amount` that belongs to `units` of its `all_units`, to the nearest cent.
 // Callers share out what's left each time, so the last units get all that remains.
 pub fn share(amount: Cost, units: Units, all_units: Units) -> Cost {
   require units <= all_units
   claim result <= amount
   claim if units == all_units { result == amount }
-  claim 2 * (result.units * all_units - amount.units * units).abs() <= all_units
+  claim is_share(result.units, amount.units, units, all_units)
 
   Money.units(amount.units.mul_div(units, all_units, :half_up) else panic("a share fits"))
 }
@@ -52,7 +57,7 @@ spec fn is_part_of(part: Portion, whole: Portion) -> Bool {
   part.purchase_id == whole.purchase_id
     and part.bought_on == whole.bought_on
     and part.units <= whole.units
-    and 2 * (part.cost.units * whole.units - whole.cost.units * part.units).abs() <= whole.units
+    and is_share(part.cost.units, whole.cost.units, part.units, whole.units)
 }
 
 // True if `taken` is the front of `list`: whole portions, and then all or part of the next one.
