@@ -15,6 +15,27 @@ pub Portion is Json { is_saved = true }
 pub spec fn units_in(portions: [Portion]) -> Int { portions.sum(portion => portion.units) }
 pub spec fn cents_in(portions: [Portion]) -> Int { portions.sum(portion => portion.cost.units) }
 
+// A purchase's date and id. The lesser of two is the older.
+pub type Purchase = (Date, Int)
+
+pub spec fn Portion.purchase(self) -> Purchase { (@bought_on, @purchase_id) }
+
+// The ways to count goods. A claim about every measure says that no unit or cent is made, lost or
+// moved to another purchase.
+pub spec type Measure = all_units | units_from(Purchase) | cents_from(Purchase)
+
+pub spec fn Portion.amount(self, measure: Measure) -> Int {
+  match measure {
+    :all_units => @units
+    :units_from(purchase) => if @purchase() == purchase { @units } else { 0 }
+    :cents_from(purchase) => if @purchase() == purchase { @cost.units } else { 0 }
+  }
+}
+
+pub spec fn amount_in(portions: [Portion], measure: Measure) -> Int {
+  portions.sum(portion => portion.amount(measure))
+}
+
 pub fn total_units(portions: [Portion]) -> Int { portions.sum(portion => portion.units) }
 
 pub fn total_cost(portions: [Portion]) -> Money {
@@ -26,6 +47,10 @@ pub fn total_cost(portions: [Portion]) -> Money {
 // Purchases of the same day go by the order in which they were entered.
 fn is_older(a: Portion, b: Portion) -> Bool {
   a.bought_on < b.bought_on or (a.bought_on == b.bought_on and a.purchase_id < b.purchase_id)
+}
+
+fn is_same_purchase(a: Portion, b: Portion) -> Bool {
+  a.purchase_id == b.purchase_id and a.bought_on == b.bought_on
 }
 
 pub spec fn is_oldest_first(list: [Portion]) -> Bool {
@@ -77,6 +102,12 @@ pub fn take_front(edit list: List<Portion>, units: Units) -> List<Portion>? {
       and cents_in(list) == cents_in(old list) - cents_in(taken)
   }
 
+  claim every measure: Measure {
+    if result is some(taken) {
+      amount_in(list, measure) == amount_in(old list, measure) - amount_in(taken, measure)
+    }
+  }
+
   var whole = 0, wanted = units
   while whole < list.size and list[whole].units < wanted {
     invariant whole <= list.size and wanted == units - units_in(list[..whole])
@@ -107,6 +138,9 @@ pub fn add(edit list: List<Portion>, portion: Portion) {
   claim if is_oldest_first(old list) { is_oldest_first(list) }
   claim units_in(list) == units_in(old list) + portion.units
   claim cents_in(list) == cents_in(old list) + portion.cost.units
+  claim every measure: Measure {
+    amount_in(list, measure) == amount_in(old list, measure) + portion.amount(measure)
+  }
 
   at = list.partition_point(each => is_older(each, portion))
   if at < list.size and not is_older(portion, list[at]) {
@@ -122,8 +156,11 @@ pub fn subtract(edit list: List<Portion>, portion: Portion) {
   claim if is_oldest_first(old list) { is_oldest_first(list) }
   claim units_in(list) == units_in(old list) - portion.units
   claim cents_in(list) == cents_in(old list) - portion.cost.units
+  claim every measure: Measure {
+    amount_in(list, measure) == amount_in(old list, measure) - portion.amount(measure)
+  }
 
-  at = list.find_where(each => each.purchase_id == portion.purchase_id)
+  at = list.find_where(each => is_same_purchase(each, portion))
     else panic("only what was added is subtracted")
   if list[at] == portion {
     _ = list.remove(at)
