@@ -61,6 +61,12 @@ pub spec fn is_oldest_first(list: [Portion]) -> Bool {
   }
 }
 
+pub spec fn is_newest_first(list: [Portion]) -> Bool {
+  every i in 0..list.size {
+    every j in i + 1..list.size { list[j].purchase() < list[i].purchase() }
+  }
+}
+
 // True if `part` is `units` out of `all_units` of `cents`, with half a cent rounded up.
 pub spec fn is_share(part: Int, cents: Int, units: Int, all_units: Int) -> Bool {
   -all_units < 2 * (part * all_units - cents * units) <= all_units
@@ -95,6 +101,7 @@ pub spec fn is_front_of(taken: [Portion], list: [Portion]) -> Bool {
 pub fn take_front(edit list: List<Portion>, units: Units) -> List<Portion>? {
   claim (result is none) == (units_in(old list) < units)
   claim if is_oldest_first(old list) { is_oldest_first(list) }
+  claim if is_newest_first(old list) { is_newest_first(list) }
   claim if result is none { list == old list }
   claim if result is some(taken) { is_front_of(taken, old list) and units_in(taken) == units }
   claim if result is some(taken) {
@@ -154,6 +161,7 @@ pub fn add(edit list: List<Portion>, portion: Portion) {
 // Undoes `add`. Panics unless `list` has those units, and that cost.
 pub fn subtract(edit list: List<Portion>, portion: Portion) {
   claim if is_oldest_first(old list) { is_oldest_first(list) }
+  claim if is_newest_first(old list) { is_newest_first(list) }
   claim units_in(list) == units_in(old list) - portion.units
   claim cents_in(list) == cents_in(old list) - portion.cost.units
   claim every measure: Measure {
