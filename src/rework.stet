@@ -1,6 +1,7 @@
 // Works a product's entries out again from the place where one has changed. The entries before that
 // place can't be affected, so the work doesn't grow with the product's history.
-import ./portions { Portion, cents_in }
+import ./portions { Measure, Portion, amount_in, cents_in }
+import ./rules { has_right_goods, left_on_hand, left_with_customer }
 import ./stock { Entry, Stock, cents_gained }
 
 // An entry and the goods that it moves, which are none until it has been worked out, or if it's
@@ -26,7 +27,57 @@ pub spec fn cents_revised(revision: Revision) -> Int {
   cents_gained(kind, revision.after) - cents_gained(kind, revision.before)
 }
 
-pub data Reworked { lots: List<Portion>, revisions: List<Revision> }
+// `tail` is the history's, with the goods that each entry moves now.
+pub data Reworked { lots: List<Portion>, revisions: List<Revision>, tail: ProofOnly<List<Costed>> }
+
+// What's on hand if the tail is undone, and `done` takes its place.
+pub spec fn History.on_hand_after(self, done: [Costed], measure: Measure) -> Int {
+  amount_in(@lots, measure) - left_on_hand(@tail, measure) + left_on_hand(done, measure)
+}
+
+// What the customer of a sale has then.
+pub spec fn History.kept_after(self, done: [Costed], sale_id: Int, measure: Measure) -> Int {
+  left_with_customer(@earlier, sale_id, measure) + left_with_customer(done, sale_id, measure)
+}
+
+spec fn History.allows(self, done: [Costed], next: Costed) -> Bool {
+  has_right_goods(
+    next,
+    measure => @on_hand_after(done, measure),
+    (id, measure) => @kept_after(done, id, measure),
+  )
+}
+
+// True if `done` has the tail's first entries, each with the goods that the rules give it.
+pub spec fn History.is_redone_by(self, done: [Costed]) -> Bool {
+  done.size <= @tail.size and every at in 0..done.size {
+    done[at].entry == @tail[at].entry and @allows(done[..at], done[at])
+  }
+}
+
+spec fn History.leaves(self, done: [Costed], stock: Stock) -> Bool {
+  (every measure: Measure {
+    amount_in(stock.lots, measure) == @on_hand_after(done, measure)
+  })
+    and every id: Int {
+      every measure: Measure {
+        amount_in(stock.kept_from(id), measure) == @kept_after(done, id, measure)
+      }
+    }
+}
+
+// A revision for each entry of `done` that moves other goods than it did in `tail`, in order.
+pub spec fn revisions_to(tail: [Costed], done: [Costed]) -> [Revision] {
+  last = done.last() else return []
+  at = done.size - 1
+  before = tail.get(at)?.goods else []
+  revisions_to(tail, done[..at])
+    + if last.goods == before {
+      []
+    } else {
+      [Revision { entry: last.entry, before, after: last.goods }]
+    }
+}
 
 spec fn cents_moved(entries: [Costed]) -> Int {
   entries.sum(costed => cents_gained(costed.entry.kind, costed.goods))
@@ -35,15 +86,33 @@ spec fn cents_moved(entries: [Costed]) -> Int {
 // Returns the stock as it was just before the tail.
 fn rewind(history: History) -> Stock {
   claim cents_in(result.lots) == cents_in(history.lots) - cents_moved(history.tail)
+  claim history.leaves([], result)
 
   var stock = Stock(history.lots)
   for at, costed in reverse history.tail {
     invariant cents_in(stock.lots) == cents_in(history.lots) - cents_moved(history.tail[at..])
+    invariant every measure: Measure {
+      amount_in(stock.lots, measure)
+        == amount_in(history.lots, measure) - left_on_hand(history.tail[at..], measure)
+    }
+
+    invariant stock.sold.is_empty()
 
     stock.undo(costed.entry.kind, costed.goods)
   }
 
-  for costed in history.earlier { stock.recall(costed.entry, costed.goods) }
+  spec lots = stock.lots
+  for at, costed in history.earlier {
+    invariant stock.lots == lots
+    invariant every id: Int {
+      every measure: Measure {
+        amount_in(stock.kept_from(id), measure)
+          == left_with_customer(history.earlier[..at], id, measure)
+      }
+    }
+
+    stock.recall(costed.entry, costed.goods)
+  }
 
   stock
 }
@@ -54,16 +123,39 @@ pub fn rework(history: History) -> Reworked {
     cents_in(result.lots) == cents_in(history.lots) + result.revisions.sum(cents_revised)
   }
 
+  // Every entry of the tail gets the goods that the rules give it, and the lots are what that
+  // leaves.
+  claim if succeeds {
+    result.tail.size == history.tail.size and history.is_redone_by(result.tail)
+  }
+
+  claim every measure: Measure {
+    if succeeds {
+      amount_in(result.lots, measure) == history.on_hand_after(result.tail, measure)
+    }
+  }
+
+  claim if succeeds { result.revisions == revisions_to(history.tail, result.tail) }
+
   var stock = rewind(history), revisions = List<Revision>()
+  var done: ProofOnly<List<Costed>> = proof_only([])
   for at, costed in history.tail {
     invariant cents_in(stock.lots) + cents_moved(history.tail[at..])
       == cents_in(history.lots) + revisions.sum(cents_revised)
+    invariant done.size == at and history.is_redone_by(done)
+    invariant history.leaves(done, stock)
+    invariant revisions == revisions_to(history.tail, done)
 
+    spec was = stock
     after: List<Portion> = if costed.entry.is_void { [] } else { stock.apply(costed.entry) }
+    proof rules.fronts_are_right(after, was.lots)
+    proof rules.fronts_are_right(after, was.kept_from(costed.entry.sale_id else 0))
+    prove history.allows(done, Costed { entry: costed.entry, goods: after })
+    done = proof_only(done + [Costed { entry: costed.entry, goods: after }])
     if after != costed.goods {
       revisions.push(Revision { entry: costed.entry, before: costed.goods, after })
     }
   }
 
-  Reworked { lots: stock.lots, revisions }
+  Reworked { lots: stock.lots, revisions, tail: done }
 }
