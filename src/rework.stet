@@ -2,7 +2,7 @@
 // place can't be affected, so the work doesn't grow with the product's history.
 import ./portions { Measure, Portion, amount_in, cents_in }
 import ./rules { has_right_goods, left_on_hand, left_with_customer }
-import ./stock { Entry, Stock, cents_gained }
+import ./stock { Entry, Stock, cents_gained, is_refusal_of }
 
 // An entry and the goods that it moves, which are none until it has been worked out, or if it's
 // void.
@@ -53,6 +53,15 @@ pub spec fn History.is_redone_by(self, done: [Costed]) -> Bool {
   done.size <= @tail.size and every at in 0..done.size {
     done[at].entry == @tail[at].entry and @allows(done[..at], done[at])
   }
+}
+
+pub spec fn History.runs_short_at(self, at: Int) -> Bool {
+  0 <= at < @tail.size
+    and rules.runs_short(
+      @tail[..at + 1],
+      @on_hand_after([], :all_units),
+      id => @kept_after([], id, :all_units),
+    )
 }
 
 spec fn History.leaves(self, done: [Costed], stock: Stock) -> Bool {
@@ -137,6 +146,14 @@ pub fn rework(history: History) -> Reworked {
 
   claim if succeeds { result.revisions == revisions_to(history.tail, result.tail) }
 
+  // It refuses just when some entry would run short, and names such an entry.
+  claim fails == any at in 0..history.tail.size { history.runs_short_at(at) }
+  claim if fails refusal {
+    any at in 0..history.tail.size {
+      history.runs_short_at(at) and is_refusal_of(refusal, history.tail[at].entry)
+    }
+  }
+
   var stock = rewind(history), revisions = List<Revision>()
   var done: ProofOnly<List<Costed>> = proof_only([])
   for at, costed in history.tail {
@@ -145,11 +162,24 @@ pub fn rework(history: History) -> Reworked {
     invariant done.size == at and history.is_redone_by(done)
     invariant history.leaves(done, stock)
     invariant revisions == revisions_to(history.tail, done)
+    invariant every earlier in 0..at { not history.runs_short_at(earlier) }
+    invariant left_on_hand(done, :all_units)
+      == history.tail[..at].sum(each => rules.units_gained(each.entry))
+    invariant every id: Int {
+      left_with_customer(done, id, :all_units)
+        == history.tail[..at].sum(each => rules.units_handed_over(each.entry, id))
+    }
 
     spec was = stock
+    spec kept = stock.kept_from(costed.entry.sale_id else 0)
+    proof rules.all_units_are_counted(was.lots)
+    proof rules.all_units_are_counted(kept)
+    prove history.runs_short_at(at)
+      == (not costed.entry.is_void and stock.is_short_for(costed.entry))
     after: List<Portion> = if costed.entry.is_void { [] } else { stock.apply(costed.entry) }
     proof rules.fronts_are_right(after, was.lots)
-    proof rules.fronts_are_right(after, was.kept_from(costed.entry.sale_id else 0))
+    proof rules.fronts_are_right(after, kept)
+    proof rules.all_units_are_counted(after)
     prove history.allows(done, Costed { entry: costed.entry, goods: after })
     done = proof_only(done + [Costed { entry: costed.entry, goods: after }])
     if after != costed.goods {

@@ -4,7 +4,7 @@ import ./portions {
   Measure, Portion, Purchase, amount_in, is_newest_first, is_oldest_first, is_share, units_in,
 }
 import ./rework { Costed }
-import ./stock { gained, handed_over, is_all_bought }
+import ./stock { Entry, gained, handed_over, is_all_bought }
 
 // What these entries leave on hand.
 pub spec fn left_on_hand(entries: [Costed], measure: Measure) -> Int {
@@ -62,6 +62,38 @@ pub spec fn has_right_goods(
     :customer_return =>
       entry.sale_id is some(id) and is_returned_newest_first(goods, measure => kept(id, measure))
   }
+}
+
+// The units that an entry should add to what's on hand, and to what a sale's customer has.
+pub spec fn units_gained(entry: Entry) -> Int {
+  if entry.is_void { 0 } else if entry.kind == :sale { -entry.units } else { entry.units }
+}
+
+pub spec fn units_handed_over(entry: Entry, sale_id: Int) -> Int {
+  is_of_sale = match entry.kind {
+    :purchase => false
+    :sale => entry.id == sale_id
+    :customer_return => entry.sale_id == sale_id
+  }
+
+  if is_of_sale { -units_gained(entry) } else { 0 }
+}
+
+// True if the last of `entries` sells more units than are on hand, or returns more than the
+// customer has. `on_hand` and `kept` are the units before the first of them. Costs play no part.
+pub spec fn runs_short(entries: [Costed], on_hand: Int, kept: fn(Int) -> Int) -> Bool {
+  last = entries.last() else return false
+  entry = last.entry
+  not entry.is_void and match entry.kind {
+    :purchase => false
+    :sale => on_hand + entries.sum(each => units_gained(each.entry)) < 0
+    :customer_return => entry.sale_id is some(id)
+      and kept(id) + entries.sum(each => units_handed_over(each.entry, id)) < 0
+  }
+}
+
+pub proof fn all_units_are_counted(list: [Portion]) {
+  claim amount_in(list, :all_units) == units_in(list)
 }
 
 // Taking from the front of an ordered list, as the code does, keeps these rules.
