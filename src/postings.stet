@@ -4,8 +4,8 @@ import json { Json }
 import sql { Row }
 import time { YearMonth }
 import ./portions { Money, Portion, cents_in, total_cost }
-import ./rework { History, Revision, cents_revised }
-import ./stock { Entry }
+import ./rework { Costed, History, Revision, cents_revised, revisions_to }
+import ./stock { Entry, is_refusal_of }
 
 // Any reason but the first makes a posting a correction.
 pub type Reason =
@@ -64,6 +64,7 @@ table reason_for(is_cause: Bool, is_cause_void: Bool, is_month_closed: Bool) -> 
 fn posting_for(revision: Revision, cause: Entry, closed_through: YearMonth?) -> Posting? {
   claim (result is none)
     == (revision.entry.id != cause.id and cents_in(revision.after) == cents_in(revision.before))
+  claim if result is some(posting) { records(posting, revision, cause, closed_through) }
   claim if result is some(posting) {
     posting.purchased.units - posting.cost_of_sales.units == cents_revised(revision)
       and posting.own_month == revision.entry.date.year_month()
@@ -115,8 +116,88 @@ spec fn is_explained(posting: Posting, cause: Entry) -> Bool {
     and (is_own or posting.revenue == 0)
 }
 
+// What an entry's goods add to purchase cost, and to the cost of sales.
+spec fn cents_purchased(entry: Entry, goods: [Portion]) -> Int {
+  if entry.kind == :purchase { cents_in(goods) } else { 0 }
+}
+
+spec fn cents_sold(entry: Entry, goods: [Portion]) -> Int {
+  match entry.kind {
+    :purchase => 0
+    :sale => cents_in(goods)
+    :customer_return => -cents_in(goods)
+  }
+}
+
+// What an entry adds to revenue, until it's voided.
+spec fn cents_earned(entry: Entry) -> Int {
+  match entry.kind {
+    :purchase => 0
+    :sale => entry.amount.units
+    :customer_return => -entry.amount.units
+  }
+}
+
+// True if `posting` has all of this revision's figures, each in its own column, and says why.
+spec fn records(
+  posting: Posting,
+  revision: Revision,
+  cause: Entry,
+  closed_through: YearMonth?,
+) -> Bool {
+  Revision { entry, before, after } = revision
+  is_own = entry.id == cause.id
+  revenue = if not is_own {
+    0
+  } else if cause.is_void {
+    -cents_earned(entry)
+  } else {
+    cents_earned(entry)
+  }
+
+  is_reason_true = match posting.reason {
+    :entered => is_own and not cause.is_void and is_open(posting.own_month, closed_through)
+    :entered_late => is_own and not cause.is_void and not is_open(posting.own_month, closed_through)
+    :voided => is_own and cause.is_void
+    :recosted_by_entry => not is_own and not cause.is_void
+    :recosted_by_void => not is_own and cause.is_void
+  }
+
+  (posting.entry_id, posting.cause_id, posting.customer_id)
+      == (entry.id, cause.id, entry.customer_id)
+    and posting.purchased.units == cents_purchased(entry, after) - cents_purchased(entry, before)
+    and posting.cost_of_sales.units == cents_sold(entry, after) - cents_sold(entry, before)
+    and posting.revenue.units == revenue
+    and posting.before.value == before
+    and posting.after.value == after
+    and posting.own_month == entry.date.year_month()
+    and is_booked_in(posting.month, posting.own_month, closed_through)
+    and is_reason_true
+}
+
+spec fn needs_posting(revision: Revision, cause: Entry) -> Bool {
+  revision.entry.id == cause.id or cents_in(revision.after) != cents_in(revision.before)
+}
+
+// True if there's one posting for each revision that needs one, in order, and no other.
+spec fn are_recorded(
+  postings: [Posting],
+  revisions: [Revision],
+  cause: Entry,
+  closed_through: YearMonth?,
+) -> Bool {
+  due = revisions.filter(revision => needs_posting(revision, cause))
+  postings.size == due.size
+    and every at in 0..due.size { records(postings[at], due[at], cause, closed_through) }
+}
+
 // All that has to be saved after one change to a product's entries.
-pub data Plan { lots: List<Portion>, revisions: List<Revision>, postings: List<Posting> }
+pub data Plan {
+  lots: List<Portion>,
+  revisions: List<Revision>,
+  postings: List<Posting>,
+  tail: ProofOnly<List<Costed>>,  // the history's, with the goods that each entry moves now
+}
 
 spec fn cents_kept(posting: Posting) -> Int {
   posting.purchased.units - posting.cost_of_sales.units
@@ -142,14 +223,27 @@ pub fn plan(history: History, closed_through: YearMonth?) -> Plan {
     }
   }
 
+  // The entries get the goods that the rules give them, unless one would run short.
+  claim if succeeds {
+    history.is_reworked_to(result.tail, result.lots, result.revisions)
+  }
+
+  claim fails == any at in 0..history.tail.size { history.runs_short_at(at) }
+  claim if fails refusal { history.is_refused_by(refusal) }
+
+  claim if succeeds {
+    are_recorded(result.postings, result.revisions, history.tail[0].entry, closed_through)
+  }
+
   cause = history.tail[0].entry
   reworked = rework.rework(history)
   var postings = List<Posting>()
   for at, revision in reworked.revisions {
     invariant postings.sum(cents_kept) == reworked.revisions[..at].sum(cents_revised)
+    invariant are_recorded(postings, reworked.revisions[..at], cause, closed_through)
 
     if posting_for(revision, cause, closed_through) is some(posting) { postings.push(posting) }
   }
 
-  Plan { lots: reworked.lots, revisions: reworked.revisions, postings }
+  Plan { lots: reworked.lots, revisions: reworked.revisions, postings, tail: reworked.tail }
 }

@@ -2,7 +2,7 @@
 // place can't be affected, so the work doesn't grow with the product's history.
 import ./portions { Measure, Portion, amount_in, cents_in }
 import ./rules { has_right_goods, left_on_hand, left_with_customer }
-import ./stock { Entry, Stock, cents_gained, is_refusal_of }
+import ./stock { Entry, Refusal, Stock, cents_gained, is_refusal_of }
 
 // An entry and the goods that it moves, which are none until it has been worked out, or if it's
 // void.
@@ -49,9 +49,30 @@ spec fn History.allows(self, done: [Costed], next: Costed) -> Bool {
 }
 
 // True if `done` has the tail's first entries, each with the goods that the rules give it.
-pub spec fn History.is_redone_by(self, done: [Costed]) -> Bool {
+spec fn History.is_redone_by(self, done: [Costed]) -> Bool {
   done.size <= @tail.size and every at in 0..done.size {
     done[at].entry == @tail[at].entry and @allows(done[..at], done[at])
+  }
+}
+
+// True if `done` has all of the tail with the right goods, `lots` is what that leaves of each
+// purchase, and `revisions` is what changed.
+pub spec fn History.is_reworked_to(
+  self,
+  done: [Costed],
+  lots: [Portion],
+  revisions: [Revision],
+) -> Bool {
+  done.size == @tail.size
+    and @is_redone_by(done)
+    and (every measure: Measure { amount_in(lots, measure) == @on_hand_after(done, measure) })
+    and revisions == revisions_to(@tail, done)
+}
+
+// True if `refusal` names an entry that runs short.
+pub spec fn History.is_refused_by(self, refusal: Refusal) -> Bool {
+  any at in 0..@tail.size {
+    @runs_short_at(at) and is_refusal_of(refusal, @tail[at].entry)
   }
 }
 
@@ -132,27 +153,12 @@ pub fn rework(history: History) -> Reworked {
     cents_in(result.lots) == cents_in(history.lots) + result.revisions.sum(cents_revised)
   }
 
-  // Every entry of the tail gets the goods that the rules give it, and the lots are what that
-  // leaves.
   claim if succeeds {
-    result.tail.size == history.tail.size and history.is_redone_by(result.tail)
+    history.is_reworked_to(result.tail, result.lots, result.revisions)
   }
 
-  claim every measure: Measure {
-    if succeeds {
-      amount_in(result.lots, measure) == history.on_hand_after(result.tail, measure)
-    }
-  }
-
-  claim if succeeds { result.revisions == revisions_to(history.tail, result.tail) }
-
-  // It refuses just when some entry would run short, and names such an entry.
   claim fails == any at in 0..history.tail.size { history.runs_short_at(at) }
-  claim if fails refusal {
-    any at in 0..history.tail.size {
-      history.runs_short_at(at) and is_refusal_of(refusal, history.tail[at].entry)
-    }
-  }
+  claim if fails refusal { history.is_refused_by(refusal) }
 
   var stock = rewind(history), revisions = List<Revision>()
   var done: ProofOnly<List<Costed>> = proof_only([])
