@@ -40,7 +40,7 @@ pub spec fn History.kept_after(self, done: [Costed], sale_id: Int, measure: Meas
   left_with_customer(@earlier, sale_id, measure) + left_with_customer(done, sale_id, measure)
 }
 
-spec fn History.allows(self, done: [Costed], next: Costed) -> Bool {
+pub spec fn History.allows(self, done: [Costed], next: Costed) -> Bool {
   has_right_goods(
     next,
     measure => @on_hand_after(done, measure),

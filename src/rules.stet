@@ -135,3 +135,27 @@ proof fn front_has_all_of(goods: [Portion], list: [Portion], other: Purchase) {
   require every at in goods.size - 1..list.size { list[at].purchase() != other }
   claim amount_in(goods, :units_from(other)) == amount_in(list, :units_from(other))
 }
+
+// True if these could be the units and the cents of some real goods, or of none.
+pub spec fn is_real(units: Int, cents: Int) -> Bool {
+  units >= 0 and cents >= 0 and (units > 0 or cents == 0)
+}
+
+pub proof fn taking_is_real(goods: [Portion], purchase: Purchase, there: fn(Measure) -> Int) {
+  spec units = amount_in(goods, :units_from(purchase))
+  spec cents = amount_in(goods, :cents_from(purchase))
+  spec all_units = there(:units_from(purchase))
+  spec all_cents = there(:cents_from(purchase))
+  claim is_real(units, cents)
+  claim if is_real(all_units, all_cents)
+      and is_taken_from(goods, there)
+      and (is_oldest_first(goods) or is_newest_first(goods)) {
+    is_real(all_units - units, all_cents - cents)
+  }
+
+  if is_oldest_first(goods) or is_newest_first(goods) {
+    if goods.find_where(part => part.purchase() == purchase) is some(at) {
+      has_one_portion_each(goods, at)
+    }
+  }
+}
