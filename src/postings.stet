@@ -117,11 +117,11 @@ spec fn is_explained(posting: Posting, cause: Entry) -> Bool {
 }
 
 // What an entry's goods add to purchase cost, and to the cost of sales.
-spec fn cents_purchased(entry: Entry, goods: [Portion]) -> Int {
+pub spec fn cents_purchased(entry: Entry, goods: [Portion]) -> Int {
   if entry.kind == :purchase { cents_in(goods) } else { 0 }
 }
 
-spec fn cents_sold(entry: Entry, goods: [Portion]) -> Int {
+pub spec fn cents_sold(entry: Entry, goods: [Portion]) -> Int {
   match entry.kind {
     :purchase => 0
     :sale => cents_in(goods)
@@ -130,7 +130,7 @@ spec fn cents_sold(entry: Entry, goods: [Portion]) -> Int {
 }
 
 // What an entry adds to revenue, until it's voided.
-spec fn cents_earned(entry: Entry) -> Int {
+pub spec fn cents_earned(entry: Entry) -> Int {
   match entry.kind {
     :purchase => 0
     :sale => entry.amount.units
@@ -139,7 +139,7 @@ spec fn cents_earned(entry: Entry) -> Int {
 }
 
 // True if `posting` has all of this revision's figures, each in its own column, and says why.
-spec fn records(
+pub spec fn records(
   posting: Posting,
   revision: Revision,
   cause: Entry,
@@ -175,12 +175,12 @@ spec fn records(
     and is_reason_true
 }
 
-spec fn needs_posting(revision: Revision, cause: Entry) -> Bool {
+pub spec fn needs_posting(revision: Revision, cause: Entry) -> Bool {
   revision.entry.id == cause.id or cents_in(revision.after) != cents_in(revision.before)
 }
 
 // True if there's one posting for each revision that needs one, in order, and no other.
-spec fn are_recorded(
+pub spec fn are_recorded(
   postings: [Posting],
   revisions: [Revision],
   cause: Entry,
