@@ -137,5 +137,20 @@ pub Migrations is db.Schema {
           add is_void boolean not null generated always as (voided_at is not null) stored
         """,
     ),
+    // Replacing the row would reopen every month.
+    db_rules.on_delete("books_are_never_deleted", "books", "false").ignorable(),
+    // A closed month's reports show entries and customers' names too.
+    db_rules.on_update(
+      "entry_is_only_voided",
+      "entry",
+      """
+        old.voided_at is null
+          and (new.id, new.kind, new.product_id, new.date, new.units, new.amount)
+            = (old.id, old.kind, old.product_id, old.date, old.units, old.amount)
+          and (new.customer_id, new.sale_id, new.reference)
+            is not distinct from (old.customer_id, old.sale_id, old.reference)
+        """,
+    ).ignorable(),
+    db_rules.on_update("customer_is_never_renamed", "customer", "new.name = old.name").ignorable(),
   ]
 }

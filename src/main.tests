@@ -2,6 +2,7 @@
 import json
 import keys { FakeKeys }
 import random
+import sql
 import tasks
 import time { Date }
 import server/db { Schema }
@@ -392,6 +393,47 @@ test "the database itself refuses to change a closed month, or to lose a cent" {
       expect db.execute("update product set cost_of_sales = 0.01") fails _
       expect post_nothing("2027-02") == 1
     }
+  })
+}
+
+// For statements that no route would send. Entry 1 buys 20 units for 40.00, entry 2 sells 5 of them
+// for 25.00, and entry 3 is a return of one. They're all in January, which is closed.
+fn with_closed_january(scene: fn()) {
+  with_shop(shop => {
+    _ = shop.buy("2027-01-05", 20, "40")
+    _ = shop.sell("2027-01-10", 5, "25")
+    _ = shop.take_back(2, "2027-01-11", 1)
+    expect shop.close("2027-01").status() == 200
+    scene()
+  })
+}
+
+const no_truncating: Str = "code 55000"
+
+// Sends the statements in one transaction. Returns the rule that it broke, or Postgres's code.
+fn refusal_of(statements: [sql.Statement]) -> Text {
+  with db.Pool = db.new_pool(), db.Db = test_db.of_scene() {
+    db.transaction(tx => for statement in statements { tx.execute(statement) }) catch e {
+      return "{e}".strip_prefix("it broke the rule ") else "code {e.code}"
+    }
+  }
+
+  "accepted"
+}
+
+test "the database refuses each other way to reopen or rewrite a closed month" {
+  with_closed_january(() => {
+    expect refusal_of(["delete from books", "insert into books (id) values (1)"])
+      == "books_are_never_deleted"
+    expect refusal_of(["truncate books"]) == no_truncating
+    expect refusal_of(["truncate entry cascade"]) == no_truncating
+    expect refusal_of(["update entry set date = '2027-01-09' where id = 2"])
+      == "entry_is_only_voided"
+    expect refusal_of(["update entry set reference = 'DN 7' where id = 1"])
+      == "entry_is_only_voided"
+    expect refusal_of(["update customer set name = 'Bar' where id = 1"])
+      == "customer_is_never_renamed"
+    expect refusal_of(["update books set closed_through = '2027-02'"]) == "accepted"
   })
 }
 
