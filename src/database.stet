@@ -152,5 +152,82 @@ pub Migrations is db.Schema {
         """,
     ).ignorable(),
     db_rules.on_update("customer_is_never_renamed", "customer", "new.name = old.name").ignorable(),
+    // A rule that added up a product's postings would slow each entry by the product's whole
+    // history. So the database keeps a tally of its own, which no statement can write.
+    db.step(
+      "create_tally",
+      """
+        select id from books for update;
+        create table tally (
+          id bigint primary key references product,
+          entered_purchases numeric not null default 0,
+          posted_purchases numeric not null default 0,
+          posted_cost_of_sales numeric not null default 0);
+
+        create function tally_purchase() returns trigger language plpgsql as $$ begin
+          insert into tally (id, entered_purchases)
+          values (new.product_id, case when new.is_void then -new.amount else new.amount end)
+          on conflict (id) do update
+          set entered_purchases = tally.entered_purchases + excluded.entered_purchases;
+          return null;
+        end $$;
+        create trigger purchase_is_entered after insert on entry for each row
+          when (new.kind = 'purchase' and not new.is_void) execute function tally_purchase();
+        create trigger purchase_is_voided after update on entry for each row
+          when (new.kind = 'purchase' and new.is_void <> old.is_void)
+          execute function tally_purchase();
+
+        create function tally_postings() returns trigger language plpgsql as $$ begin
+          insert into tally (id, posted_purchases, posted_cost_of_sales)
+          select (select product_id from entry where id = added.entry_id),
+            sum(purchased), sum(cost_of_sales)
+          from added group by 1
+          on conflict (id) do update
+          set posted_purchases = tally.posted_purchases + excluded.posted_purchases,
+            posted_cost_of_sales = tally.posted_cost_of_sales + excluded.posted_cost_of_sales;
+          return null;
+        end $$;
+        create trigger postings_are_added after insert on posting referencing new table as added
+          for each statement execute function tally_postings();
+
+        insert into tally
+        select product_id,
+          coalesce(sum(amount) filter (where kind = 'purchase' and not is_void), 0),
+          coalesce(sum(purchased), 0), coalesce(sum(cost_of_sales), 0)
+        from entry left join (
+          select entry_id, sum(purchased) as purchased, sum(cost_of_sales) as cost_of_sales
+          from posting group by entry_id) posted on entry_id = id
+        group by product_id;
+
+        create function refuse_tally_write() returns trigger language plpgsql as $$ begin
+          raise insufficient_privilege using message = 'only its triggers write to tally';
+        end $$;
+        create trigger tally_is_never_set before insert or update or delete or truncate on tally
+          for each statement when (pg_trigger_depth() = 0) execute function refuse_tally_write()
+        """,
+    ).ignorable(),
+    // With db_rules.always, this made entries about a tenth slower. It needs none of that rule's
+    // locks, since a change that keeps it has to write both rows.
+    db.step(
+      "totals_are_what_was_posted",
+      """
+        select id from books for update;
+        create function check_totals() returns trigger language plpgsql as $$ begin
+          if exists (
+            select 1 from product left join tally using (id)
+            where id = new.id and (purchased, purchased, cost_of_sales) <> (
+              coalesce(entered_purchases, 0), coalesce(posted_purchases, 0),
+              coalesce(posted_cost_of_sales, 0)))
+          then
+            raise 'the totals of product % differ from its tally', new.id;
+          end if;
+          return null;
+        end $$;
+        create constraint trigger totals_are_what_was_posted after insert or update on product
+          initially deferred for each row execute function check_totals();
+        create constraint trigger totals_are_what_was_posted after insert or update on tally
+          initially deferred for each row execute function check_totals()
+        """,
+    ).ignorable(),
   ]
 }

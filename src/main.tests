@@ -437,6 +437,66 @@ test "the database refuses each other way to reopen or rewrite a closed month" {
   })
 }
 
+// A posting for sale 2, in February.
+fn posting_of(purchased: Int, cost_of_sales: Int) -> sql.Statement {
+  """
+    insert into posting
+      (month, own_month, reason, entry_id, cause_id, purchased, revenue, cost_of_sales, before, after)
+    values ('2027-02', '2027-01', 'entered', 2, 2, {purchased}, 0, {cost_of_sales}, '[]', '[]')
+    """
+}
+
+test "the database ties a product's totals to its postings, and to what its purchases cost" {
+  with_closed_january(() => {
+    // In each of these, purchase cost still equals the cost of sales plus the value on hand.
+    rule = "code P0001"  // Only check_totals raises this.
+    dearer_lot: sql.Statement = "update lot set cost = cost + 1"
+    bought_more: sql.Statement = "update product set purchased = purchased + 1 where id = 1"
+    sold_less: sql.Statement = "update product set cost_of_sales = cost_of_sales - 1 where id = 1"
+    expect refusal_of([dearer_lot, sold_less]) == rule
+    expect refusal_of([dearer_lot, bought_more]) == rule
+    expect refusal_of([posting_of(1, 0)]) == rule and refusal_of([posting_of(0, 1)]) == rule
+    expect refusal_of([dearer_lot, bought_more, posting_of(1, 0)]) == rule
+    expect refusal_of(["update entry set voided_at = now() where id = 1"]) == rule
+    expect refusal_of([
+      """
+        insert into entry (kind, product_id, date, units, amount, recorded_by)
+        values ('purchase', 2, '2027-02-01', 1, 1, 2)
+        """,
+    ]) == rule
+
+    expect refusal_of([dearer_lot, sold_less, "update tally set posted_cost_of_sales = 7"])
+      == "code 42501"
+    expect refusal_of([dearer_lot, sold_less, posting_of(0, -1)]) == "accepted"
+  })
+}
+
+// Purchase 1 was voided, and sale 3 took 5 units of purchase 2.
+const books_before_the_tally: Sql = """
+  insert into product (name) values ('Rice'), ('Salt');
+  insert into customer (name) values ('Deli');
+  insert into entry (kind, product_id, date, units, amount, customer_id, recorded_by, voided_at)
+  values ('purchase', 1, '2027-01-05', 20, 400, null, 1, now()),
+    ('purchase', 1, '2027-01-05', 20, 40, null, 1, null),
+    ('sale', 1, '2027-01-10', 5, 25, 1, 1, null);
+  with left_over as (insert into lot values (2, 1, '2027-01-05', 15, 30))
+  update product set purchased = 40, cost_of_sales = 10 where id = 1;
+  insert into posting
+    (month, own_month, reason, entry_id, cause_id, purchased, revenue, cost_of_sales, before, after)
+  select '2027-01', '2027-01', 'entered', id, id, purchased, 0, sold, '[]', '[]'
+  from (values (1, 400, 0), (1, -400, 0), (2, 40, 0), (3, 0, 10)) posted (id, purchased, sold)
+  """
+
+test "the tally starts from the books that are there already" {
+  steps_before_it = database.Migrations.steps[..19]
+  test_db.run(main, steps_before_it, inserts: [books_before_the_tally], () => {
+    shop = Shop { clerk: add_account("cy", "clerk"), accountant: add_account("ada", "accountant") }
+    expect shop.sell("2027-01-11", 1, "5").status() == 201
+    expect shop.buy("2027-01-11", 1, "3", product: 2).status() == 201
+    expect shop.totals() == "43.00 12.00 31.00"
+  })
+}
+
 // ## Margins
 
 fn Shop.margins(self, month: Str) -> Text {
