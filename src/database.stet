@@ -229,5 +229,20 @@ pub Migrations is db.Schema {
           initially deferred for each row execute function check_totals()
         """,
     ).ignorable(),
+    // A refund is proved right for what the customer has kept, but a query works that out.
+    db_rules.on_insert(
+      "return_is_within_its_sale",
+      "entry",
+      """
+        new.sale_id is null or exists (
+          select 1 from entry sale
+          where sale.id = new.sale_id and sale.kind = 'sale' and sale.voided_at is null
+            and sale.product_id = new.product_id and sale.customer_id = new.customer_id
+            and sale.date <= new.date
+            and (
+              select sum(back.units) <= sale.units and sum(back.amount) <= sale.amount
+              from entry back where back.sale_id = new.sale_id and back.voided_at is null))
+        """,
+    ).ignorable(),
   ]
 }

@@ -471,6 +471,39 @@ test "the database ties a product's totals to its postings, and to what its purc
   })
 }
 
+fn return_of(
+  units: Int,
+  refund: Int,
+  sale_id: Int = 2,
+  customer: Int = 1,
+  product: Int = 1,
+  day: Int = 10,
+) -> sql.Statement {
+  date = Date { year: 2027, month: 1, day }
+  """
+    insert into entry (kind, product_id, date, units, amount, customer_id, sale_id, recorded_by)
+    values ('customer_return', {product}, {date}, {units}, {refund}, {customer}, {sale_id}, 2)
+    """
+}
+
+test "the database refuses a return of more than the customer has, or has paid for" {
+  with_closed_january(() => {
+    rule = "return_is_within_its_sale"
+    for wrong in [
+      return_of(5, 20),
+      return_of(4, 21),
+      return_of(1, 5, sale_id: 3),
+      return_of(1, 5, customer: 2),
+      return_of(1, 5, product: 2),
+      return_of(1, 5, day: 9),
+    ] {
+      expect refusal_of([wrong]) == rule
+    }
+
+    expect refusal_of([return_of(4, 20)]) == "accepted"
+  })
+}
+
 // Purchase 1 was voided, and sale 3 took 5 units of purchase 2.
 const books_before_the_tally: Sql = """
   insert into product (name) values ('Rice'), ('Salt');
