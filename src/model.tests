@@ -5,14 +5,23 @@ import time { Date }
 pub type Action = buy(cents: Int) | sell | bring_back(sale_id: Int)
 pub data Event { id: Int, date: Date, units: Int, action: Action }
 
+// Some of one purchase's units, and their cost.
+pub data Part { purchase_id: Int, units: Int, cents: Int }
+
 pub data Outcome {
-  // For each event, the cost of the goods that it moved.
+  // For each event, the goods that it moved, and their cost.
+  goods: Map<Int, List<Part>> = Map(),
   cents: Map<Int, Int> = Map(),
+  lots: List<Part> = [],
   units_on_hand: Int = 0,
   cents_on_hand: Int = 0,
 }
 
 data Pile { units: Int, cents: Int }
+
+fn part(purchase_id: Int, pile: Pile) -> Part {
+  Part { purchase_id, units: pile.units, cents: pile.cents }
+}
 
 // Moves as many of the wanted units as `from` has, and returns what it moved.
 fn move(edit from: Pile, edit to: Pile, wanted: Int) -> Pile {
@@ -29,18 +38,19 @@ fn move(edit from: Pile, edit to: Pile, wanted: Int) -> Pile {
 pub fn work_out(events: [Event]) -> Outcome? {
   var outcome = Outcome {}
   var shelves = List<Pile>()           // one for each purchase so far, oldest first
+  var purchase_ids = List<Int>()       // by shelf
   var taken = Map<(Int, Int), Pile>()  // by sale and shelf
   for event in events.sorted_by(event => (event.date, event.action is not :buy(_), event.id)) {
-    var wanted = event.units, cents = 0
+    var wanted = event.units, cents = 0, goods = List<Part>()
     for i in 0..shelves.size {
+      shelf = if event.action is :sell { i } else { shelves.size - 1 - i }
       moved = match event.action {
         :buy(_) => continue
         :sell => {
-          edit bag = taken.get_or_insert((event.id, i), Pile { units: 0, cents: 0 })
-          move(edit shelves[i], edit bag, wanted)
+          edit bag = taken.get_or_insert((event.id, shelf), Pile { units: 0, cents: 0 })
+          move(edit shelves[shelf], edit bag, wanted)
         }
         :bring_back(sale_id) => {
-          shelf = shelves.size - 1 - i
           edit bag = taken.get((sale_id, shelf)) else continue
           move(edit bag, edit shelves[shelf], wanted)
         }
@@ -48,16 +58,24 @@ pub fn work_out(events: [Event]) -> Outcome? {
 
       wanted -= moved.units
       cents += moved.cents
+      if moved.units > 0 { goods.push(part(purchase_ids[shelf], moved)) }
     }
 
     if event.action is :buy(paid) {
       shelves.push(Pile { units: event.units, cents: paid })
+      purchase_ids.push(event.id)
+      goods.push(Part { purchase_id: event.id, units: event.units, cents: paid })
       cents = paid
     } else if wanted > 0 {
       return none
     }
 
+    outcome.goods[event.id] = goods
     outcome.cents[event.id] = cents
+  }
+
+  for i, shelf in shelves {
+    if shelf.units > 0 { outcome.lots.push(part(purchase_ids[i], shelf)) }
   }
 
   outcome.units_on_hand = shelves.sum(shelf => shelf.units)

@@ -1,17 +1,25 @@
+import random
 import time { Date }
-import ./model { Event }
+import ./model { Event, Part }
 import ./portions { Money, total_cost, total_units }
 
 type Day = Int where 1 <= it <= 4
 type Few = Int where 1 <= it <= 7
 type Cents = Int where 0 <= it <= 1000
-type Step = buy(Day, Few, Cents) | sell(Day, Few) | bring_back(Day, Few, which: u8)
+
+type Step =
+  | buy(Day, Few, Cents)
+  | sell(Day, Few)
+  | bring_back(Day, Few, which: u8)
+  | void(which: u8)
 
 // One product's books, kept in memory as the database keeps them.
 type Books { lots: List<Portion> = [], entries: List<Costed> = [] }
 
+// Adds a new entry, or replaces one with its void self.
 fn Books.record(edit self, entry: Entry) {
-  var entries = @entries + [Costed { entry }]
+  goods = @entries.first_where(each => each.entry.id == entry.id)?.goods else []
+  var entries = @entries.filter(each => each.entry.id != entry.id) + [Costed { entry, goods }]
   entries.sort_by(each => (each.entry.date, each.entry.kind != :purchase, each.entry.id))
   at = entries.find_where(each => each.entry.id == entry.id) else panic("it was added")
 
@@ -33,6 +41,7 @@ fn event_for(step: Step, id: Int, sale_ids: [Int]) -> Event? {
       if sale_ids.is_empty() { return none }
       (day, units, model.Action.bring_back(sale_ids[Int(which) % sale_ids.size]))
     }
+    :void(_) => return none
   }
 
   Event { id, date: Date { year: 2027, month: 1, day }, units, action }
@@ -47,23 +56,64 @@ fn entry_for(event: Event) -> Entry {
   }
 }
 
-test "entries in any order cost what the model says" (steps: List<Step>) {
+fn parts(goods: [Portion]) -> List<Part> {
+  goods.map(each => Part {
+    purchase_id: each.purchase_id,
+    units: each.units,
+    cents: each.cost.units,
+  })
+}
+
+// Returns how many voids were accepted.
+fn compare_with_model(steps: [Step]) -> Int {
   var books = Books {}, events = List<Event>()
   for id, step in steps {
     sale_ids = events.filter(event => event.action is :sell).map(event => event.id)
-    event = event_for(step, id, sale_ids) else continue
-    expected = model.work_out(events + [event]) else {
-      expect books.record(entry_for(event)) fails _
+    (entry, live) = if step is :void(which) and not events.is_empty() {
+      voided = events[Int(which) % events.size]
+      (Entry { ..entry_for(voided), is_void: true }, events.filter(event => event != voided))
+    } else {
+      event = event_for(step, id, sale_ids) else continue
+      (entry_for(event), events + [event])
+    }
+
+    expected = model.work_out(live) else {
+      expect books.record(entry) fails _
       continue
     }
 
-    books.record(entry_for(event))
-    events.push(event)
-    costs = Map.of(books.entries, each => (each.entry.id, total_cost(each.goods).units))
-    expect costs == expected.cents
+    books.record(entry)
+    events = live
+    kept = books.entries.filter(each => not each.entry.is_void)
+    expect Map.of(kept, each => (each.entry.id, total_cost(each.goods).units)) == expected.cents
+    expect Map.of(kept, each => (each.entry.id, parts(each.goods))) == expected.goods
+    expect books.entries.all(each => each.goods.is_empty() == each.entry.is_void)
+    expect parts(books.lots) == expected.lots
     expect total_units(books.lots) == expected.units_on_hand
     expect total_cost(books.lots).units == expected.cents_on_hand
   }
+
+  books.entries.count(each => each.entry.is_void)
+}
+
+test "entries and voids in any order cost what the model says" (steps: List<Step>) {
+  _ = compare_with_model(steps)
+}
+
+// Generated lists are too short for a sale to have many returns, some of them void.
+test "so do long runs of them" {
+  var rng = random.new(u64(each(0..20))), steps = List<Step>()
+  for _ in 0..120 {
+    (day, units, which) = (rng.between(1, 4), rng.between(1, 7), u8(rng.below(256)))
+    steps.push(match rng.below(8) {
+      0 | 1 => :buy(day, units, rng.below(1001))
+      2 | 3 => :sell(day, units)
+      4 | 5 | 6 => :bring_back(day, units / 4 + 1, which)
+      else => :void(which)
+    })
+  }
+
+  expect compare_with_model(steps) > 0
 }
 
 test "a late delivery changes a sale, and the return from it" {
