@@ -1,5 +1,5 @@
 // These tests run the real server beside an empty database, on a simulated network and clock.
-import json
+import json { Json }
 import keys { FakeKeys }
 import random
 import sql
@@ -8,6 +8,7 @@ import time { Date }
 import server/db { Schema }
 import server/scenarios { Reply, TestClient, anonymous, as_user, kill, start }
 import server/test_db
+import ./ledger { Booking, Goods, Ledger, Margin, Paper, all_months }
 import ./model { Event }
 
 with scenarios
@@ -685,95 +686,51 @@ fn status_of(client: TestClient, method: Str, path: Str) -> Int {
 
 // ## The whole service against the model
 
-// What the books of one product should be. Months are counted from 0, which is October 2026.
-type Expected {
-  events: List<Event> = [],
-  costs: Map<Int, Int> = Map(),
-  customers: Map<Int, Int> = Map(),  // by sale or return
-  revenues: Map<Int, Int> = Map(),   // by sale or return, which has a negative one
-  first_open: Int = 0,
-  margins: Map<(Int, Int), Int> = Map(),  // by month and customer
-  corrections: Int = 0,
-}
-
-const all_months: List<Text> = ["2026-10", "2026-11", "2026-12", "2027-01", "2027-02"]
-
 fn dollars(cents: Int) -> Text {
   "{if cents < 0 { "-" } else { "" }}{cents.abs() / 100}.{(cents.abs() % 100).zero_pad(2)}"
 }
 
-// Adds or voids `changed`, and returns false if that should be refused.
-fn Expected.change(edit self, changed: Event, is_void: Bool) -> Bool {
-  all = if is_void { copy @events } else { @events + [changed] }
-  live = all.filter(event => not (is_void and event.id == changed.id))
-  costs = (model.work_out(live) else return false).cents
-  for event in all {
-    own_month = all_months.find("{event.date.year_month()}") else panic("it's one of them")
-    cost = (costs.get(event.id) else 0) - (@costs.get(event.id) else 0)
-    is_changed = event.id == changed.id
-    if (is_changed and (is_void or own_month < @first_open)) or (not is_changed and cost != 0) {
-      @corrections += 1
-    }
-
-    if event.action is :buy(_) { continue }
-    revenue = if not is_changed {
-      0
-    } else if is_void {
-      -@revenues[event.id]
-    } else {
-      @revenues[event.id]
-    }
-
-    margin = if event.action is :sell { revenue - cost } else { revenue + cost }
-    @margins.get_or_insert((max(own_month, @first_open), @customers[event.id]), 0) += margin
-  }
-
-  @events = live
-  @costs = costs
-  true
+fn expect_outcome(reply: Reply, status: Int, corrections: Int?) {
+  expect reply.status() == if corrections is none { 409 } else { status }
+  if corrections is some(count) { expect reply.int_at("corrections") == count }
 }
 
-// A refund is the units' share of what the customer has paid for those that they still have.
-fn Expected.refund(self, sale: Event, units: Int) -> Int {
-  returns = @events.filter(event => event.action == :bring_back(sale.id))
-  kept = sale.units - returns.sum(event => event.units)
-  paid = @revenues[sale.id] + returns.sum(event => @revenues[event.id])
-  if units > kept { 0 } else { (2 * paid * units + kept) / (2 * kept) }
-}
-
-fn take_random_step(shop: Shop, edit expected: Expected, edit rng: random.Rng) {
+fn take_random_step(shop: Shop, edit expected: Ledger, edit rng: random.Rng) {
   date = Date.read("{all_months[rng.below(5)]}-0{rng.between(1, 2)}") else panic("that's a date")
-  (units, cents, choice) = (rng.between(1, 6), rng.below(2000), rng.below(10))
-  if choice == 0 and rng.choice(expected.events) is some(event) {
-    status = if expected.change(event, is_void: true) { 200 } else { 409 }
-    expect shop.void(event.id).status() == status
-    return
-  }
-
-  var customer = rng.between(1, 2), revenue = cents
-  sale = rng.choice(expected.events.filter(event => event.action is :sell))
-  (action, reply) = if choice <= 3 and sale is some(from) {
-    customer = expected.customers[from.id]
-    revenue = -expected.refund(from, units / 3 + 1)
-    (model.Action.bring_back(from.id), shop.take_back(from.id, "{date}", units / 3 + 1))
-  } else if choice <= 6 {
-    (model.Action.sell, shop.sell("{date}", units, dollars(cents), customer))
-  } else {
-    (model.Action.buy(cents), shop.buy("{date}", units, dollars(cents)))
+  (cents, choice) = (if rng.below(10) == 0 { 0 } else { rng.below(2000) }, rng.below(10))
+  if choice == 0 and rng.choice(expected.papers) is some(paper) {
+    return expect_outcome(shop.void(paper.event.id), 200, expected.change(paper, is_void: true))
   }
 
   // A refused entry has no id, so the model tries it as the latest.
-  id = if reply.status() == 201 { reply.int_at("id") } else { 1_000_000 }
-  expected.customers[id] = customer
-  expected.revenues[id] = revenue
-  event = Event {
-    id,
-    date,
-    units: if action is :bring_back(_) { units / 3 + 1 } else { units },
-    action,
+  event = Event { id: 1_000_000, date, units: rng.between(1, 6), action: :sell }
+  (product_id, customer_id) = (rng.between(1, 2), rng.between(1, 2))
+  var paper = Paper { event, product_id, customer_id, revenue: cents }
+  sale = rng.choice(expected.papers.filter(each => each.event.action is :sell))
+  reply = if choice <= 3 and sale is some(from) {
+    back = Event { ..event, units: event.units / 3 + 1, action: :bring_back(from.event.id) }
+    paper = Paper { ..from, event: back, revenue: -expected.refund(from, back.units) }
+    shop.take_back(from.event.id, "{date}", back.units)
+  } else if choice <= 6 {
+    shop.sell("{date}", event.units, dollars(cents), customer_id, product_id)
+  } else {
+    bought = Event { ..event, action: :buy(cents) }
+    paper = Paper { event: bought, product_id, customer_id: none, revenue: 0 }
+    shop.buy("{date}", event.units, dollars(cents), product_id)
   }
 
-  expect reply.status() == if expected.change(event, is_void: false) { 201 } else { 409 }
+  if reply.status() == 201 { paper.event.id = reply.int_at("id") }
+  expect_outcome(reply, 201, expected.change(paper, is_void: false))
+}
+
+// Reads every page of a list. The path has to have a query.
+fn Shop.list<T: Json + Owned>(self, path: Str) -> List<T> {
+  var items = List<T>(), after = ""
+  loop {
+    page = json.parse(@accountant.get("{path}{after}").body)
+    items.append(page.at("items").decode<List<T>>())
+    after = "&after={page.at("next").opt_text() else return items}"
+  }
 }
 
 fn Shop.all_about(self, month: Str) -> List<Text> {
@@ -782,54 +739,70 @@ fn Shop.all_about(self, month: Str) -> List<Text> {
   )
 }
 
-fn expect_same_books(shop: Shop, expected: Expected) {
-  for id, cents in expected.costs { expect shop.cost_of(id) == dollars(cents) }
-
-  on_hand = (model.work_out(expected.events) else panic("it was accepted")).cents_on_hand
-  purchased = expected.events.sum(event => if event.action is :buy(cents) { cents } else { 0 })
-  expect shop.totals() == "{dollars(purchased)} {dollars(purchased - on_hand)} {dollars(on_hand)}"
-  expect shop.accountant.get("/months/2027-02").json_at("closing_value") == dollars(on_hand)
-
-  for number, month in all_months {
-    report = shop.accountant.get("/months/{month}/margins")
-    var margins = Map.of_pairs([(1, dollars(0)), (2, dollars(0))])
-    for i in 0..report.int_at("items.size") {
-      margins[report.int_at("items.{i}.customer_id")] = report.json_at("items.{i}.margin")
-    }
-
-    for customer, margin in margins {
-      expect margin == dollars(expected.margins.get((number, customer)) else 0)
-    }
+// Returns the purchase cost and the value on hand.
+fn expect_same_stock(shop: Shop, expected: Ledger, product_id: Int) -> (Int, Int) {
+  outcome = ledger.work_out(expected.papers, product_id) else panic("it was accepted")
+  for id, parts in outcome.goods {
+    entry = shop.clerk.get("/entries/{id}")
+    expect entry.json_at("cost") == dollars(outcome.cents[id])
+    expect json.decode<List<Goods>>(entry.json_at("goods")) == ledger.as_goods(parts)
   }
 
-  var corrections = 0, query = ""
-  loop {
-    page = shop.accountant.get("/corrections{query}")
-    corrections += page.int_at("items.size")
-    query = "?after={json.parse(page.body).at("next").opt_text() else break}"
+  expect shop.list<Goods>("/products/{product_id}/lots?limit=5") == ledger.as_goods(outcome.lots)
+
+  papers = expected.papers.filter(paper => paper.product_id == product_id)
+  purchased = papers.sum(paper => if paper.event.action is :buy(cents) { cents } else { 0 })
+  stock = shop.clerk.get("/products/{product_id}/stock")
+  expect fields(stock, "purchased cost_of_sales value_on_hand")
+    == totals_of(purchased, outcome.cents_on_hand)
+  expect stock.int_at("units_on_hand") == outcome.units_on_hand
+  (purchased, outcome.cents_on_hand)
+}
+
+fn totals_of(purchased: Int, on_hand: Int) -> Text {
+  "{dollars(purchased)} {dollars(purchased - on_hand)} {dollars(on_hand)}"
+}
+
+fn expect_same_books(shop: Shop, expected: Ledger) {
+  (rice, salt) = (expect_same_stock(shop, expected, 1), expect_same_stock(shop, expected, 2))
+  expect shop.totals() == totals_of(rice.0 + salt.0, rice.1 + salt.1)
+  expect shop.accountant.get("/months/2027-02").json_at("closing_value") == dollars(rice.1 + salt.1)
+
+  for month in all_months {
+    expect json.decode<ledger.Figures>(shop.accountant.get("/months/{month}").body)
+      == expected.figures(month)
+    expect shop.list<Margin>("/months/{month}/margins?limit=1") == expected.margins(month)
   }
 
-  expect corrections == expected.corrections
+  listed = shop.list<Booking>("/corrections?limit=30").sorted_by(each => each.explanation[..])
+  wanted = expected.corrections().sorted_by(each => each.explanation[..])
+  expect listed.size == wanted.size
+  for at, correction in listed { expect correction == wanted[at] }
 }
 
 test "months of entries in any order give the model's books, and closed months never change" {
   set_time_limit(5m)
-  seed = each(0..6)
+
+  // Each bit leaves a month to be closed along with the next, so up to four are closed at once.
+  seed = each(0..8)
   with_shop(shop => {
-    var rng = random.new(u64(seed)), expected = Expected {}, reported = Map<Text, List<Text>>()
-    for number, month in all_months[..4] {
-      for _ in 0..25 { take_random_step(shop, edit expected, edit rng) }
+    var rng = random.new(u64(seed)), expected = Ledger {}, reported = Map<Text, List<Text>>()
+    for number, month in all_months {
+      for _ in 0..40 { take_random_step(shop, edit expected, edit rng) }
       expect_same_books(shop, expected)
       for closed, reports in reported { expect shop.all_about(closed) == reports }
+      if number == 4 or (seed >> number) & 1 == 1 { continue }
 
       expect shop.close(month).status() == 200
-      expected.first_open = number + 1
-      reported[month] = shop.all_about(month)
+      expected.first_open = all_months[number + 1]
+      for closed in all_months[reported.size..number + 1] {
+        reported[closed] = shop.all_about(closed)
+      }
     }
 
     kill()
     start([])
     expect_same_books(shop, expected)
-    expect expected.corrections > 20
+    expect expected.corrections().size > 20
   })
 }
