@@ -5,6 +5,7 @@ import random
 import sql
 import tasks
 import time { Date }
+import server/access_test
 import server/db { Schema }
 import server/scenarios { Reply, TestClient, anonymous, as_user, kill, start }
 import server/test_db
@@ -678,6 +679,45 @@ test "each route is only for its own role" {
       }
     }
   })
+}
+
+// Unlike the list above, this finds the routes itself, so it covers any that are added.
+test "no route lets another role write in the books, or read their reports" {
+  set_time_limit(5m)
+  access_test.run(with_server, set_up_roles, [:shared("/*")], read_rows: test_db.rows)
+}
+
+fn set_up_roles(name: Str) -> access_test.Customer {
+  shop = Shop {
+    clerk: add_account("{name} clerk", "clerk"),
+    accountant: add_account("{name} accountant", "accountant"),
+  }
+
+  named = json.object().put("name", name).finish()
+  product = shop.clerk.post("/products", named).int_at("id")
+  customer = shop.clerk.post("/customers", named).int_at("id")
+  _ = shop.buy("2027-01-05", 20, "40", product)
+  sale_id = shop.sell("2027-01-10", 5, "25", customer, product).int_at("id")
+  _ = shop.take_back(sale_id, "2027-01-11", 1)
+  _ = shop.buy("2027-01-01", 2, "1", product)
+  _ = shop.close(if name == access_test.names[0] { "2026-10" } else { "2026-11" })
+  _ = shop.accountant.get("/corrections?entry_id={sale_id}")
+
+  open_to_all = "/products/* /customers /entries/* /stock /healthz"
+  access_test.Customer {
+    people: [shop.clerk, shop.accountant],
+    staff: [admin()],
+    staff_only: ["/accounts/*"],
+    refused: [
+      (shop.clerk, "GET /* except {open_to_all}"),
+      (admin(), "GET /* except {open_to_all}"),
+    ],
+    never_changes: [
+      ([shop.accountant, admin()], "select * from entry"),
+      ([shop.accountant, admin()], "select * from posting"),
+      ([shop.clerk, admin()], "select * from books"),
+    ],
+  }
 }
 
 fn status_of(client: TestClient, method: Str, path: Str) -> Int {
