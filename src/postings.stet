@@ -240,7 +240,6 @@ pub fn plan(history: History, closed_through: YearMonth?) -> Plan {
   var postings = List<Posting>()
   for at, revision in reworked.revisions {
     invariant postings.sum(cents_kept) == reworked.revisions[..at].sum(cents_revised)
-    invariant are_recorded(postings, reworked.revisions[..at], cause, closed_through)
 
     if posting_for(revision, cause, closed_through) is some(posting) { postings.push(posting) }
   }

@@ -57,10 +57,6 @@ pub proof fn books_stay_right(head: [Costed], history: History, closed: YearMont
     } by {
       one_entry_is_right(head, history, planned.tail[..at], planned.tail[at])
     }
-
-    prove every at in head.size..head.size + planned.tail.size {
-      (head + planned.tail)[..at] == head + planned.tail[..at - head.size]
-    }
   }
 }
 
@@ -98,9 +94,7 @@ pub proof fn no_purchase_is_overdrawn(entries: [Costed], purchase: Purchase, sal
 
   if entries.last() is some(last) {
     before = entries[..entries.size - 1]
-    prove every at in 0..before.size { before[..at] == entries[..at] }
     no_purchase_is_overdrawn(before, purchase, sale_id)
-    prove is_right_after(before, last)
     rules.taking_is_real(last.goods, purchase, measure => left_on_hand(before, measure))
     rules.taking_is_real(
       last.goods,
@@ -150,7 +144,6 @@ pub proof fn revenue_is_posted(history: History, closed: YearMonth?) {
   }
 
   if plan(history, closed) returns planned {
-    prove planned.tail[0].goods.is_empty() == cause.is_void
     change_is_recorded(history.tail, planned.tail, planned.postings, closed, 0)
   }
 }
@@ -246,7 +239,6 @@ proof fn change_is_recorded(
   if revision.before != revision.after and needs_posting(revision, cause) {
     change_is_revised(tail, done, at)
     due = revisions_to(tail, done).filter(each => needs_posting(each, cause))
-    prove due.has(revision)
     if due.find(revision) is some(i) { prove records(postings[i], revision, cause, closed) }
   }
 }
@@ -281,10 +273,6 @@ proof fn postings_follow_revisions(
     == revisions.sum(each => worth(each.entry, each.after) - worth(each.entry, each.before))
 
   due = revisions.filter(each => needs_posting(each, cause))
-  prove every at in 0..due.size {
-    posted(postings[at])
-      == worth(due[at].entry, due[at].after) - worth(due[at].entry, due[at].before)
-  }
 
   prove postings.sum(posted)
     == due.sum(each => worth(each.entry, each.after) - worth(each.entry, each.before))
@@ -311,10 +299,6 @@ proof fn one_entry_is_short(head: [Costed], history: History, at: Int) {
   claim history.runs_short_at(at) == runs_short(head + history.tail[..at + 1], 0, _ => 0)
 
   units_follow_entries(head)
-  prove history.on_hand_after([], :all_units) == left_on_hand(head, :all_units)
-  if history.tail[at].entry.sale_id is some(id) {
-    prove history.kept_after([], id, :all_units) == left_with_customer(head, id, :all_units)
-  }
 }
 
 proof fn units_follow_entries(entries: [Costed]) {
@@ -323,12 +307,5 @@ proof fn units_follow_entries(entries: [Costed]) {
   claim every id: Int {
     left_with_customer(entries, id, :all_units)
       == entries.sum(each => units_handed_over(each.entry, id))
-  }
-
-  prove every at in 0..entries.size {
-    amount_in(entries[at].goods, :all_units)
-      == if entries[at].entry.is_void { 0 } else { entries[at].entry.units }
-  } by {
-    rules.all_units_are_counted(entries[at].goods)
   }
 }

@@ -126,14 +126,10 @@ fn rewind(history: History) -> Stock {
         == amount_in(history.lots, measure) - left_on_hand(history.tail[at..], measure)
     }
 
-    invariant stock.sold.is_empty()
-
     stock.undo(costed.entry.kind, costed.goods)
   }
 
-  spec lots = stock.lots
   for at, costed in history.earlier {
-    invariant stock.lots == lots
     invariant every id: Int {
       every measure: Measure {
         amount_in(stock.kept_from(id), measure)

@@ -110,8 +110,6 @@ pub proof fn fronts_are_right(goods: [Portion], list: [Portion]) {
     prove every at in 0..goods.size {
       amount_in(list, :units_from(goods[at].purchase())) == list[at].units
         and amount_in(list, :cents_from(goods[at].purchase())) == list[at].cost.units
-    } by {
-      has_one_portion_each(list, at)
     }
 
     prove every other: Purchase {
