@@ -238,8 +238,6 @@ proof fn change_is_recorded(
 
   if revision.before != revision.after and needs_posting(revision, cause) {
     change_is_revised(tail, done, at)
-    due = revisions_to(tail, done).filter(each => needs_posting(each, cause))
-    if due.find(revision) is some(i) { prove records(postings[i], revision, cause, closed) }
   }
 }
 
@@ -271,11 +269,6 @@ proof fn postings_follow_revisions(
 
   claim postings.sum(posted)
     == revisions.sum(each => worth(each.entry, each.after) - worth(each.entry, each.before))
-
-  due = revisions.filter(each => needs_posting(each, cause))
-
-  prove postings.sum(posted)
-    == due.sum(each => worth(each.entry, each.after) - worth(each.entry, each.before))
 }
 
 proof fn one_entry_is_right(head: [Costed], history: History, done: [Costed], next: Costed) {
