@@ -58,15 +58,26 @@ The correction has its figures, the purchases that the sale drew on before and a
 An `amount` is for all of an entry's units together. Any entry can have a `reference`, such as a delivery note's number. A list takes `limit` and `after`, which is the last page's `next`. Send an `idempotency-key` header with a write, and a retry won't record it twice. A refusal has an `error`, and usually a `code` or a `field`.
 
 ## What's proved, and what isn't
-**Proved,** of the code that works out the books, whenever it returns:
-- The postings for a change move purchase cost, less the cost of sales, by exactly as much as the value on hand moves.
-- Stock is kept oldest first, and a sale takes its units from the front. Part of a purchase costs its share, to the nearest cent. Drawing a sale fails exactly when that stock is too little.
-- A return takes its units and their cost from what its sale left with the customer, and puts just that cost back in stock. That fails exactly when the customer has too few. Its refund is never more than what remains paid, and the last units get all of that.
-- Each posting is in its entry's own month if that's open, and otherwise in the first open month. It names the entry that caused it, and is marked as a correction unless it's a new entry's own, in its own month.
+**Proved,** of `plan`, which works out each new entry or void for the routes. src/rules.stet states the costing rules, and src/proved.stet applies them to a product's whole books.
+- However late an entry or a void comes, every entry of its product ends up costed by the rules, counting from an empty warehouse. The lots are what that leaves of each purchase, in units and cents.
+- A sale leaves nothing on hand that's older than something it took, and takes nothing that wasn't there. Part of a purchase costs its share of what's left, with half a cent rounded up.
+- A return brings back what its sale drew last, to the purchases that it came from, at its share of the cost it left with. No more units or cost come back than left, and once all the units are back, so is all the cost.
+- It refuses a change exactly when some sale or return would then run short, and names such an entry.
+- The changed entry gets a posting, and so does each other entry whose cost changes. A posting has its entry's customer, its change in cost, the goods before and after, and the entry that caused it. Only the changed entry's has revenue.
+- The postings bring purchase cost to what the purchases were bought for, and each customer's cost of sales to what their sales and returns now cost. Purchase cost, less the cost of sales, moves by exactly as much as the value on hand.
+- Each posting is in its entry's own month if that's open, and otherwise in the first open month. It's marked as a correction unless it's a new entry's own, in its own month.
 
-**Checked by the database at each commit:** each product's purchase cost equals its cost of sales plus its value on hand. No posting is added to a closed month, or ever changed or deleted, and no month is reopened.
+It's also proved that a refund is the units' share of what remains paid, and never more than that. Finding what remains paid is only tested.
 
-**Only tested:** that the right entries are loaded, in the right order, and the results saved; that working them out from the middle gives what starting from scratch would; that each changed margin gets its correction; and the reports, wording, roles, locking and retries. The tests compare months of random entries with a plain model, race clerks with each other and with the accountant, and inject crashes and network faults.
+**Where the proofs stop.** They see no SQL. They trust that the entries come in the right order, that the earlier ones and the lots were saved as the last plan said, and that each return's sale is loaded with it. They cover the calls that return or refuse, so that none panics is only tested. A few things are checked on every call, such as that no sale is costed twice and no amount overflows, and a failure there rolls the change back.
+
+**Checked by the database** at each commit, for anyone who leaves its triggers in place:
+- Each product's purchase cost equals its cost of sales plus its value on hand. Its two totals are the sums of its postings, and its purchase cost is also the sum of its purchases that aren't void.
+- No posting is added to a closed month, or ever changed or deleted. No month is reopened, whether by changing, deleting or truncating the row that says which are closed.
+- An entry's kind, product, customer, sale, date, units, amount and reference never change, and a void is never undone. No customer is renamed.
+- A new return has its sale's product and customer, isn't dated before it, and doesn't take that sale's returns past its units or its amount.
+
+**Only tested:** loading entries and saving a plan, including each entry's stored cost and each posting's revenue; and the reports, wording, roles, locking and retries. The tests run months of random entries, voids and closings for two products, and compare the costs, lots, monthly reports and each correction's figures and words with a plain model. They also try the roles on whatever routes there are, race clerks with each other and with the accountant, and inject crashes and network faults into a sale.
 
 ## Size
 Changes to the books take turns, at 100 to 170 a second on a four-core machine. An entry only has the later entries of its own product worked out again. A delivery that changed 100,000 sales took 8 seconds and about 120 MB, and other clerks wait for that time.
