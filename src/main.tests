@@ -433,6 +433,10 @@ test "the database refuses each other way to reopen or rewrite a closed month" {
       == "entry_is_only_voided"
     expect refusal_of(["update entry set reference = 'DN 7' where id = 1"])
       == "entry_is_only_voided"
+    expect refusal_of([
+      "update entry set voided_at = now() where id = 3",
+      "update entry set voided_at = null where id = 3",
+    ]) == "entry_is_only_voided"
     expect refusal_of(["update customer set name = 'Bar' where id = 1"])
       == "customer_is_never_renamed"
     expect refusal_of(["update books set closed_through = '2027-02'"]) == "accepted"
