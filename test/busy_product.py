@@ -1,8 +1,9 @@
 #!/usr/bin/env python3
 """Has clerks trade one product through two copies of the server, while the accountant closes a
-month. Then enters a delivery that changes every sale, and tries the largest entries allowed.
+month. Then enters a delivery that changes every sale, and tries the largest entries allowed, and
+a product with very many purchases on hand.
 
-Set SALES for a longer run."""
+Set SALES or LOTS for a longer run."""
 import http.client
 import json
 import os
@@ -12,6 +13,8 @@ from concurrent.futures import ThreadPoolExecutor
 from decimal import Decimal
 
 SALES = int(os.environ.get("SALES", 1500))
+LOTS = int(os.environ.get("LOTS", 60_000))
+PSQL = ["psql", os.environ["DATABASE_URL"], "-XqAt", "-v", "ON_ERROR_STOP=1"]
 PORTS = [int(os.environ["PORT"]), int(os.environ["PORT"]) + 1]
 ADMIN = "an-admin-token-for-this-test"
 
@@ -110,6 +113,36 @@ def run():
     buy("2020-02-01", most - 1, most, product=2)
     buy("2020-02-01", most, most, product=2)
     assert sell("2020-02-01", most, most, product=2)["cost"] == most + 1
+
+    product = call(clerk, "POST", "/products", {"name": "C"})["id"]
+    timed(f"{LOTS} purchases", lambda: stock_up(product))
+    timed("a delivery before them", lambda: buy("2020-03-01", 1, 7, product))
+    sale = timed("a sale of them", lambda: sell("2020-03-03", LOTS, 1, product))
+    assert sale["cost"] == 7 + (LOTS - 1) * 2
+    back = {"sale_id": sale["id"], "date": "2020-03-04", "units": LOTS - 1}
+    assert timed("its return", lambda: call(clerk, "POST", "/returns", back))["cost"] == (LOTS - 1) * 2
+    assert timed("an earlier delivery", lambda: buy("2020-02-29", 1, 3, product))["corrections"] == 2
+    totals = {"purchased": LOTS * 2 + 10, "cost_of_sales": 3, "value_on_hand": LOTS * 2 + 7}
+    assert call(clerk, "GET", f"/products/{product}/stock") == totals | {"units_on_hand": LOTS + 1}
+
+
+def stock_up(product):
+    """Saves LOTS purchases of one unit for 2.00, as the server would in several minutes."""
+    batch = f"""
+        with bought as (
+          insert into entry (kind, product_id, date, units, amount, recorded_by)
+          select 'purchase', {product}, '2020-03-02', 1, 2, 2 from generate_series(1, 100)
+          returning id, jsonb_build_array(jsonb_build_object(
+            'purchase_id', id, 'bought_on', date, 'units', units, 'cost', amount)) as goods),
+        costed as (insert into costing select id, 2, goods from bought),
+        shelved as (insert into lot select id, {product}, '2020-03-02', 1, 2 from bought),
+        posted as (
+          insert into posting (month, own_month, reason, entry_id, cause_id,
+            purchased, revenue, cost_of_sales, before, after)
+          select '2020-03', '2020-03', 'entered', id, id, 2, 0, 0, '[]', goods from bought)
+        update product set purchased = purchased + 200 where id = {product};
+        """
+    subprocess.run(PSQL, input=batch * (LOTS // 100), text=True, check=True)
 
 
 def void_all(clerk, sale_id, purchase_id):
