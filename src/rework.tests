@@ -126,3 +126,17 @@ test "a late delivery changes a sale, and the return from it" {
   expect books.entries.map(each => total_cost(each.goods).units) == [400, 1000, 600, 300]
   expect total_cost(books.lots) == 11.00
 }
+
+// A search through the lots for each one of them would take minutes.
+test "the time to work a product out again doesn't grow with the square of its purchases" {
+  set_time_limit(30s)
+  purchases = List.filled_by(300_000, id => Costed {
+    entry: entry_for(event_for(:buy(2, 1, 200), id, []) else panic("a purchase")),
+  })
+
+  first = rework(History { lots: [], tail: purchases, earlier: [] })
+  costed = first.revisions.map(each => Costed { entry: each.entry, goods: each.after })
+
+  again = rework(History { lots: first.lots, tail: costed, earlier: [] })
+  expect again.lots.size == purchases.size and again.revisions.is_empty()
+}

@@ -1,20 +1,23 @@
 #!/usr/bin/env python3
 """Has clerks trade one product through two copies of the server, while the accountant closes a
 month. Then enters a delivery that changes every sale, and tries the largest entries allowed, and
-a product with very many purchases on hand.
+a product with very many purchases on hand. An entry also has to survive being slow to work out.
 
 Set SALES or LOTS for a longer run."""
 import http.client
 import json
 import os
+import signal
 import subprocess
 import time
 from concurrent.futures import ThreadPoolExecutor
 from decimal import Decimal
+from subprocess import PIPE
 
 SALES = int(os.environ.get("SALES", 1500))
 LOTS = int(os.environ.get("LOTS", 60_000))
 PSQL = ["psql", os.environ["DATABASE_URL"], "-XqAt", "-v", "ON_ERROR_STOP=1"]
+WAITING = "select 1 from pg_stat_activity where datname = current_database() and wait_event_type = 'Lock'"
 PORTS = [int(os.environ["PORT"]), int(os.environ["PORT"]) + 1]
 ADMIN = "an-admin-token-for-this-test"
 
@@ -114,6 +117,8 @@ def run():
     buy("2020-02-01", most, most, product=2)
     assert sell("2020-02-01", most, most, product=2)["cost"] == most + 1
 
+    assert held_up(lambda: buy("2020-02-01", 1, 5, product=2))["cost"] == 5
+
     product = call(clerk, "POST", "/products", {"name": "C"})["id"]
     timed(f"{LOTS} purchases", lambda: stock_up(product))
     timed("a delivery before them", lambda: buy("2020-03-01", 1, 7, product))
@@ -124,6 +129,24 @@ def run():
     assert timed("an earlier delivery", lambda: buy("2020-02-29", 1, 3, product))["corrections"] == 2
     totals = {"purchased": LOTS * 2 + 10, "cost_of_sales": 3, "value_on_hand": LOTS * 2 + 7}
     assert call(clerk, "GET", f"/products/{product}/stock") == totals | {"units_on_hand": LOTS + 1}
+
+
+def held_up(change):
+    """Stops the first copy for 10 s in the middle of a change, which may take 30 s to work out.
+    The database can't tell that from a long calculation, whatever its cause."""
+    with ThreadPoolExecutor(1) as clerk, subprocess.Popen(PSQL, stdin=PIPE, stdout=PIPE) as locker:
+        locker.stdin.write(b"begin; select id from books for update;\n")
+        locker.stdin.flush()
+        assert locker.stdout.readline() == b"1\n"
+        reply = clerk.submit(change)
+        while not subprocess.check_output(PSQL + ["-c", WAITING]) and not reply.done():
+            time.sleep(0.1)
+
+        servers[0].send_signal(signal.SIGSTOP)
+        locker.stdin.close()
+        time.sleep(10)
+        servers[0].send_signal(signal.SIGCONT)
+        return reply.result()
 
 
 def stock_up(product):
