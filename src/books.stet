@@ -11,16 +11,32 @@ import ./postings { Posting }
 import ./rework { Costed, History, Revision }
 import ./stock { Entry, Refusal }
 
+// One late entry can have years of sales worked out again, while other clerks wait their turn.
+pub const cpu_limit = 30s
+
 // Brings a product's books up to date with an entry that has just been saved or voided. Returns
 // how many corrections that took.
 pub fn settle(edit tx: Tx, turn: Turn, product_id: Int, changed: Entry) -> Int {
   history = load_history(edit tx, product_id, changed)
+  allow_time_for(edit tx, history)
   plan = postings.plan(history, turn.closed_through) catch refusal { fail refused(refusal) }
 
   save_costings(edit tx, turn, plan.revisions)
   save_lots(edit tx, turn, product_id, history.lots, plan.lots)
   save_postings(edit tx, turn, product_id, plan.postings)
   plan.postings.count(posting => posting.reason != :entered)
+}
+
+// Postgres ends a transaction that's idle for 3 s, so that a server that freezes can't hold the
+// books. But one is also idle while its plan is worked out, so a large history gets longer.
+fn allow_time_for(edit tx: Tx, history: History) {
+  size = history.lots.size
+    + history.tail.sum(each => each.goods.size)
+    + history.earlier.sum(each => each.goods.size)
+  if size < 1000 { return }
+
+  ms = "{(cpu_limit * 2).ms()}"  // A busy machine takes longer than the CPU time.
+  _ = tx.execute_one<Text>("select set_config('idle_in_transaction_session_timeout', {ms}, true)")
 }
 
 fn refused(refusal: Refusal) -> error.Error {

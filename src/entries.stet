@@ -17,8 +17,7 @@ import ./refunds { Kept }
 import ./stock { Entry, Kind }
 
 pub fn add_routes(edit router: http.Router<Text>) {
-  // One late entry can have years of sales worked out again, while other clerks wait their turn.
-  router.with(http.Options { cpu: 30s, memory: 2 << 30, time_limit: 5m }, group => {
+  router.with(http.Options { cpu: books.cpu_limit, memory: 2 << 30, time_limit: 5m }, group => {
     group.change("POST /purchases", record_purchase)
     group.change("POST /sales", record_sale)
     group.change("POST /returns", record_return)

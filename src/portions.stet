@@ -161,15 +161,14 @@ pub fn add(edit list: List<Portion>, portion: Portion) {
 // Undoes `add`. Panics unless `list` has those units, and that cost.
 pub fn subtract(edit list: List<Portion>, portion: Portion) {
   claim if is_oldest_first(old list) { is_oldest_first(list) }
-  claim if is_newest_first(old list) { is_newest_first(list) }
   claim units_in(list) == units_in(old list) - portion.units
   claim cents_in(list) == cents_in(old list) - portion.cost.units
   claim every measure: Measure {
     amount_in(list, measure) == amount_in(old list, measure) - portion.amount(measure)
   }
 
-  at = list.find_where(each => is_same_purchase(each, portion))
-    else panic("only what was added is subtracted")
+  at = list.partition_point(each => is_older(each, portion))
+  if not is_same_purchase(list[at], portion) { panic("only what was added is subtracted") }
   if list[at] == portion {
     _ = list.remove(at)
   } else {

@@ -252,10 +252,11 @@ pub fn Stock.recall(edit self, entry: Entry, goods: [Portion]) {
     :purchase => {}
     // Stock.new puts the goods in order, so no proof has to trust the order they were saved in.
     :sale => @sold[entry.id] = Stock(goods).lots.reversed()
-    :customer_return => {
+    :customer_return => if not goods.is_empty() {
       edit kept =
         @sold.get(entry.returned_sale()) else panic("a sale is recalled before its returns")
-      for portion in goods { portions.subtract(edit kept, portion) }
+      returned = portions.take_front(edit kept, entry.units) else panic("the customer had them")
+      if returned != goods { panic("a return brought back what its sale drew last") }
     }
   }
 }

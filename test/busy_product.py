@@ -1,7 +1,7 @@
 #!/usr/bin/env python3
 """Has clerks trade one product through two copies of the server, while the accountant closes a
 month. Then enters a delivery that changes every sale, and tries the largest entries allowed, and
-a product with very many purchases on hand. An entry also has to survive being slow to work out.
+a product with very many purchases on hand. Its entries have to survive being slow to work out.
 
 Set SALES or LOTS for a longer run."""
 import http.client
@@ -117,8 +117,6 @@ def run():
     buy("2020-02-01", most, most, product=2)
     assert sell("2020-02-01", most, most, product=2)["cost"] == most + 1
 
-    assert held_up(lambda: buy("2020-02-01", 1, 5, product=2))["cost"] == 5
-
     product = call(clerk, "POST", "/products", {"name": "C"})["id"]
     timed(f"{LOTS} purchases", lambda: stock_up(product))
     timed("a delivery before them", lambda: buy("2020-03-01", 1, 7, product))
@@ -129,13 +127,14 @@ def run():
     assert timed("an earlier delivery", lambda: buy("2020-02-29", 1, 3, product))["corrections"] == 2
     totals = {"purchased": LOTS * 2 + 10, "cost_of_sales": 3, "value_on_hand": LOTS * 2 + 7}
     assert call(clerk, "GET", f"/products/{product}/stock") == totals | {"units_on_hand": LOTS + 1}
+    assert held_up(lambda: sell("2020-03-05", 1, 5, product))["cost"] == 7
 
 
 def held_up(change):
-    """Stops the first copy for 10 s in the middle of a change, which may take 30 s to work out.
+    """Stops the first copy for 10 s in the middle of a large change, which may take 30 s to plan.
     The database can't tell that from a long calculation, whatever its cause."""
     with ThreadPoolExecutor(1) as clerk, subprocess.Popen(PSQL, stdin=PIPE, stdout=PIPE) as locker:
-        locker.stdin.write(b"begin; select id from books for update;\n")
+        locker.stdin.write(b"begin; lock posting; select 1;\n")
         locker.stdin.flush()
         assert locker.stdout.readline() == b"1\n"
         reply = clerk.submit(change)
@@ -154,7 +153,7 @@ def stock_up(product):
     batch = f"""
         with bought as (
           insert into entry (kind, product_id, date, units, amount, recorded_by)
-          select 'purchase', {product}, '2020-03-02', 1, 2, 2 from generate_series(1, 100)
+          select 'purchase', {product}, '2020-03-02', 1, 2, 2 from generate_series(1, 500)
           returning id, jsonb_build_array(jsonb_build_object(
             'purchase_id', id, 'bought_on', date, 'units', units, 'cost', amount)) as goods),
         costed as (insert into costing select id, 2, goods from bought),
@@ -163,9 +162,9 @@ def stock_up(product):
           insert into posting (month, own_month, reason, entry_id, cause_id,
             purchased, revenue, cost_of_sales, before, after)
           select '2020-03', '2020-03', 'entered', id, id, 2, 0, 0, '[]', goods from bought)
-        update product set purchased = purchased + 200 where id = {product};
+        update product set purchased = purchased + 1000 where id = {product};
         """
-    subprocess.run(PSQL, input=batch * (LOTS // 100), text=True, check=True)
+    subprocess.run(PSQL, input=batch * (LOTS // 500), text=True, check=True)
 
 
 def void_all(clerk, sale_id, purchase_id):
