@@ -44,6 +44,13 @@ test "only an admin hands out tokens, and a new token ends the last one" {
   })
 }
 
+test "the first admin's token is only changed by its setting" {
+  with_server(() => {
+    reply = admin().post("/accounts/1/token", "")
+    expect reply.status() == 409 and reply.text_at("code") == "token_is_a_setting"
+  })
+}
+
 test "a clerk adds a product, once" {
   with_server(() => {
     (clerk, accountant) = (add_account("cy", "clerk"), add_account("ada", "accountant"))
