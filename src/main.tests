@@ -51,6 +51,26 @@ test "the first admin's token is only changed by its setting" {
   })
 }
 
+test "no account ever has two tokens that work" {
+  id = each(1..=4)
+  with_server(() => {
+    firsts = [admin()] + ["clerk", "accountant", "admin"].map(role => add_account(role, role))
+    var holders: List<TestClient> = [firsts[id - 1]]
+    for _ in 0..2 {
+      reply = admin().post("/accounts/{id}/token", "")
+      if reply.status() == 201 { holders.push(with_token("next", reply.text_at("token"))) }
+      expect holders.filter(holder => holder.get("/products").status() == 200).size == 1
+    }
+  })
+}
+
+test "a token that was stored for the first admin is ended" {
+  stored: Sql = "update account set token_hash = 'leaked' where id = 1"
+  test_db.run(main, database.Migrations.steps[..22], inserts: [stored], () => {
+    expect test_db.rows("select id from account where token_hash is not null").is_empty()
+  })
+}
+
 test "a clerk adds a product, once" {
   with_server(() => {
     (clerk, accountant) = (add_account("cy", "clerk"), add_account("ada", "accountant"))
