@@ -38,7 +38,7 @@ The correction has its figures, the purchases that the sale drew on before and a
 | Who | Route | Takes or gives |
 |-|-|-|
 | Admin | `POST /accounts` | `name`, and `role`: clerk, accountant or admin |
-| | `POST /accounts/:id/token` | A new token, which ends the last one |
+| | `POST /accounts/:id/token` | A new token, which ends the last one. Account 1's is ADMIN_TOKEN, so change that instead |
 | Clerk | `POST /products`, `POST /customers` | `name` |
 | | `POST /purchases` | `product_id`, `date`, `units`, `amount` |
 | | `POST /sales` | The same, and `customer_id` |

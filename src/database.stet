@@ -244,5 +244,14 @@ pub Migrations is db.Schema {
               from entry back where back.sale_id = new.sale_id and back.voided_at is null))
         """,
     ).ignorable(),
+    // The first admin's token is ADMIN_TOKEN. A stored one would outlast a change to that.
+    db.step(
+      "first_admin_has_no_stored_token",
+      """
+        update account set token_hash = null where id = 1;
+        alter table account
+          add constraint first_admin_has_no_stored_token check (id <> 1 or token_hash is null)
+        """,
+    ).ignorable(),
   ]
 }
