@@ -470,6 +470,17 @@ test "the database refuses each other way to reopen or rewrite a closed month" {
   })
 }
 
+test "a customer can't be renamed by replacing their row" {
+  with_closed_january(() => {
+    expect refusal_of([
+      """
+        with gone as (delete from customer where id = 1 returning id)
+        insert into customer select id, 'Bar' from gone
+        """,
+    ]) == "customer_is_never_deleted"
+  })
+}
+
 // A posting for sale 2, in February.
 fn posting_of(purchased: Int, cost_of_sales: Int) -> sql.Statement {
   """
