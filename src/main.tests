@@ -481,6 +481,45 @@ test "a customer can't be renamed by replacing their row" {
   })
 }
 
+test "no row that a closed month's reports show can give its place to another" {
+  // Each table's row is either deleted and put back, or moved aside for another.
+  replacement: sql.Statement = match each(0..8) {
+    0 => "with gone as (delete from books returning id) insert into books select id from gone"
+    1 => "update books set id = 2"
+    2 => """
+      with gone as (delete from customer where id = 1 returning id)
+      insert into customer select id, 'Other' from gone
+      """
+    3 => """
+      with moved as (update customer set id = 9 where id = 1 returning id)
+      insert into customer select 1, 'Other' from moved
+      """
+    4 => """
+      with gone as (delete from entry where id = 2 returning *)
+      insert into entry (id, kind, product_id, date, units, amount, customer_id, recorded_by)
+      select 2, kind, product_id, date, units + 1, amount, customer_id, recorded_by from gone
+      """
+    5 => """
+      with moved as (update entry set id = 9 where id = 2 returning *)
+      insert into entry (id, kind, product_id, date, units, amount, customer_id, recorded_by)
+      select 2, kind, product_id, date, units + 1, amount, customer_id, recorded_by from moved
+      """
+    6 => """
+      with gone as (delete from posting where id = 2 returning *)
+      insert into posting
+      select 2, '2027-02', own_month, reason, entry_id, cause_id, customer_id, 0, 0, 0, before, after
+      from gone
+      """
+    else => "update posting set id = 9 where id = 2"
+  }
+
+  with_closed_january(() => {
+    // A mistake in one of the statements would have some other code.
+    refusal = refusal_of([replacement])
+    expect refusal != "accepted" and not refusal.starts_with("code 42")
+  })
+}
+
 // A posting for sale 2, in February.
 fn posting_of(purchased: Int, cost_of_sales: Int) -> sql.Statement {
   """
