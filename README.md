@@ -74,7 +74,7 @@ It's also proved that a refund is the units' share of what remains paid, and nev
 **Checked by the database** at each commit, for anyone who leaves its triggers in place:
 - Each product's purchase cost equals its cost of sales plus its value on hand. Its two totals are the sums of its postings, and its purchase cost is also the sum of its purchases that aren't void.
 - No posting is added to a closed month, or ever changed or deleted. No month is reopened, whether by changing, deleting or truncating the row that says which are closed.
-- An entry's kind, product, customer, sale, date, units, amount and reference never change, and a void is never undone. No customer is renamed.
+- An entry's kind, product, customer, sale, date, units, amount and reference never change, and a void is never undone. No customer is renamed, and no entry or customer is deleted or replaced.
 - A new return has its sale's product and customer, isn't dated before it, and doesn't take that sale's returns past its units or its amount.
 
 **Only tested:** loading entries and saving a plan, including each entry's stored cost and each posting's revenue; and the reports, wording, roles, locking and retries. The tests run months of random entries, voids and closings for two products, and compare the costs, lots, monthly reports and each correction's figures and words with a plain model. They also try the roles on whatever routes there are, race clerks with each other and with the accountant, and inject crashes and network faults into a sale.

@@ -253,5 +253,9 @@ pub Migrations is db.Schema {
           add constraint first_admin_has_no_stored_token check (id <> 1 or token_hash is null)
         """,
     ).ignorable(),
+    // A foreign key lets a row go if another has taken its id by the end of the statement.
+    db_rules.on_delete("entry_is_never_deleted", "entry", "false").ignorable(),
+    db_rules.on_delete("customer_is_never_deleted", "customer", "false").ignorable(),
+    db_rules.on_update("customer_keeps_its_id", "customer", "new.id = old.id").ignorable(),
   ]
 }
