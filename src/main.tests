@@ -216,6 +216,14 @@ test "a sale is refused if it, or a later one, would run short" {
   })
 }
 
+test "a refusal shows a mistyped year as it was typed" {
+  with_shop(shop => {
+    _ = shop.buy("2026-01-05", 10, "20")
+    expect shop.sell("0026-01-10", 1, "5").text_at("error")
+      == "too little would be in stock on 0026-01-10 for a sale of 1"
+  })
+}
+
 test "a late delivery or sale has the later sales worked out again" {
   with_shop(shop => {
     _ = shop.buy("2027-01-05", 20, "40")
