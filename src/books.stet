@@ -54,8 +54,11 @@ fn refused(refusal: Refusal) -> error.Error {
 
 // A Sentence can hold numbers, but not a Date.
 fn spelled(date: Date) -> error.Sentence {
-  "{date.year}-{date.month / 10}{date.month % 10}-{date.day / 10}{date.day % 10}"
+  year: error.Sentence = "{two_digits(date.year / 100)}{two_digits(date.year % 100)}"
+  "{year}-{two_digits(date.month)}-{two_digits(date.day)}"
 }
+
+fn two_digits(number: Int) -> error.Sentence { "{number / 10}{number % 10}" }
 
 type Wanted {}
 type Place {}
