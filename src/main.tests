@@ -792,6 +792,15 @@ fn set_up_roles(name: Str) -> access_test.Customer {
   _ = shop.close(if name == access_test.names[0] { "2026-10" } else { "2026-11" })
   _ = shop.accountant.get("/corrections?entry_id={sale_id}")
 
+  // Each of these lists gets a second page, so that `after` is tried.
+  spare = json.object().put("name", "{name} spare").finish()
+  for path in ["/products", "/customers"] { _ = shop.clerk.post(path, spare) }
+  _ = shop.buy("2027-01-20", 1, "1", product)
+  for path in ["/products", "/customers", "/products/{product}/lots"] {
+    next = shop.clerk.get("{path}?limit=1").text_at("next")
+    expect shop.clerk.get("{path}?after={next}").status() == 200
+  }
+
   open_to_all = "/products/* /customers /entries/* /stock /healthz"
   access_test.Customer {
     people: [shop.clerk, shop.accountant],
