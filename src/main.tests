@@ -746,6 +746,34 @@ test "a sale can be voided once its returns are, and then has no more of them" {
   })
 }
 
+// ## Waiting for a long change
+
+// Runs the scene while another copy of the server is busy with a change that takes this long.
+fn while_books_are_held(length: Duration, scene: fn()) {
+  _ = tasks.map_index(2, task => {
+    if task == 0 { return hold_books(length) }
+    _ = tasks.sleep(1s)
+    scene()
+  })
+}
+
+fn hold_books(length: Duration) {
+  var patient = test_db.of_scene()
+  patient.idle_transaction_timeout = none
+  with db.Pool = db.new_pool(), db.Db = patient {
+    db.transaction_no_retry(tx => {
+      _ = tx.execute_one<Int>("select id from books for update")
+      _ = tasks.sleep(length)
+    })
+  }
+}
+
+test "closing a month waits for a change that takes 40 s" {
+  with_shop(shop => while_books_are_held(40s, () => {
+    expect shop.close("2027-01").status() == 200
+  }))
+}
+
 // ## Roles
 
 test "each route is only for its own role" {
