@@ -774,6 +774,31 @@ test "closing a month waits for a change that takes 40 s" {
   }))
 }
 
+test "each kind of change to the books waits for as long as another may take" {
+  with_shop(hasty => {
+    shop = Shop {
+      clerk: hasty.clerk.with_timeout(10m),
+      accountant: hasty.accountant.with_timeout(10m),
+    }
+
+    _ = shop.buy("2027-01-05", 10, "20")
+    for _ in 0..2 { _ = shop.sell("2027-01-06", 1, "5") }
+    while_books_are_held(295s, () => {
+      statuses = tasks.map_index(5, kind => match kind {
+        0 => shop.buy("2027-01-07", 1, "3").status()
+        1 => shop.sell("2027-01-07", 4, "20").status()
+        2 => shop.take_back(2, "2027-01-07", 1).status()
+        3 => shop.void(3).status()
+        else => shop.close("2027-01").status()
+      })
+
+      expect statuses == [201, 201, 201, 200, 200]
+    })
+
+    expect shop.totals() == "23.00 8.00 15.00"
+  })
+}
+
 // ## Roles
 
 test "each route is only for its own role" {
