@@ -11,8 +11,9 @@ import ./postings { Posting }
 import ./rework { Costed, History, Revision }
 import ./stock { Entry, Refusal }
 
-// One late entry can have years of sales worked out again, while other clerks wait their turn.
+// One late entry can have years of sales worked out again, while other changes wait their turn.
 pub const cpu_limit = 30s
+pub const time_limit = 5m
 
 // Brings a product's books up to date with an entry that has just been saved or voided. Returns
 // how many corrections that took.

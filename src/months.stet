@@ -10,6 +10,7 @@ import server/http
 import server/row
 import server/verbs { Verbs }
 import ./access { Accountant }
+import ./books
 import ./catalog { Paging }
 import ./portions { Money }
 
@@ -17,7 +18,9 @@ pub fn add_routes(edit router: http.Router<Text>) {
   router.query("GET /months", show_closing)
   router.query("GET /months/:month", show_month)
   router.query("GET /months/:month/margins", list_margins)
-  router.change("POST /months/:month/close", close)
+  router.with(http.Options { time_limit: books.time_limit }, group => {
+    group.change("POST /months/:month/close", close)
+  })
 }
 
 data Closing { closed_through: YearMonth? }
