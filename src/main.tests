@@ -799,6 +799,26 @@ test "each kind of change to the books waits for as long as another may take" {
   })
 }
 
+// Runs the scene while this many purchases wait their turn. None of them may be lost.
+fn while_clerks_wait(shop: Shop, count: Size, scene: fn()) {
+  while_books_are_held(50s, () => {
+    _ = tasks.map_index(count + 1, task => {
+      if task < count {
+        expect shop.buy("2027-01-07", 1, "1").status() == 201
+      } else {
+        _ = tasks.sleep(1s)
+        scene()
+      }
+    })
+  })
+}
+
+test "the accountant reads a month while 20 clerks wait their turn" {
+  with_shop(shop => while_clerks_wait(shop, 20, () => {
+    expect shop.accountant.get("/months/2027-01").status() == 200
+  }))
+}
+
 // ## Roles
 
 test "each route is only for its own role" {
