@@ -819,6 +819,27 @@ test "the accountant reads a month while 20 clerks wait their turn" {
   }))
 }
 
+test "nothing but a change to the books waits for one, however many do" {
+  count = each(1, 16, 40)
+  with_shop(shop => {
+    _ = shop.buy("2027-01-05", 10, "20")
+    while_clerks_wait(shop, count, () => {
+      began = Clock.monotonic()
+      paths = """
+        /months /months/2027-01 /months/2027-01/margins /corrections /products /customers /entries
+        /entries/1 /stock /products/1/stock /products/1/lots
+        """
+      for path in paths.words() { expect shop.accountant.get(path).status() == 200 }
+      for path in ["/products", "/customers"] {
+        expect shop.clerk.post(path, `{"name":"New"}`).status() == 201
+      }
+
+      expect add_account("bo", "clerk").get("/products").status() == 200
+      expect Clock.monotonic() - began < 1s
+    })
+  })
+}
+
 // ## Roles
 
 test "each route is only for its own role" {
