@@ -82,4 +82,4 @@ It's also proved that a refund is the units' share of what remains paid, and nev
 ## Size
 Changes to the books take turns, at 100 to 170 a second on a four-core machine. An entry only has the later entries of its own product worked out again. A delivery that changed 100,000 sales took 8 seconds and about 120 MB, and one that changed 300,000 took 30. With 60,000 purchases of a product on hand, a delivery before them took 1 second, and a return to all of them took 7. A change fails, and saves nothing, if it needs more than 30 seconds of the server's CPU time or 5 minutes in all.
 
-Other clerks wait for that time, and so does the closing of a month. Reports wait too, once a dozen or so waiting clerks hold all of a copy's connections. SQL_POOL sets how many it has, which is 16 by default.
+Other clerks wait for that time, and so does the closing of a month. Between them they hold at most three of a copy's connections, so reports are still answered, until a few hundred changes are waiting. SQL_POOL sets how many connections it has, which is 16 by default and should be at least 6.

@@ -17,8 +17,7 @@ import ./refunds { Kept }
 import ./stock { Entry, Kind }
 
 pub fn add_routes(edit router: http.Router<Text>) {
-  limits = http.Options { cpu: books.cpu_limit, memory: 2 << 30, time_limit: books.time_limit }
-  router.with(limits, group => {
+  router.with(http.Options { cpu: books.cpu_limit, memory: 2 << 30 }, group => {
     group.change("POST /purchases", record_purchase)
     group.change("POST /sales", record_sale)
     group.change("POST /returns", record_return)

@@ -10,12 +10,14 @@ import server/db { Db, Tx }
 import server/http
 import ./access { Role }
 import ./accounts
+import ./books
 import ./catalog
 import ./corrections
 import ./database
 import ./entries
 import ./months
 import ./on_hand
+import ./queueing
 
 fn add_routes(edit router: http.Router<Text>) {
   accounts.add_routes(edit router)
@@ -37,7 +39,12 @@ fn main() {
     fail config.invalid("ADMIN_TOKEN", "it's under 16 bytes, so it could be guessed")
   }
 
-  http_config = http.Config { max_body: 65_536, staff_role: Int(Role.admin) }
+  // A route's own time limit wouldn't cover its wait in queueing.stet.
+  http_config = http.Config {
+    max_body: 65_536,
+    staff_role: Int(Role.admin),
+    time_limit: books.time_limit,
+  }
 
   // Check the settings first, since a migration can't be undone.
   http_config.validate(host)
@@ -58,6 +65,7 @@ fn main() {
         request => access.sign_in(request, admin_token),
         http.json_errors,
         add_routes,
+        order: queueing.QueuedChanges { max_body: http_config.max_body },
       )
     }
   })

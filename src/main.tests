@@ -840,6 +840,26 @@ test "nothing but a change to the books waits for one, however many do" {
   })
 }
 
+test "neither a stranger nor a body that's slow to arrive gets a place in the queue" {
+  with_shop(shop => {
+    began = Clock.monotonic()
+    slow = Shop { ..shop, clerk: shop.clerk.with_slow_body(40s) }
+    _ = tasks.map_index(9, task => {
+      if task < 8 {
+        expect slow.buy("2027-01-05", 1, "1").status() == 201
+      } else {
+        _ = tasks.sleep(10s)
+        expect shop.buy("2027-01-05", 1, "1").status() == 201
+        expect Clock.monotonic() - began < 11s
+      }
+    })
+
+    while_clerks_wait(shop, 8, () => {
+      expect anonymous().with_timeout(1s).post("/purchases", "").status() == 401
+    })
+  })
+}
+
 // ## Roles
 
 test "each route is only for its own role" {

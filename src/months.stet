@@ -10,7 +10,6 @@ import server/http
 import server/row
 import server/verbs { Verbs }
 import ./access { Accountant }
-import ./books
 import ./catalog { Paging }
 import ./portions { Money }
 
@@ -18,9 +17,7 @@ pub fn add_routes(edit router: http.Router<Text>) {
   router.query("GET /months", show_closing)
   router.query("GET /months/:month", show_month)
   router.query("GET /months/:month/margins", list_margins)
-  router.with(http.Options { time_limit: books.time_limit }, group => {
-    group.change("POST /months/:month/close", close)
-  })
+  router.change("POST /months/:month/close", close)
 }
 
 data Closing { closed_through: YearMonth? }
