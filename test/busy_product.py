@@ -33,6 +33,15 @@ def call(token, method, path, body=None, copy=0):
     return json.loads(text, parse_float=Decimal)
 
 
+def every_item(token, path):
+    after = ""
+    while True:
+        page = call(token, "GET", f"{path}&after={after}")
+        yield from page["items"]
+        if not (after := page.get("next")):
+            return
+
+
 def timed(label, work):
     began = time.monotonic()
     result = work()
@@ -122,6 +131,13 @@ def run():
     timed("a delivery before them", lambda: buy("2020-03-01", 1, 7, product))
     sale = timed("a sale of them", lambda: sell("2020-03-03", LOTS, 1, product))
     assert sale["cost"] == 7 + (LOTS - 1) * 2
+    for amount in [3, 4]:
+        call(clerk, "POST", f"/entries/{buy('2020-03-01', 1, amount, product)['id']}/void")
+    path = f"/corrections?entry_id={sale['id']}"
+    corrections = timed("its corrections", lambda: list(every_item(accountant, path)))
+    assert [each["margin"] for each in corrections] == [-1, 1, -2, 2]
+    assert all(len(each["goods_before"]) == len(each["goods_after"]) == LOTS for each in corrections)
+
     back = {"sale_id": sale["id"], "date": "2020-03-04", "units": LOTS - 1}
     assert timed("its return", lambda: call(clerk, "POST", "/returns", back))["cost"] == (LOTS - 1) * 2
     assert timed("an earlier delivery", lambda: buy("2020-02-29", 1, 3, product))["corrections"] == 2
