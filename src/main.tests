@@ -706,6 +706,40 @@ test "a sale that's entered after its month has closed is a correction" {
   })
 }
 
+// A correction to sale 2, with this many purchases in its goods before, and as many after.
+fn correction_with(purchases: Int) -> sql.Statement {
+  """
+    insert into posting
+      (month, own_month, reason, entry_id, cause_id, purchased, revenue, cost_of_sales, before, after)
+    select '2027-02', '2027-01', 'recosted_by_entry', 2, 1, 0, 0, 0, jsonb_agg(goods), jsonb_agg(goods)
+    from (
+      select generate_series(1, {purchases}) as purchase_id, '2027-01-05' as bought_on,
+        1 as units, 2 as cost) goods
+    """
+}
+
+test "corrections of any size are all listed, and a page is only large if one correction is" {
+  var rng = random.new(u64(each(0..3)))
+  sizes = List.filled_by(8, _ => [1, 3000, 6000, 15_000][rng.below(4)] + rng.below(100))
+  with_shop(shop => {
+    _ = shop.buy("2027-01-05", 20, "40")
+    _ = shop.sell("2027-01-10", 5, "25")
+    for size in sizes { expect refusal_of([correction_with(size)]) == "accepted" }
+
+    var listed = List<Int>(), after = ""
+    loop {
+      reply = shop.accountant.get("/corrections?after={after}")
+      page = json.parse(reply.body)
+      items = page.at("items").decode<List<Booking>>()
+      expect items.size == 1 or reply.body.size < 1_500_000
+      listed.append(items.map(item => item.goods_after.size))
+      after = page.at("next").opt_text() else break
+    }
+
+    expect listed == sizes
+  })
+}
+
 // ## Mistakes
 
 fn Shop.void(self, id: Int) -> Reply { @clerk.post("/entries/{id}/void", "") }
