@@ -55,7 +55,7 @@ The correction has its figures, the purchases that the sale drew on before and a
 | | `GET /stock`, `GET /products/:id/stock` | Purchase cost, cost of sales and value on hand |
 | | `GET /products/:id/lots` | What's left of each purchase, in the order it will be sold |
 
-An `amount` is for all of an entry's units together. Any entry can have a `reference`, such as a delivery note's number. A list takes `limit` and `after`, which is the last page's `next`. Send an `idempotency-key` header with a write, and a retry won't record it twice. A refusal has an `error`, and usually a `code` or a `field`.
+An `amount` is for all of an entry's units together. Any entry can have a `reference`, such as a delivery note's number. A list takes `limit` and `after`, which is the last page's `next`. A page of large corrections may be short, so read on until there's no `next`. Send an `idempotency-key` header with a write, and a retry won't record it twice. A refusal has an `error`, and usually a `code` or a `field`.
 
 ## What's proved, and what isn't
 **Proved,** of `plan`, which works out each new entry or void for the routes. src/rules.stet states the costing rules, and src/proved.stet applies them to a product's whole books.

@@ -5,6 +5,7 @@ import json
 import sql { Row }
 import time { Date }
 import server/db { Tx }
+import server/http
 import ./access { Turn }
 import ./portions { Money, Portion, total_cost }
 import ./postings { Posting }
@@ -12,8 +13,12 @@ import ./rework { Costed, History, Revision }
 import ./stock { Entry, Refusal }
 
 // One late entry can have years of sales worked out again, while other changes wait their turn.
-pub const cpu_limit = 30s
+const cpu_limit = 30s
 pub const time_limit = 5m
+
+// For the routes that change entries, and for those that show their goods, so that whatever was
+// saved can be read.
+pub fn route_limits() -> http.Options { http.Options { cpu: cpu_limit, memory: 2 << 30 } }
 
 // Brings a product's books up to date with an entry that has just been saved or voided. Returns
 // how many corrections that took.

@@ -7,12 +7,13 @@ import server/http
 import server/owned
 import server/verbs { Verbs }
 import ./access { Accountant }
+import ./books
 import ./portions { Money, Portion, total_cost }
 import ./postings { Posting, Reason }
 import ./stock { Kind }
 
 pub fn add_routes(edit router: http.Router<Text>) {
-  router.query("GET /corrections", list_corrections)
+  router.with(books.route_limits(), group => group.query("GET /corrections", list_corrections))
 }
 
 // `month` is where a correction is booked, and `own_month` is the one that it corrects.
@@ -66,13 +67,37 @@ fn list_corrections(
   if filter.customer_id is some(id) { rows = rows.where("customer_id = {id}") }
   if filter.entry_id is some(id) { rows = rows.where("entry_id = {id}") }
   if filter.cause_id is some(id) { rows = rows.where("cause_id = {id}") }
-  page = tx.page<Posted>(rows, "id", paging.page())
+  wanted = shortened_to_fit(edit tx, rows, paging.page())
+  page = tx.page<Posted>(rows, "id", wanted)
 
   ids = page.items.map(item => item.posting.entry_id)
     + page.items.map(item => item.posting.cause_id)
   found = tx.all<Mention>("select * from {access.entries()} where id = any({ids})")
   mentions = Map.of(found, mention => (mention.id, mention))
   Page { items: page.items.map(item => correction(item, mentions)), next: page.next }
+}
+
+// These come to about 1.5 MB of JSON.
+const max_portions_per_page = 20_000
+
+data Numbered is Row { id: Int }
+
+// A correction lists every purchase that its entry drew on, so a full page could be too large to
+// read. The first correction always stays, however large it is.
+fn shortened_to_fit(
+  edit tx: Tx,
+  rows: sql.Rows<access.Postings>,
+  wanted: db.PageRequest,
+) -> db.PageRequest {
+  ids = tx.page<Numbered>(rows, "id", wanted).items.map(item => item.id)
+  running_totals = tx.all<Int>("""
+    select sum(jsonb_array_length(before) + jsonb_array_length(after)) over (order by id)
+    from {rows} where id = any({ids})
+    """)
+  db.PageRequest {
+    ..wanted,
+    limit: max(running_totals.count(total => total <= max_portions_per_page), 1),
+  }
 }
 
 fn correction(posted: Posted, mentions: Map<Int, Mention>) -> Correction {

@@ -17,15 +17,15 @@ import ./refunds { Kept }
 import ./stock { Entry, Kind }
 
 pub fn add_routes(edit router: http.Router<Text>) {
-  router.with(http.Options { cpu: books.cpu_limit, memory: 2 << 30 }, group => {
+  router.with(books.route_limits(), group => {
     group.change("POST /purchases", record_purchase)
     group.change("POST /sales", record_sale)
     group.change("POST /returns", record_return)
     group.change("POST /entries/:id/void", void_entry)
+    group.query("GET /entries/:id", show_entry)
   })
 
   router.read("GET /entries", list_entries)
-  router.query("GET /entries/:id", show_entry)
 }
 
 type Units = Int where 1 <= it <= 1_000_000_000
