@@ -1,0 +1,70 @@
+"""What the scripts share: starting two copies of the server, and calling them."""
+import http.client
+import json
+import os
+import subprocess
+import time
+from contextlib import contextmanager
+from decimal import Decimal
+
+PORTS = [int(os.environ["PORT"]), int(os.environ["PORT"]) + 1]
+ADMIN = "an-admin-token-for-this-test"
+
+
+def call(token, method, path, body=None, copy=0):
+    connection = http.client.HTTPConnection("127.0.0.1", PORTS[copy % 2], timeout=300)
+    headers = {"authorization": f"Bearer {token}", "content-type": "application/json"}
+    connection.request(method, path, body and json.dumps(body), headers)
+    response = connection.getresponse()
+    text = response.read()
+    connection.close()
+    assert response.status in (200, 201), (method, path, response.status, text)
+    return json.loads(text, parse_float=Decimal)
+
+
+def every_item(token, path):
+    after = ""
+    while True:
+        page = call(token, "GET", f"{path}&after={after}")
+        yield from page["items"]
+        if not (after := page.get("next")):
+            return
+
+
+def timed(label, work):
+    began = time.monotonic()
+    result = work()
+    print(f"{label}: {time.monotonic() - began:.2f} s", flush=True)
+    return result
+
+
+def wait_until_up(copy):
+    for _ in range(600):
+        try:
+            return call(ADMIN, "GET", "/products", copy=copy)
+        except OSError:
+            time.sleep(0.1)
+    raise SystemExit("the server didn't start")
+
+
+def add_account(role):
+    account = call(ADMIN, "POST", "/accounts", {"name": role, "role": role})
+    return call(ADMIN, "POST", f"/accounts/{account['id']}/token")["token"]
+
+
+@contextmanager
+def two_copies():
+    servers = [
+        subprocess.Popen(
+            [os.environ["PROGRAM"]], env=os.environ | {"PORT": str(port), "ADMIN_TOKEN": ADMIN}
+        )
+        for port in PORTS
+    ]
+    try:
+        for copy in range(2):
+            wait_until_up(copy)
+        yield servers
+    finally:
+        for server in servers:
+            server.terminate()
+            server.wait()
