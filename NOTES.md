@@ -7,7 +7,9 @@ SPEC.md is a brief. These are the guesses that the owner should look at first.
 - **Do "returns" include returns to a supplier?** We say no, since the rule about purchase cost has no place for them.
 - **Which units come back when only part of a sale is returned?** We take the ones that the sale drew last, as if it had been smaller.
 - **Is a refund ever less than what was paid?** We say no. It's the returned units' share of the sale's revenue, with no restocking fee.
-- **How is a typing mistake put right?** The brief doesn't say. A clerk voids the entry, and that's costed and explained as a late entry is.
+- **How is a typing mistake put right?** The brief doesn't say. A clerk voids the entry, and that's costed and explained as a late entry is. If a mistyped sale's returned goods have been sold again, those later sales may have to be voided and entered again too. A sale that's entered again goes last in its day, which can move cost between that day's customers. The alternative is a route that replaces an entry in one step.
+- **Are "Deli", "deli" and "Deli " one customer?** We say no: names are compared exactly, for products too. So a slip can split a customer's margins over two lines, and nothing merges them. The alternative is to refuse names that differ only in case, spacing or how an accent is encoded.
+- **Does replacing a token stop a change that was already sent with it?** We say no. One that's waiting its turn is still saved, up to 5 minutes later, under that account. The alternative is to check the token again when its turn comes.
 
 ## What must always hold
 1. What I paid for goods equals the cost of what I sold plus the value of what I have, to the cent.
