@@ -1,15 +1,7 @@
 # Notes
 
 ## Open questions
-SPEC.md is a brief. These are the guesses that the owner should look at first.
-
-- **May goods be sold before they're in stock?** We say no. A sale is refused if it, or any later sale, would run short. So a forgotten delivery has to be entered before a sale that can't do without it.
-- **Do "returns" include returns to a supplier?** We say no, since the rule about purchase cost has no place for them.
-- **Which units come back when only part of a sale is returned?** We take the ones that the sale drew last, as if it had been smaller.
-- **Is a refund ever less than what was paid?** We say no. It's the returned units' share of the sale's revenue, with no restocking fee.
-- **How is a typing mistake put right?** The brief doesn't say. A clerk voids the entry, and that's costed and explained as a late entry is. If a mistyped sale's returned goods have been sold again, those later sales may have to be voided and entered again too. A sale that's entered again goes last in its day, which can move cost between that day's customers. The alternative is a route that replaces an entry in one step.
-- **Are "Deli", "deli" and "Deli " one customer?** We say no: names are compared exactly, for products too. So a slip can split a customer's margins over two lines, and nothing merges them. The alternative is to refuse names that differ only in case, spacing or how an accent is encoded.
-- **Does replacing a token stop a change that was already sent with it?** We say no. One that's waiting its turn is still saved, up to 5 minutes later, under that account. The alternative is to check the token again when its turn comes.
+None.
 
 ## What must always hold
 1. What I paid for goods equals the cost of what I sold plus the value of what I have, to the cent.
@@ -18,11 +10,15 @@ SPEC.md is a brief. These are the guesses that the owner should look at first.
 4. A month that I've closed never changes. A correction to it lands in the first open month.
 5. No margin changes without a correction that says by how much, and which entry caused it.
 6. Only clerks record goods, and only the accountant closes months and reads the margin reports.
+7. No new product or customer has the same name as another of its kind, even when two clerks add them at once through different copies of the service.
+8. Only a change to the books can keep me waiting much over 30 seconds.
 
 ## Other rules
 - There's one business, with one currency of two decimal places. Units are whole numbers. An entry has at most 1,000,000,000 units, and an amount from 0 to 1,000,000,000.00.
+- Goods can't be sold before they're in stock. A sale is refused if it, or any later sale, would run short. So a forgotten delivery has to be entered before a sale that can't do without it.
 - Within a day, a product's purchases count first, and then its sales and returns in the order they were entered.
 - Part of a purchase costs its share of what's left of that purchase, with half a cent rounded up. So three units that cost 10.00 sell one by one at 3.33, 3.34 and 3.33.
+- A return is a customer's return, never one to a supplier. A partial one brings back the units that its sale drew last, and refunds their share of the sale's revenue, with no fee.
 - Returned units rejoin the purchases that they came from, and keep those dates. If their sale is worked out again, so is the return. The refund stays as it was.
 - A return can't be dated before its sale, and counts in the month of its own date.
 - An entry can't be dated in the future, meaning a day that hasn't begun in any time zone. Explanations give the day of entry in UTC.
@@ -30,6 +26,11 @@ SPEC.md is a brief. These are the guesses that the owner should look at first.
 - An entry that's dated in a closed month is accepted, and is itself a correction. A correction to an open month stays in that month, and is explained too.
 - A sale that moves to other purchases at the same total cost gets no correction.
 - An entry shows its cost as things stand. A month's reports show what was booked in that month.
+- A mistaken entry is voided, and that's costed and explained as a late entry is. If a mistyped sale's returned goods have been sold again, those later sales may have to be voided and entered again too. A sale that's entered again goes last in its day, which can move cost between that day's customers.
 - A void is refused if a later sale or return depends on the entry. So enter the right purchase before voiding the wrong one, and void a sale's returns before the sale.
-- Products and customers have unique names, and can't be renamed or deleted.
+- Two names are the same if they differ only in case, in any alphabet; in white space at either end; in the length or kind of a run of white space between words; or in whether an accented letter is one character or a letter and a combining accent. Accents, punctuation and whether there's a space at all still count.
+- A name that's taken is refused with the lowest id that has it. One that's accepted is kept exactly as typed. A product and a customer may share a name, and accounts' names aren't compared.
+- Look-alike names that were saved before that rule stay separate and usable. Products and customers can't be renamed, merged or deleted.
+- Purchases, sales, returns, voids and closings wait their turn, and have 5 minutes in all. Every other request has 30 seconds, and then fails with 503 or 504.
+- A change that was sent with a valid token is saved, even if the token is replaced while it waits.
 - Roles don't include each other. Everyone who's signed in can see entries and their costs.
