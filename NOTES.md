@@ -1,7 +1,7 @@
 # Notes
 
 ## Open questions
-None.
+- **Should a change's 5 minutes cover the check of its token?** We say no. The server checks a token before it knows the route, so that step has 30 seconds for every request. If the accounts can't be read for that long, a change gets 503 and saves nothing. Giving it longer let a report wait 54 seconds, against rule 8.
 
 ## What must always hold
 1. What I paid for goods equals the cost of what I sold plus the value of what I have, to the cent.

@@ -12,9 +12,8 @@ import ./postings { Posting }
 import ./rework { Costed, History, Revision }
 import ./stock { Entry, Refusal }
 
-// One late entry can have years of sales worked out again, while other changes wait their turn.
+// One late entry can have years of sales worked out again.
 const cpu_limit = 30s
-pub const time_limit = 5m
 
 // For the routes that change entries, and for those that show their goods, so that whatever was
 // saved can be read.

@@ -13,15 +13,16 @@ import ./access { Clerk, Entries, Turn }
 import ./books
 import ./catalog { Paging }
 import ./portions { Money, Portion }
+import ./queueing
 import ./refunds { Kept }
 import ./stock { Entry, Kind }
 
 pub fn add_routes(edit router: http.Router<Text>) {
   router.with(books.route_limits(), group => {
-    group.change("POST /purchases", record_purchase)
-    group.change("POST /sales", record_sale)
-    group.change("POST /returns", record_return)
-    group.change("POST /entries/:id/void", void_entry)
+    queueing.add_change(edit group, "POST /purchases", record_purchase)
+    queueing.add_change(edit group, "POST /sales", record_sale)
+    queueing.add_change(edit group, "POST /returns", record_return)
+    queueing.add_change(edit group, "POST /entries/:id/void", void_entry)
     group.query("GET /entries/:id", show_entry)
   })
 

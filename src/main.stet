@@ -10,14 +10,12 @@ import server/db { Db, Tx }
 import server/http
 import ./access { Role }
 import ./accounts
-import ./books
 import ./catalog
 import ./corrections
 import ./database
 import ./entries
 import ./months
 import ./on_hand
-import ./queueing
 
 fn add_routes(edit router: http.Router<Text>) {
   accounts.add_routes(edit router)
@@ -39,12 +37,8 @@ fn main() {
     fail config.invalid("ADMIN_TOKEN", "it's under 16 bytes, so it could be guessed")
   }
 
-  // A route's own time limit wouldn't cover its wait in queueing.stet.
-  http_config = http.Config {
-    max_body: 65_536,
-    staff_role: Int(Role.admin),
-    time_limit: books.time_limit,
-  }
+  // A request has the usual 30 s, unless queueing.stet adds its route.
+  http_config = http.Config { max_body: 65_536, staff_role: Int(Role.admin) }
 
   // Check the settings first, since a migration can't be undone.
   http_config.validate(host)
@@ -65,7 +59,6 @@ fn main() {
         request => access.sign_in(request, admin_token),
         http.json_errors,
         add_routes,
-        order: queueing.QueuedChanges { max_body: http_config.max_body },
       )
     }
   })

@@ -100,12 +100,16 @@ test "customers are listed a page at a time" {
 // The clock starts on 2027-03-01. The shop has products 1 and 2, and customers 1 and 2.
 type Shop { clerk: TestClient, accountant: TestClient }
 
+fn new_shop() -> Shop {
+  Shop { clerk: add_account("cy", "clerk"), accountant: add_account("ada", "accountant") }
+}
+
 fn with_shop(scene: fn(Shop)) {
   with_server(() => {
-    clerk = add_account("cy", "clerk")
-    for name in ["Rice", "Salt"] { _ = clerk.post("/products", `{"name":"` + name + `"}`) }
-    for name in ["Deli", "Cafe"] { _ = clerk.post("/customers", `{"name":"` + name + `"}`) }
-    scene(Shop { clerk, accountant: add_account("ada", "accountant") })
+    shop = new_shop()
+    for name in ["Rice", "Salt"] { _ = shop.clerk.post("/products", `{"name":"` + name + `"}`) }
+    for name in ["Deli", "Cafe"] { _ = shop.clerk.post("/customers", `{"name":"` + name + `"}`) }
+    scene(shop)
   })
 }
 
@@ -614,7 +618,7 @@ const books_before_the_tally: Sql = """
 test "the tally starts from the books that are there already" {
   steps_before_it = database.Migrations.steps[..19]
   test_db.run(main, steps_before_it, inserts: [books_before_the_tally], () => {
-    shop = Shop { clerk: add_account("cy", "clerk"), accountant: add_account("ada", "accountant") }
+    shop = new_shop()
     expect shop.sell("2027-01-11", 1, "5").status() == 201
     expect shop.buy("2027-01-11", 1, "3", product: 2).status() == 201
     expect shop.totals() == "43.00 12.00 31.00"
@@ -784,19 +788,23 @@ test "a sale can be voided once its returns are, and then has no more of them" {
 
 // Runs the scene while another copy of the server is busy with a change that takes this long.
 fn while_books_are_held(length: Duration, scene: fn()) {
+  while_held("select id from books for update", length, scene)
+}
+
+fn while_held(lock: sql.Statement, length: Duration, scene: fn()) {
   _ = tasks.map_index(2, task => {
-    if task == 0 { return hold_books(length) }
+    if task == 0 { return hold(lock, length) }
     _ = tasks.sleep(1s)
     scene()
   })
 }
 
-fn hold_books(length: Duration) {
+fn hold(lock: sql.Statement, length: Duration) {
   var patient = test_db.of_scene()
   patient.idle_transaction_timeout = none
   with db.Pool = db.new_pool(), db.Db = patient {
     db.transaction_no_retry(tx => {
-      _ = tx.execute_one<Int>("select id from books for update")
+      _ = tx.execute_and_count(lock)
       _ = tasks.sleep(length)
     })
   }
@@ -808,13 +816,13 @@ test "closing a month waits for a change that takes 40 s" {
   }))
 }
 
+fn Shop.patient(self) -> Shop {
+  Shop { clerk: @clerk.with_timeout(10m), accountant: @accountant.with_timeout(10m) }
+}
+
 test "each kind of change to the books waits for as long as another may take" {
   with_shop(hasty => {
-    shop = Shop {
-      clerk: hasty.clerk.with_timeout(10m),
-      accountant: hasty.accountant.with_timeout(10m),
-    }
-
+    shop = hasty.patient()
     _ = shop.buy("2027-01-05", 10, "20")
     for _ in 0..2 { _ = shop.sell("2027-01-06", 1, "5") }
     while_books_are_held(295s, () => {
@@ -838,7 +846,7 @@ fn while_clerks_wait(shop: Shop, count: Size, scene: fn()) {
   while_books_are_held(50s, () => {
     _ = tasks.map_index(count + 1, task => {
       if task < count {
-        expect shop.buy("2027-01-07", 1, "1").status() == 201
+        expect shop.patient().buy("2027-01-07", 1, "1").status() == 201
       } else {
         _ = tasks.sleep(1s)
         scene()
@@ -854,7 +862,8 @@ test "the accountant reads a month while 20 clerks wait their turn" {
 }
 
 test "nothing but a change to the books waits for one, however many do" {
-  count = each(1, 16, 40)
+  set_time_limit(5m)
+  count = each(1, 16, 40, 600)  // The server runs 512 ordinary requests at once.
   with_shop(shop => {
     _ = shop.buy("2027-01-05", 10, "20")
     while_clerks_wait(shop, count, () => {
@@ -891,6 +900,98 @@ test "neither a stranger nor a body that's slow to arrive gets a place in the qu
     while_clerks_wait(shop, 8, () => {
       expect anonymous().with_timeout(1s).post("/purchases", "").status() == 401
     })
+  })
+}
+
+// ## Time limits
+
+test "a purchase and a closing wait 4 minutes for the books, and a new product doesn't" {
+  with_shop(shop => while_books_are_held(4m, () => {
+    statuses = tasks.map_index(3, kind => match kind {
+      0 => shop.patient().buy("2027-01-07", 1, "3").status()
+      1 => shop.patient().close("2027-01").status()
+      else => {
+        _ = tasks.sleep(1m)
+        shop.clerk.with_timeout(1s).post("/products", `{"name":"Tea"}`).status()
+      }
+    })
+
+    expect statuses == [201, 200, 201]
+  }))
+}
+
+test "a change gives up after 5 minutes, wherever it is in the queue" {
+  with_shop(shop => {
+    while_books_are_held(6m, () => tasks.each_index(6, _ => {
+      began = Clock.monotonic()
+      expect shop.patient().buy("2027-01-07", 1, "3").status() == 503
+      expect 295s < Clock.monotonic() - began < 305s
+    }))
+
+    expect shop.totals() == "0.00 0.00 0.00"
+  })
+}
+
+test "a change is saved though its token is replaced while it waits" {
+  with_shop(shop => {
+    while_clerks_wait(shop, 6, () => {
+      expect admin().post("/accounts/2/token", "").status() == 201
+    })
+
+    expect shop.totals() == "6.00 0.00 6.00"
+  })
+}
+
+fn expect_to_time_out(client: TestClient, method: Str, path: Str, body: Str = "") {
+  began = Clock.monotonic()
+  expect client.with_timeout(10m).call(method, path, body).status() is 503 | 504
+  expect 29s < Clock.monotonic() - began < 35s
+}
+
+test "while customers and postings are locked, what needs them fails after 30 s" {
+  with_server(() => {
+    shop = new_shop()
+    reads = ["/months/2026-12", "/corrections", "/customers"]
+    while_held("lock customer, posting", 70s, () => tasks.each_index(4, task => {
+      if task < 3 {
+        return expect_to_time_out(shop.accountant, "GET", reads[task])
+      }
+
+      expect_to_time_out(shop.clerk, "POST", "/customers", `{"name":"Deli"}`)
+    }))
+
+    for path in reads { expect shop.accountant.get(path).status() == 200 }
+    expect shop.clerk.get("/customers").int_at("items.size") == 0
+  })
+}
+
+// This finds the routes itself, so it covers any that are added.
+test "every request but a change to the books has 30 s, counting the check of its token" {
+  set_time_limit(5m)
+  token_check = each(0s, 20s, 60s)
+  exempt = "/purchases /sales /returns /entries/:id/void /months/:month/close /healthz"
+  with_shop(shop => {
+    routes = scenarios.served_routes().filter(((_, pattern)) => not exempt.words().has(pattern))
+    expect routes.size >= 15
+    for (method, pattern) in routes {
+      path = pattern.replace(":id", "9").replace(":month", "2027-01")
+      (client, body, lock): (TestClient, Str, sql.Statement) = if path.starts_with("/accounts") {
+        (admin(), `{"name":"Bo","role":"clerk"}`, "lock account")
+      } else if method == "GET" {
+        (shop.accountant, "", "lock books, product, customer, entry, posting")
+      } else {
+        (shop.clerk, `{"name":"New"}`, "lock product, customer")
+      }
+
+      while_held(lock, 70s, () => {
+        if path.starts_with("/accounts") { return expect_to_time_out(client, method, path, body) }
+        while_held(
+          "lock account",
+          token_check,
+          () => expect_to_time_out(client, method, path, body),
+        )
+      })
+    }
   })
 }
 

@@ -12,12 +12,13 @@ import server/verbs { Verbs }
 import ./access { Accountant }
 import ./catalog { Paging }
 import ./portions { Money }
+import ./queueing
 
 pub fn add_routes(edit router: http.Router<Text>) {
   router.query("GET /months", show_closing)
   router.query("GET /months/:month", show_month)
   router.query("GET /months/:month/margins", list_margins)
-  router.change("POST /months/:month/close", close)
+  queueing.add_change(edit router, "POST /months/:month/close", close)
 }
 
 data Closing { closed_through: YearMonth? }
