@@ -39,7 +39,7 @@ The correction has its figures, the purchases that the sale drew on before and a
 |-|-|-|
 | Admin | `POST /accounts` | `name`, and `role`: clerk, accountant or admin |
 | | `POST /accounts/:id/token` | A new token, which ends the last one. Account 1's is ADMIN_TOKEN, so change that instead |
-| Clerk | `POST /products`, `POST /customers` | `name` |
+| Clerk | `POST /products`, `POST /customers` | `name`, which mustn't be taken (below) |
 | | `POST /purchases` | `product_id`, `date`, `units`, `amount` |
 | | `POST /sales` | The same, and `customer_id` |
 | | `POST /returns` | `sale_id`, `date`, `units` |
@@ -56,6 +56,13 @@ The correction has its figures, the purchases that the sale drew on before and a
 | | `GET /products/:id/lots` | What's left of each purchase, in the order it will be sold |
 
 An `amount` is for all of an entry's units together. Any entry can have a `reference`, such as a delivery note's number. A list takes `limit` and `after`, which is the last page's `next`. A page of large corrections may be short, so read on until there's no `next`. Send an `idempotency-key` header with a write, and a retry won't record it twice. A refusal has an `error`, and usually a `code` or a `field`.
+
+## Names
+A name that's the same as another product's, or another customer's, gets 409, the code `name_taken`, and an error such as "product 1 has that name". Case doesn't count, in any alphabet, so "STRASSE" is "Straße" and "IŞIK" is "Işık". Nor does white space at either end, the length or kind of a run of it between words, or whether an accent is its own character. A name is kept and shown as it was typed.
+
+The rule stops there. These are all different names: "Café" and "Cafe", "Kır" and "Kir", "Corner Deli" and "Corner Deli." or "CornerDeli", and "Rice" and "Rise". So are names that only look the same because of a letter from another alphabet, a full-width letter or an invisible character, such as a zero-width space.
+
+Look-alikes from before this rule stay separate and usable, and a further one is refused with the lowest of their ids. Once this version has started on a database, an older one can't add products or customers there, and answers 500 if asked to.
 
 ## What's proved, and what isn't
 **Proved,** of `plan`, which works out each new entry or void for the routes. src/rules.stet states the costing rules, and src/proved.stet applies them to a product's whole books.
@@ -76,8 +83,9 @@ It's also proved that a refund is the units' share of what remains paid, and nev
 - No posting is added to a closed month, or ever changed or deleted. No month is reopened, whether by changing, deleting or truncating the row that says which are closed.
 - An entry's kind, product, customer, sale, date, units, amount and reference never change, and a void is never undone. No customer is renamed, and no entry or customer is deleted or replaced.
 - A new return has its sale's product and customer, isn't dated before it, and doesn't take that sale's returns past its units or its amount.
+- A new product or customer has a row in `name_key`, by which its look-alikes find it. The database doesn't compare the names.
 
-**Only tested:** loading entries and saving a plan, including each entry's stored cost and each posting's revenue; and the reports, wording, roles, locking, queueing, time limits, paging and retries. The tests run months of random entries, voids and closings for two products, and compare the costs, lots, monthly reports and each correction's figures and words with a plain model. They also try the roles on whatever routes there are, race clerks with each other and with the accountant, and inject crashes and network faults into a sale.
+**Only tested:** loading entries and saving a plan, including each entry's stored cost and each posting's revenue; which names are the same, and that no two such are added; and the reports, wording, roles, locking, queueing, time limits, paging and retries. The tests run months of random entries, voids and closings for two products, and compare the costs, lots, monthly reports and each correction's figures and words with a plain model. They also try the roles on whatever routes there are, race clerks with each other and with the accountant, hold up the database to time each route, and inject crashes and network faults into a sale and a new name.
 
 ## Size
 Changes to the books take turns, at 100 to 170 a second on a four-core machine. An entry only has the later entries of its own product worked out again. A delivery that changed 100,000 sales took 8 seconds and about 120 MB, and one that changed 300,000 took 30. With 60,000 purchases of a product on hand, a delivery before them took 1 second, and a return to all of them took 7. A change fails, and saves nothing, if it needs more than 30 seconds of the server's CPU time or 5 minutes in all. Every other request has 30 seconds, and then gets 503 or 504.

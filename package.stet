@@ -11,3 +11,6 @@ limits src/main.stet
 
   // Costings, lots and postings are only written as a proved plan says.
   only src/books may use src/access.Turn.costings, src/access.Turn.lots, src/access.Turn.postings
+
+  // A name only gets its key where it's compared with the others.
+  only src/catalog may use src/access.name_keys

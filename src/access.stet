@@ -104,6 +104,12 @@ pub Customers is row_ids.Table {
 pub fn customers() -> sql.Rows<Customers> { Customers.rows().read_only() }
 pub fn customers_for(_: Clerk) -> sql.Writable<Customers, sql.Everyone> { Customers.rows() }
 
+pub type NameKeys {}
+NameKeys is tables.Shared { name = "name_key" }
+
+// It takes no caller, since the server also adds keys as it starts.
+pub fn name_keys() -> sql.Writable<NameKeys, sql.Everyone> { NameKeys.rows() }
+
 // ## The books
 // Changes to the books take turns, by locking its one row until they commit. So a clerk costs an
 // entry from stock that nobody else is changing, and no month closes under them.

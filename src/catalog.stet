@@ -5,9 +5,11 @@ import sql { Row }
 import server/db { Page, Tx }
 import server/http { Created, SignedIn }
 import server/owned
+import server/row
 import server/row_ids { Id }
 import server/verbs { Verbs }
 import ./access { Clerk, Customers, Products }
+import ./names
 
 pub fn add_routes(edit router: http.Router<Text>) {
   router.change("POST /products", add_product)
@@ -25,11 +27,15 @@ data Named is Json { name: Name }
 data Product is Json, Row { id: Id<Products>, name: Text }
 
 fn add_product(clerk: Clerk, edit tx: Tx, new: Named) -> Created<Product> {
-  added = tx.execute_one<Product>("""
-    insert into {access.products_for(clerk)} (name) values ({new.name})
-    on conflict (name) do nothing returning *
-    """)
-  Created(added else fail error.conflict("a product has that name", code: "name_taken"))
+  if lock_name(edit tx, :product, new.name) is some(id) {
+    fail error.conflict("product {id} has that name", code: "name_taken")
+  }
+
+  added = row.required(tx.execute_one<Product>("""
+    insert into {access.products_for(clerk)} (name) values ({new.name}) returning *
+    """))
+  save_keys(edit tx, :product, [Listed { id: added.id.value, name: new.name }])
+  Created(added)
 }
 
 fn list_products(_: SignedIn<Text>, paging: Paging) -> Page<Product> {
@@ -39,13 +45,65 @@ fn list_products(_: SignedIn<Text>, paging: Paging) -> Page<Product> {
 data Customer is Json, Row { id: Id<Customers>, name: Text }
 
 fn add_customer(clerk: Clerk, edit tx: Tx, new: Named) -> Created<Customer> {
-  added = tx.execute_one<Customer>("""
-    insert into {access.customers_for(clerk)} (name) values ({new.name})
-    on conflict (name) do nothing returning *
-    """)
-  Created(added else fail error.conflict("a customer has that name", code: "name_taken"))
+  if lock_name(edit tx, :customer, new.name) is some(id) {
+    fail error.conflict("customer {id} has that name", code: "name_taken")
+  }
+
+  added = row.required(tx.execute_one<Customer>("""
+    insert into {access.customers_for(clerk)} (name) values ({new.name}) returning *
+    """))
+  save_keys(edit tx, :customer, [Listed { id: added.id.value, name: new.name }])
+  Created(added)
 }
 
 fn list_customers(_: SignedIn<Text>, paging: Paging) -> Page<Customer> {
   db.page<Customer>(access.customers(), "id", paging.page())
+}
+
+// ## Finding a name that's taken
+
+type Kind = product | customer
+Kind is Row
+
+data Listed is Row { id: Int, name: Text }
+
+fn listing(kind: Kind) -> sql.Rows<Listed> {
+  match kind {
+    :product => "select id, name from {access.products()}"
+    :customer => "select id, name from {access.customers()}"
+  }
+}
+
+// Returns the lowest id that has the same name. Until the commit, no other clerk can add one.
+fn lock_name(edit tx: Tx, kind: Kind, name: Str) -> Int? {
+  key = names.key(name)
+  tx.execute(
+    "select pg_advisory_xact_lock(hashtext(current_schema() || {kind}::text), hashtext({key}))"
+  )
+  alike = tx.all<Listed>("""
+    select id, name from {listing(kind)} listed join {access.name_keys()} using (id)
+    where kind = {kind} and key = {key}
+    order by id
+    """)
+  alike.first_where(other => names.are_same(other.name, name))?.id
+}
+
+data NameKey is Row { kind: Kind, id: Int, key: Text }
+
+fn save_keys(edit tx: Tx, kind: Kind, listed: [Listed]) {
+  rows = listed.map(each => NameKey { kind, id: each.id, key: names.key(each.name) })
+  _ = tx.insert_all(access.name_keys(), rows, "(id, kind) do nothing")
+}
+
+// Adds the keys of names that were saved before there were any. Copies may do this at once, and
+// each has to finish before it serves.
+pub fn add_missing_keys() {
+  for kind in Kind.all {
+    unkeyed: sql.Statement<Listed> = """
+      select id, name from {listing(kind)} listed
+      where not exists (select 1 from {access.name_keys()} where kind = {kind} and name_key.id = listed.id)
+      order by id
+      """
+    db.each_batch<Listed>(unkeyed, batch => db.transaction(tx => save_keys(edit tx, kind, batch)))
+  }
 }

@@ -257,5 +257,30 @@ pub Migrations is db.Schema {
     db_rules.on_delete("entry_is_never_deleted", "entry", "false").ignorable(),
     db_rules.on_delete("customer_is_never_deleted", "customer", "false").ignorable(),
     db_rules.on_update("customer_keeps_its_id", "customer", "new.id = old.id").ignorable(),
+    // Each product's and customer's names.key, which SQL can't work out. The server adds those of
+    // older rows as it starts. It's a table apart, so that adding them changes no row of the books.
+    db.step(
+      "create_name_key",
+      """
+        create table name_key (
+          kind text not null,
+          id bigint not null,
+          key text collate "C" not null,
+          primary key (id, kind));
+        create index name_key_by_key on name_key (key)
+        """,
+    ).ignorable(),
+    // A name without a key would never be found, and may not have been compared with the others.
+    // So a copy that's still running an older build can't add one.
+    db_rules.on_insert(
+      "product_has_a_name_key",
+      "product",
+      "exists (select 1 from name_key where kind = 'product' and id = new.id)",
+    ),
+    db_rules.on_insert(
+      "customer_has_a_name_key",
+      "customer",
+      "exists (select 1 from name_key where kind = 'customer' and id = new.id)",
+    ),
   ]
 }

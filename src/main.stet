@@ -47,6 +47,7 @@ fn main() {
   // one could still post to a month after the accountant had been told that it's closed.
   var opened = db.open_from_settings(db.all_read_committed())
   opened.migrate<database.Migrations>()
+  with Db = opened { catalog.add_missing_keys() }
 
   // Up to four cores serve requests. They share what's created above, and the database's
   // connections. Each has its own copy of anything that's created inside this call.

@@ -95,6 +95,158 @@ test "customers are listed a page at a time" {
   })
 }
 
+// ## Names that look alike
+
+fn add_name(clerk: TestClient, kind: Str, name: Str) -> Reply {
+  clerk.post("/{kind}s", json.object().put("name", name).finish())
+}
+
+fn expect_taken(reply: Reply, by: Str) {
+  expect reply.status() == 409 and reply.text_at("code") == "name_taken"
+  expect reply.text_at("error") == "{by} has that name"
+}
+
+test "a product's look-alikes are refused, but a customer or an account may have its name" {
+  with_server(() => {
+    clerk = add_account("cy", "clerk")
+    expect add_name(clerk, "product", "Rice").int_at("id") == 1
+    for name in ["Rice", "rice", "RICE", " Rice", "Rice "] {
+      expect_taken(add_name(clerk, "product", name), "product 1")
+    }
+
+    expect clerk.get("/products").json_at("items") == `[{"id":1,"name":"Rice"}]`
+    expect add_name(clerk, "customer", "rice").status() == 201
+    for name in ["Rice", "CY", "cy"] {
+      expect add_account(name, "clerk").get("/products").status() == 200
+    }
+  })
+}
+
+test "a name is kept as it was typed, and compared without regard to its spacing" {
+  kind = each("product", "customer")
+  with_server(() => {
+    clerk = add_account("cy", "clerk")
+    expect add_name(clerk, kind, " Corner  Deli").body == `{"id":1,"name":" Corner  Deli"}`
+    expect clerk.get("/{kind}s").text_at("items.0.name") == " Corner  Deli"
+    for name in ["corner deli", "Corner\tDeli", "Corner\u{a0}Deli"] {
+      expect_taken(add_name(clerk, kind, name), "{kind} 1")
+    }
+
+    for name in ["CornerDeli", "Corner Deli."] {
+      expect add_name(clerk, kind, name).status() == 201
+    }
+  })
+}
+
+test "accents count in a name, but not their encoding, nor case in any alphabet" {
+  kind = each("product", "customer")
+  with_server(() => {
+    clerk = add_account("cy", "clerk")
+    for (name, alikes) in [
+      ("Caf\u{e9}", "Cafe\u{301} CAFÉ"),
+      ("Cafe", "CAFE"),
+      ("Берёзка", "БЕРЁЗКА"),
+      ("Kır", "KIR"),
+      ("Kir", "KİR"),
+    ] {
+      id = add_name(clerk, kind, name).int_at("id")
+      for alike in alikes.words() { expect_taken(add_name(clerk, kind, alike), "{kind} {id}") }
+    }
+
+    expect_taken(add_name(clerk, kind, "KIR"), "{kind} 4")
+  })
+}
+
+test "of eight look-alikes that are sent at once, one is added" {
+  kind = each("product", "customer")
+  with_server(() => {
+    clerk = add_account("cy", "clerk")
+    alikes = ["Deli", "deli", "DELI", "Deli ", " Deli", "dELI", "DeLi", "deli "]
+
+    // This holds up the inserts, so that each request has had its chance to look first.
+    while_held("lock product, customer in share mode", 5s, () => {
+      replies = tasks.map(alikes, name => add_name(clerk, kind, name))
+      [added] = replies.filter(reply => reply.status() == 201) else panic("one is added")
+      for reply in replies.filter(reply => reply.status() != 201) {
+        expect_taken(reply, "{kind} {added.int_at("id")}")
+      }
+    })
+
+    expect clerk.get("/{kind}s").int_at("items.size") == 1
+  })
+}
+
+test "a name that's sent again under its key is added once, whatever fails" {
+  set_time_limit(5m)
+  with_server(() => {
+    clerk = add_account("cy", "clerk")
+    keyed = clerk.with_header("idempotency-key", "k")
+    _ = simulate(() => add_name(keyed, "customer", "Deli"))
+    id = add_name(keyed, "customer", "Deli").int_at("id")
+    expect_taken(add_name(clerk, "customer", "deli"), "customer {id}")
+    expect clerk.get("/customers").int_at("items.size") == 1
+  })
+}
+
+const steps_before_name_keys = 26
+
+// Purchase 1 is of 10 units for 100.00. Each customer has a sale from it, and November is closed.
+const books_with_look_alikes: Sql = """
+  insert into product (name) values ('Rice'), ('rice');
+  insert into customer (name) values ('Deli'), ('deli');
+  with entered as (
+      insert into entry (kind, product_id, date, units, amount, customer_id, recorded_by)
+      values ('purchase', 1, '2026-11-02', 10, 100, null, 1),
+        ('sale', 1, '2026-11-10', 2, 30, 1, 1),
+        ('sale', 1, '2026-11-10', 3, 60, 2, 1)
+      returning *),
+    left_over as (insert into lot values (1, 1, '2026-11-02', 5, 50)),
+    costed as (
+      insert into costing
+      select id, units * 10, jsonb_build_array(jsonb_build_object(
+        'purchase_id', 1, 'bought_on', '2026-11-02', 'units', units, 'cost', units * 10))
+      from entered returning *),
+    posted as (
+      insert into posting (month, own_month, reason, entry_id, cause_id, customer_id,
+        purchased, revenue, cost_of_sales, before, after)
+      select '2026-11', '2026-11', 'entered', id, id, customer_id, purchased, revenue, sold, '[]', goods
+      from (values (1, null, 100, 0, 0), (2, 1, 0, 30, 20), (3, 2, 0, 60, 30))
+        figures (id, customer_id, purchased, revenue, sold) join costed on entry_id = id)
+  update product set purchased = 100, cost_of_sales = 50 where id = 1;
+  update books set closed_through = '2026-11'
+  """
+
+test "look-alikes that were saved earlier stay apart, and no more are added" {
+  steps = database.Migrations.steps[..steps_before_name_keys]
+  test_db.run(main, steps, inserts: [books_with_look_alikes], () => {
+    shop = new_shop()
+    sale = shop.sell("2026-12-01", 1, "15", customer: 2)
+    expect sale.status() == 201 and sale.json_at("cost") == "10.00"
+    expect shop.buy("2026-12-01", 1, "1", product: 2).status() == 201
+
+    for _ in 0..2 {
+      expect_taken(add_name(shop.clerk, "customer", "DELI "), "customer 1")
+      expect_taken(add_name(shop.clerk, "customer", "deli"), "customer 1")
+      expect_taken(add_name(shop.clerk, "product", "rice"), "product 1")
+
+      report = shop.accountant.get("/months/2026-11/margins")
+      expect report.int_at("items.size") == 2
+      expect fields(report, "0.name 0.margin 1.name 1.margin", under: "items.")
+        == `"Deli" 10.00 "deli" 30.00`
+      expect shop.figures("2026-11") == "0.00 100.00 50.00 50.00 90.00 40.00"
+      kill()
+      start([])
+    }
+  })
+}
+
+test "the database refuses a name from an older build, which wouldn't look for its like" {
+  with_server(() => {
+    expect refusal_of(["insert into product (name) values ('Rice')"]) == "product_has_a_name_key"
+    expect refusal_of(["insert into customer (name) values ('Deli')"]) == "customer_has_a_name_key"
+  })
+}
+
 // ## Entries
 
 // The clock starts on 2027-03-01. The shop has products 1 and 2, and customers 1 and 2.
