@@ -11,15 +11,20 @@ PORTS = [int(os.environ["PORT"]), int(os.environ["PORT"]) + 1]
 ADMIN = "an-admin-token-for-this-test"
 
 
-def call(token, method, path, body=None, copy=0):
+def send(token, method, path, body=None, copy=0):
     connection = http.client.HTTPConnection("127.0.0.1", PORTS[copy % 2], timeout=300)
     headers = {"authorization": f"Bearer {token}", "content-type": "application/json"}
     connection.request(method, path, body and json.dumps(body), headers)
     response = connection.getresponse()
     text = response.read()
     connection.close()
-    assert response.status in (200, 201), (method, path, response.status, text)
-    return json.loads(text, parse_float=Decimal)
+    return response.status, json.loads(text, parse_float=Decimal)
+
+
+def call(token, method, path, body=None, copy=0):
+    status, reply = send(token, method, path, body, copy)
+    assert status in (200, 201), (method, path, status, reply)
+    return reply
 
 
 def every_item(token, path):
