@@ -272,15 +272,21 @@ pub Migrations is db.Schema {
     ).ignorable(),
     // A name without a key would never be found, and may not have been compared with the others.
     // So a copy that's still running an older build can't add one.
-    db_rules.on_insert(
-      "product_has_a_name_key",
-      "product",
-      "exists (select 1 from name_key where kind = 'product' and id = new.id)",
-    ),
-    db_rules.on_insert(
-      "customer_has_a_name_key",
-      "customer",
-      "exists (select 1 from name_key where kind = 'customer' and id = new.id)",
+    // With db_rules.on_insert, a lock on either table held up new names in the other.
+    db.step(
+      "new_name_has_a_key",
+      """
+        create function check_name_key() returns trigger language plpgsql as $$ begin
+          if not exists (select 1 from name_key where id = new.id and kind = tg_argv[0]) then
+            raise '% % has no row in name_key', tg_argv[0], new.id;
+          end if;
+          return null;
+        end $$;
+        create constraint trigger new_name_has_a_key after insert on product
+          initially deferred for each row execute function check_name_key('product');
+        create constraint trigger new_name_has_a_key after insert on customer
+          initially deferred for each row execute function check_name_key('customer')
+        """,
     ),
   ]
 }

@@ -188,6 +188,19 @@ test "a name that's sent again under its key is added once, whatever fails" {
   })
 }
 
+test "a new product doesn't wait for the customers, nor a new customer for the products" {
+  (kind, lock): (Str, sql.Statement) = if each(true, false) {
+    ("product", "lock customer")
+  } else {
+    ("customer", "lock product")
+  }
+
+  with_server(() => {
+    clerk = add_account("cy", "clerk").with_timeout(1s)
+    while_held(lock, 70s, () => { expect add_name(clerk, kind, "New").end is :status(201) })
+  })
+}
+
 const steps_before_name_keys = 26
 
 // Purchase 1 is of 10 units for 100.00. Each customer has a sale from it, and November is closed.
@@ -242,8 +255,12 @@ test "look-alikes that were saved earlier stay apart, and no more are added" {
 
 test "the database refuses a name from an older build, which wouldn't look for its like" {
   with_server(() => {
-    expect refusal_of(["insert into product (name) values ('Rice')"]) == "product_has_a_name_key"
-    expect refusal_of(["insert into customer (name) values ('Deli')"]) == "customer_has_a_name_key"
+    rule = "code P0001"  // Only check_name_key raises this here.
+    rice: sql.Statement = "insert into product (id, name) values (1, 'Rice')"
+    expect refusal_of([rice]) == rule
+    expect refusal_of([rice, "insert into name_key values ('customer', 1, 'rice')"]) == rule
+    expect refusal_of([rice, "insert into name_key values ('product', 1, 'rice')"]) == "accepted"
+    expect refusal_of(["insert into customer (id, name) values (1, 'Deli')"]) == rule
   })
 }
 
