@@ -91,3 +91,5 @@ It's also proved that a refund is the units' share of what remains paid, and nev
 Changes to the books take turns, at 100 to 170 a second on a four-core machine. An entry only has the later entries of its own product worked out again. A delivery that changed 100,000 sales took 8 seconds and about 120 MB, and one that changed 300,000 took 30. With 60,000 purchases of a product on hand, a delivery before them took 1 second, and a return to all of them took 7. A change fails, and saves nothing, if it needs more than 30 seconds of the server's CPU time or 5 minutes in all. Every other request has 30 seconds, and then gets 503 or 504.
 
 Other clerks wait for that time, and so does the closing of a month. Between them they hold at most three of a copy's connections, so reports are still answered. A report can still be held up for some seconds if it shares a core with a large change. SQL_POOL sets how many connections it has, which is 16 by default and should be at least 6.
+
+Adding a name takes about 3 ms among 500,000. With that many from before names were compared, the first start took 13 seconds, and later ones under a second.
