@@ -2,7 +2,7 @@
 """Tries a product with very many purchases on hand. Its entries have to survive being slow to work
 out, and its corrections have to be readable.
 
-Set LOTS for a longer run."""
+Set LOTS for a longer run, as slow/many_lots.sh does."""
 import os
 import signal
 import subprocess
@@ -12,7 +12,7 @@ from subprocess import PIPE
 
 from service import add_account, call, every_item, timed, two_copies
 
-LOTS = int(os.environ.get("LOTS", 60_000))
+LOTS = int(os.environ.get("LOTS", 25_000))
 PSQL = ["psql", os.environ["DATABASE_URL"], "-XqAt", "-v", "ON_ERROR_STOP=1"]
 WAITING = "select 1 from pg_stat_activity where datname = current_database() and wait_event_type = 'Lock'"
 
