@@ -1,7 +1,7 @@
 # Notes
 
 ## Open questions
-- **Should a change's 5 minutes cover the check of its token?** We say no. The server checks a token before it knows the route, so that step has 30 seconds for every request. If the accounts can't be read for that long, a change gets 503 and saves nothing. Giving it longer let a report wait 54 seconds, against rule 8.
+- **Should a return's amendments list a refund or a customer that only followed from another change?** We say no. They list what a clerk amended on that return, so new units show as `units` alone, and amending a sale adds nothing to its returns' lists. The old refund and customer are kept, and the corrections show what changed.
 
 ## What must always hold
 1. What I paid for goods equals the cost of what I sold plus the value of what I have, to the cent.
@@ -12,6 +12,9 @@
 6. Only clerks record goods, and only the accountant closes months and reads the margin reports.
 7. No new product or customer has the same name as another of its kind, even when two clerks add them at once through different copies of the service.
 8. Only a change to the books can keep me waiting much over 30 seconds.
+9. After any amendments, every cost and lot is what it would be if the entries had been typed right at first, and each customer's margins over all months add up to those of their entries as they stand.
+10. No entry is amended without a lasting record of who did it, when, why, and what it said before.
+11. No amendment changes a figure or a word of a closed month.
 
 ## Other rules
 - There's one business, with one currency of two decimal places. Units are whole numbers. An entry has at most 1,000,000,000 units, and an amount from 0 to 1,000,000,000.00.
@@ -19,18 +22,25 @@
 - Within a day, a product's purchases count first, and then its sales and returns in the order they were entered.
 - Part of a purchase costs its share of what's left of that purchase, with half a cent rounded up. So three units that cost 10.00 sell one by one at 3.33, 3.34 and 3.33.
 - A return is a customer's return, never one to a supplier. A partial one brings back the units that its sale drew last, and refunds their share of the sale's revenue, with no fee.
-- Returned units rejoin the purchases that they came from, and keep those dates. If their sale is worked out again, so is the return. The refund stays as it was.
+- Returned units rejoin the purchases that they came from, and keep those dates. If their sale is worked out again, so is the return.
+- When a sale's amount or units are amended, or a return's units, that sale's returns that aren't void have their refunds worked out again, in the order they were entered. Nothing else changes a refund.
 - A return can't be dated before its sale, and counts in the month of its own date.
 - An entry can't be dated in the future, meaning a day that hasn't begun in any time zone. Explanations give the day of entry in UTC.
 - A month can be closed once it has ended in UTC. Nothing reopens it.
 - An entry that's dated in a closed month is accepted, and is itself a correction. A correction to an open month stays in that month, and is explained too.
 - A sale that moves to other purchases at the same total cost gets no correction.
 - An entry shows its cost as things stand. A month's reports show what was booked in that month.
-- A mistaken entry is voided, and that's costed and explained as a late entry is. If a mistyped sale's returned goods have been sold again, those later sales may have to be voided and entered again too. A sale that's entered again goes last in its day, which can move cost between that day's customers.
+- A mistaken entry is amended or voided, and that's costed and explained as a late entry is. A sale that's voided and entered again goes last in its day, which can move cost between that day's customers.
 - A void is refused if a later sale or return depends on the entry. So enter the right purchase before voiding the wrong one, and void a sale's returns before the sale.
+- An amended entry keeps its id and its place in the order of entry, even on a new date. Its kind, product and sale never change. Returns that aren't void follow their sale to its new customer, and void ones stay as they were.
+- An amendment needs a note, and its values have a new entry's limits. What's left out or null stays, so a reference can be emptied but not removed. One that changes nothing records nothing.
+- An amendment is judged whole. A bad field is refused first, and then the first that applies of `already_void`, `before_sale`, `not_with_customer` and `out_of_stock`. A void entry is refused even if nothing differs.
+- An amended entry gets a correction even if no figure moves, and so does each other entry whose cost, refund or customer changes. One whose own month or customer changes gets two, even if both are booked in the same month: the first takes it out as it was, and the second puts it in as it is.
+- A correction goes on describing entries as they were when it was made.
 - Two names are the same if they differ only in case, in any alphabet; in white space at either end; in the length or kind of a run of white space between words; or in whether an accented letter is one character or a letter and a combining accent. Accents, punctuation and whether there's a space at all still count.
 - A name that's taken is refused with the lowest id that has it. One that's accepted is kept exactly as typed. A product and a customer may share a name, and accounts' names aren't compared.
 - Look-alike names that were saved before that rule stay separate and usable. Products and customers can't be renamed, merged or deleted.
-- Purchases, sales, returns, voids and closings wait their turn, and have 5 minutes in all. Every other request has 30 seconds, and then fails with 503 or 504.
+- Purchases, sales, returns, voids, amendments and closings wait their turn, and have 5 minutes in all. Every other request has 30 seconds, and then fails with 503 or 504.
+- A token's check has 30 seconds, even for a change to the books. If the accounts can't be read for that long, the change gets 503 and saves nothing.
 - A change that was sent with a valid token is saved, even if the token is replaced while it waits.
 - Roles don't include each other. Everyone who's signed in can see entries and their costs.
