@@ -145,7 +145,7 @@ pub spec fn records(
   cause: Entry,
   closed_through: YearMonth?,
 ) -> Bool {
-  Revision { entry, before, after } = revision
+  Revision { was: _, entry, before, after } = revision
   is_own = entry.id == cause.id
   revenue = if not is_own {
     0

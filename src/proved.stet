@@ -5,7 +5,7 @@ import ./portions { Measure, Portion, Purchase, amount_in, cents_in }
 import ./postings {
   Posting, are_recorded, cents_earned, cents_purchased, cents_sold, needs_posting, plan, records,
 }
-import ./rework { Costed, History, Revision, revisions_to }
+import ./rework { Costed, History, Revision, revision_of, revisions_to }
 import ./stock { Entry }
 import ./rules {
   has_right_goods, is_real, left_on_hand, left_with_customer, runs_short, units_gained,
@@ -212,8 +212,7 @@ spec fn cents_posted_to(posting: Posting, customer_id: Int?) -> Int {
 
 proof fn change_is_revised(tail: [Costed], done: [Costed], at: Int) {
   require 0 <= at < done.size <= tail.size, done[at].goods != tail[at].goods
-  claim revisions_to(tail, done)
-    .has(Revision { entry: done[at].entry, before: tail[at].goods, after: done[at].goods })
+  claim revisions_to(tail, done).has(revision_of(tail[at], done[at]))
 
   if at < done.size - 1 { change_is_revised(tail, done[..done.size - 1], at) }
 }
@@ -231,7 +230,7 @@ proof fn change_is_recorded(
 
   require are_recorded(postings, revisions_to(tail, done), cause, closed)
 
-  spec revision = Revision { entry: done[at].entry, before: tail[at].goods, after: done[at].goods }
+  spec revision = revision_of(tail[at], done[at])
   claim if revision.before != revision.after and needs_posting(revision, cause) {
     any posting in postings { records(posting, revision, cause, closed) }
   }

@@ -8,21 +8,27 @@ import ./stock { Entry, Refusal, Stock, cents_gained, is_all_bought, is_refusal_
 
 // An entry and the goods that it moves, which are none until it has been worked out, or if it's
 // void.
-pub data Costed { entry: Entry, goods: List<Portion> = [] }
+pub data Costed {
+  entry: Entry,
+  goods: List<Portion> = [],
+  was: Entry? = none,  // what it said when it got those goods, if it has just been changed
+}
+
+pub fn Costed.former(self) -> Entry { @was else @entry }
 
 pub data History {
   // What's on hand now.
   lots: List<Portion>,
-  // The changed entry and all that come after it, by date, with a day's purchases first, and then
-  // in the order they were entered.
+  // All the entries from the first place that a changed one has or had. They're by date, with a
+  // day's purchases first, and then in the order they were entered.
   tail: List<Costed>,
   // The sales from before the tail that it has returns from, and their other returns from before
   // the tail, in the same order.
   earlier: List<Costed>,
 }
 
-// An entry that moves other goods than it did.
-pub data Revision { entry: Entry, before: List<Portion>, after: List<Portion> }
+// An entry that has been changed, or that moves other goods than it did.
+pub data Revision { was: Entry, entry: Entry, before: List<Portion>, after: List<Portion> }
 
 pub spec fn cents_revised(revision: Revision) -> Int {
   kind = revision.entry.kind
@@ -36,21 +42,30 @@ spec fn cents_moved(entries: [Costed]) -> Int {
   entries.sum(costed => cents_gained(costed.entry.kind, costed.goods))
 }
 
+// Goods can only be taken off the shelf while they're on it. An entry with a new date is no longer
+// where it was costed, so such a sale is undone before the rest, and a purchase or a return after.
+type Pass = first | in_order | last
+
+fn pass_of(costed: Costed) -> Pass {
+  if costed.former().date == costed.entry.date { return :in_order }
+  if costed.entry.kind == :sale { :first } else { :last }
+}
+
+fn undo_pass(edit stock: Stock, tail: [Costed], pass: Pass) {
+  for costed in reverse tail {
+    if pass_of(costed) == pass { stock.undo(costed.entry.kind, costed.goods) }
+  }
+}
+
 // Returns the stock as it was just before the tail.
 fn rewind(history: History) -> Stock {
   claim cents_in(result.lots) == cents_in(history.lots) - cents_moved(history.tail)
   claim history.leaves([], result)
 
   var stock = Stock(history.lots)
-  for at, costed in reverse history.tail {
-    invariant cents_in(stock.lots) == cents_in(history.lots) - cents_moved(history.tail[at..])
-    invariant every measure: Measure {
-      amount_in(stock.lots, measure)
-        == amount_in(history.lots, measure) - left_on_hand(history.tail[at..], measure)
-    }
-
-    stock.undo(costed.entry.kind, costed.goods)
-  }
+  undo_pass(edit stock, history.tail, :first)
+  undo_pass(edit stock, history.tail, :in_order)
+  undo_pass(edit stock, history.tail, :last)
 
   for at, costed in history.earlier {
     invariant every id: Int {
@@ -95,8 +110,13 @@ pub fn rework(history: History) -> Reworked {
     after: List<Portion> = if costed.entry.is_void { [] } else { stock.apply(costed.entry) }
     proof goods_are_right(history, done, was, Costed { entry: costed.entry, goods: after })
     done = proof_only(done + [Costed { entry: costed.entry, goods: after }])
-    if after != costed.goods {
-      revisions.push(Revision { entry: costed.entry, before: costed.goods, after })
+    if costed.was is not none or after != costed.goods {
+      revisions.push(Revision {
+        was: costed.former(),
+        entry: costed.entry,
+        before: costed.goods,
+        after,
+      })
     }
   }
 

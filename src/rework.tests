@@ -12,22 +12,26 @@ type Step =
   | sell(Day, Few)
   | bring_back(Day, Few, which: u8)
   | void(which: u8)
+  | amend(Day, Few, Cents, which: u8)
 
 // One product's books, kept in memory as the database keeps them.
 type Books { lots: List<Portion> = [], entries: List<Costed> = [] }
 
-// Adds a new entry, or replaces one with its void self.
+// Adds a new entry, or replaces one with its void or amended self.
 fn Books.record(edit self, entry: Entry) {
-  goods = @entries.first_where(each => each.entry.id == entry.id)?.goods else []
-  var entries = @entries.filter(each => each.entry.id != entry.id) + [Costed { entry, goods }]
+  saved = @entries.first_where(each => each.entry.id == entry.id)
+  changed = Costed { entry, goods: saved?.goods else [], was: saved?.entry }
+  old_place = @entries.find_where(each => each.entry.id == entry.id) else @entries.size
+  var entries = @entries.filter(each => each.entry.id != entry.id) + [changed]
   entries.sort_by(each => (each.entry.date, each.entry.kind != :purchase, each.entry.id))
-  at = entries.find_where(each => each.entry.id == entry.id) else panic("it was added")
+  new_place = entries.find_where(each => each.entry.id == entry.id) else panic("it was added")
+  at = min(old_place, new_place)
 
   reworked = rework(History { lots: @lots, tail: entries[at..], earlier: entries[..at] })
   for revision in reworked.revisions {
     edit costed = entries.first_where(each => each.entry == revision.entry) else panic("it's known")
-    expect costed.goods == revision.before
-    costed.goods = revision.after
+    expect costed.goods == revision.before and costed.former() == revision.was
+    costed = Costed { entry: revision.entry, goods: revision.after }
   }
 
   self = Books { lots: reworked.lots, entries }
@@ -41,7 +45,7 @@ fn event_for(step: Step, id: Int, sale_ids: [Int]) -> Event? {
       if sale_ids.is_empty() { return none }
       (day, units, model.Action.bring_back(sale_ids[Int(which) % sale_ids.size]))
     }
-    :void(_) => return none
+    :void(_) | :amend(_, _, _, _) => return none
   }
 
   Event { id, date: Date { year: 2027, month: 1, day }, units, action }
@@ -72,6 +76,11 @@ fn compare_with_model(steps: [Step]) -> Int {
     (entry, live) = if step is :void(which) and not events.is_empty() {
       voided = events[Int(which) % events.size]
       (Entry { ..entry_for(voided), is_void: true }, events.filter(event => event != voided))
+    } else if step is :amend(day, units, cents, which) and not events.is_empty() {
+      was = events[Int(which) % events.size]
+      action: model.Action = if was.action is :buy(_) { :buy(cents) } else { was.action }
+      now = Event { id: was.id, date: Date { year: 2027, month: 1, day }, units, action }
+      (entry_for(now), events.filter(event => event != was) + [now])
     } else {
       event = event_for(step, id, sale_ids) else continue
       (entry_for(event), events + [event])
@@ -96,20 +105,21 @@ fn compare_with_model(steps: [Step]) -> Int {
   books.entries.count(each => each.entry.is_void)
 }
 
-test "entries and voids in any order cost what the model says" (steps: List<Step>) {
+test "entries, voids and amendments in any order cost what the model says" (steps: List<Step>) {
   _ = compare_with_model(steps)
 }
 
 // Generated lists are too short for a sale to have many returns, some of them void.
 test "so do long runs of them" {
   var rng = random.new(u64(each(0..20))), steps = List<Step>()
-  for _ in 0..120 {
+  for _ in 0..165 {
     (day, units, which) = (rng.between(1, 4), rng.between(1, 7), u8(rng.below(256)))
-    steps.push(match rng.below(8) {
+    steps.push(match rng.below(11) {
       0 | 1 => :buy(day, units, rng.below(1001))
       2 | 3 => :sell(day, units)
       4 | 5 | 6 => :bring_back(day, units / 4 + 1, which)
-      else => :void(which)
+      7 => :void(which)
+      else => :amend(day, rng.between(1, units), rng.below(1001), which)
     })
   }
 

@@ -69,17 +69,22 @@ spec fn History.leaves(self, done: [Costed], stock: Stock) -> Bool {
     }
 }
 
-// A revision for each entry of `done` that moves other goods than it did in `tail`, in order.
+// A revision for each entry of `done` that has been changed, or that moves other goods than it did
+// in `tail`, in order.
 pub spec fn revisions_to(tail: [Costed], done: [Costed]) -> [Revision] {
   last = done.last() else return []
   at = done.size - 1
-  before = tail.get(at)?.goods else []
+  saved = tail.get(at) else Costed { entry: last.entry }
   revisions_to(tail, done[..at])
-    + if last.goods == before {
-      []
-    } else {
-      [Revision { entry: last.entry, before, after: last.goods }]
-    }
+    + if is_revised(saved, last) { [revision_of(saved, last)] } else { [] }
+}
+
+pub spec fn is_revised(saved: Costed, done: Costed) -> Bool {
+  saved.was is not none or done.goods != saved.goods
+}
+
+pub spec fn revision_of(saved: Costed, done: Costed) -> Revision {
+  Revision { was: saved.former(), entry: done.entry, before: saved.goods, after: done.goods }
 }
 
 // True if `done` moves just as many units as its entries say.
