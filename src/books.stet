@@ -8,7 +8,7 @@ import server/db { Tx }
 import server/http
 import ./access { Turn }
 import ./portions { Money, Portion, total_cost }
-import ./postings { Posting }
+import ./postings { Cause, Posting }
 import ./rework { Costed, History, Revision }
 import ./stock { Entry, Refusal }
 
@@ -19,12 +19,15 @@ const cpu_limit = 30s
 // saved can be read.
 pub fn route_limits() -> http.Options { http.Options { cpu: cpu_limit, memory: 2 << 30 } }
 
-// Brings a product's books up to date with an entry that has just been saved or voided. Returns
-// how many corrections that took.
-pub fn settle(edit tx: Tx, turn: Turn, product_id: Int, changed: Entry) -> Int {
-  history = load_history(edit tx, product_id, changed)
+// A new entry counted for nothing until now, so its `was` is void.
+pub data Change { was: Entry, now: Entry }
+
+// Brings a product's books up to date with the changes that have just been saved to its entries.
+// Returns how many corrections that took.
+pub fn settle(edit tx: Tx, turn: Turn, product_id: Int, cause: Cause, changes: [Change]) -> Int {
+  history = load_history(edit tx, product_id, changes)
   allow_time_for(edit tx, history)
-  plan = postings.plan(history, turn.closed_through) catch refusal { fail refused(refusal) }
+  plan = postings.plan(history, cause, turn.closed_through) catch refusal { fail refused(refusal) }
 
   save_costings(edit tx, turn, plan.revisions)
   save_lots(edit tx, turn, product_id, history.lots, plan.lots)
@@ -83,14 +86,19 @@ fn load_costed(edit tx: Tx, condition: sql.Fragment<Wanted>) -> List<Costed> {
 }
 
 // A day's purchases come first, so that a delivery can supply any sale of its own date.
-fn load_history(edit tx: Tx, product_id: Int, changed: Entry) -> History {
+fn load_history(edit tx: Tx, product_id: Int, changes: [Change]) -> History {
   lots = tx.all<Portion>("""
     select * from {access.lots()} where product_id = {product_id} order by bought_on, purchase_id
     """)
-  in_tail: sql.Fragment<Place> = """
-    (date, kind <> 'purchase', id) >= ({changed.date}, {changed.kind != :purchase}, {changed.id})
-    """
-  tail = load_costed(edit tx, "product_id = {product_id} and {in_tail}")
+  places = changes.map(
+    each => (min(each.was.date, each.now.date), each.now.kind != :purchase, each.now.id)
+  )
+  (date, is_after_purchases, id) = places.min() else panic("some entry has changed")
+  in_tail: sql.Fragment<Place> =
+    "(date, kind <> 'purchase', id) >= ({date}, {is_after_purchases}, {id})"
+  var tail = load_costed(edit tx, "product_id = {product_id} and {in_tail}")
+  formers = Map.of(changes, each => (each.was.id, each.was))
+  for edit costed in tail { costed.was = formers.get(costed.entry.id) }
 
   sale_ids = tail.filter_map(each => each.entry.sale_id)
   earlier =

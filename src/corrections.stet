@@ -153,6 +153,7 @@ fn explain(posted: Posted, entry: Mention, cause: Mention) -> Text {
 table verb(reason: Reason) -> Str {
   :entered or :entered_late or :recosted_by_entry => "entered"
   :voided or :recosted_by_void                    => "voided"
+  :amended or :recosted_by_amendment              => "amended"
 }
 
 table noun(kind: Kind) -> Str {

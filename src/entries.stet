@@ -10,9 +10,10 @@ import server/row
 import server/row_ids { Id }
 import server/verbs { Verbs }
 import ./access { Clerk, Entries, Turn }
-import ./books
+import ./books { Change }
 import ./catalog { Paging }
 import ./portions { Money, Portion }
+import ./postings { Cause }
 import ./queueing
 import ./refunds { Kept }
 import ./stock { Entry, Kind }
@@ -116,7 +117,9 @@ fn record(edit tx: Tx, turn: Turn, new: NewEntry) -> Created<EntryReply> {
       {new.customer_id}, {new.sale_id}, {turn.clerk.account_id})
     returning *
     """))
-  corrections = books.settle(edit tx, turn, product_id, entry)
+  change = Change { was: entry.voided(), now: entry }
+  corrections =
+    books.settle(edit tx, turn, product_id, Cause { id: entry.id, action: :entered }, [change])
   Created(reply_for(edit tx, entry.id, corrections))
 }
 
@@ -203,7 +206,8 @@ fn void_entry(clerk: Clerk, edit tx: Tx, id: Int) -> EntryReply {
   tx.must_change("""
     update {turn.entries()} set voided_by = {turn.clerk.account_id}, voided_at = now() where id = {id}
     """)
+  change = Change { was: stored.entry, now: stored.entry.voided() }
   corrections =
-    books.settle(edit tx, turn, stored.product_id, Entry { ..stored.entry, is_void: true })
+    books.settle(edit tx, turn, stored.product_id, Cause { id, action: :voided }, [change])
   reply_for(edit tx, id, corrections)
 }

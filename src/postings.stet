@@ -7,13 +7,19 @@ import ./portions { Money, Portion, cents_in, total_cost }
 import ./rework { Costed, History, Revision, cents_revised, revisions_to }
 import ./stock { Entry, is_refusal_of }
 
+// What a clerk has just done, and to which entry.
+pub type Action = entered | voided | amended
+pub data Cause { id: Int, action: Action }
+
 // Any reason but the first makes a posting a correction.
 pub type Reason =
   | entered
   | entered_late  // Its own month had been closed.
   | voided
+  | amended
   | recosted_by_entry
   | recosted_by_void
+  | recosted_by_amendment
 
 pub Reason is Json, Row
 
@@ -52,46 +58,33 @@ fn booking_month(own_month: YearMonth, closed_through: YearMonth?) -> YearMonth 
   closed.plus_months(1) else panic("a month that has ended has another after it")
 }
 
-table reason_for(is_cause: Bool, is_cause_void: Bool, is_month_closed: Bool) -> Reason {
-  true  | false | false => :entered
-  true  | false | true  => :entered_late
-  true  | true  | _     => :voided
-  false | false | _     => :recosted_by_entry
-  false | true  | _     => :recosted_by_void
+table reason_for(is_cause: Bool, action: Action, is_month_closed: Bool) -> Reason {
+  true  | :entered | false => :entered
+  true  | :entered | true  => :entered_late
+  true  | :voided  | _     => :voided
+  true  | :amended | _     => :amended
+  false | :entered | _     => :recosted_by_entry
+  false | :voided  | _     => :recosted_by_void
+  false | :amended | _     => :recosted_by_amendment
 }
 
-// Returns none if the entry only draws on other purchases, at the same cost.
-fn posting_for(revision: Revision, cause: Entry, closed_through: YearMonth?) -> Posting? {
-  claim (result is none)
-    == (revision.entry.id != cause.id and cents_in(revision.after) == cents_in(revision.before))
-  claim if result is some(posting) { records(posting, revision, cause, closed_through) }
-  claim if result is some(posting) {
-    posting.purchased.units - posting.cost_of_sales.units == cents_revised(revision)
-      and posting.own_month == revision.entry.date.year_month()
-      and is_booked_in(posting.month, posting.own_month, closed_through)
-      and is_explained(posting, cause)
-  }
+fn counted_amount(entry: Entry) -> Money {
+  if entry.is_void { 0 } else { entry.amount }
+}
+
+// Posts the difference that a revision makes, to its entry's month and customer.
+fn posting_for(revision: Revision, cause: Cause, closed_through: YearMonth?) -> Posting {
+  claim records(result, revision, cause, closed_through)
 
   entry = revision.entry
-  is_cause = entry.id == cause.id
   cost = total_cost(revision.after) - total_cost(revision.before)
-  if not is_cause and cost == 0 { return none }
-
+  amount = counted_amount(entry) - counted_amount(revision.was)
   own_month = entry.date.year_month()
   month = booking_month(own_month, closed_through)
-  reason = reason_for(is_cause, cause.is_void, month != own_month)
-  amount: Money = if not is_cause {
-    0
-  } else if cause.is_void {
-    -entry.amount
-  } else {
-    entry.amount
-  }
-
   posting = Posting {
     month,
     own_month,
-    reason,
+    reason: reason_for(entry.id == cause.id, cause.action, month != own_month),
     entry_id: entry.id,
     cause_id: cause.id,
     customer_id: entry.customer_id,
@@ -106,14 +99,34 @@ fn posting_for(revision: Revision, cause: Entry, closed_through: YearMonth?) -> 
   }
 }
 
+// An entry that goes to another month or customer is posted as if it were voided and entered again.
+// One that only draws on other purchases, at the same cost, gets no posting.
+fn postings_for(revision: Revision, cause: Cause, closed_through: YearMonth?) -> List<Posting> {
+  claim are_recorded(result, parts_due(revision, cause), cause, closed_through)
+  claim result.sum(cents_kept) == cents_revised(revision)
+
+  Revision { was, entry, before, after } = revision
+  if was.date.year_month() != entry.date.year_month() or was.customer_id != entry.customer_id {
+    taken_out = Revision { was, entry: was.voided(), before, after: [] }
+    put_in = Revision { was: entry.voided(), entry, before: [], after }
+    return [
+      posting_for(taken_out, cause, closed_through),
+      posting_for(put_in, cause, closed_through),
+    ]
+  }
+
+  is_same = total_cost(after) == total_cost(before) and counted_amount(entry) == counted_amount(was)
+  if is_same and entry.id != cause.id { [] } else { [posting_for(revision, cause, closed_through)] }
+}
+
 // A posting names its cause, and only a new entry's own posting, in its own month, isn't a
-// correction. Working an entry out again never changes what the customer paid.
-spec fn is_explained(posting: Posting, cause: Entry) -> Bool {
-  is_own = posting.entry_id == cause.id
+// correction.
+spec fn is_explained(posting: Posting, cause: Cause) -> Bool {
   posting.cause_id == cause.id
     and (posting.reason != :entered
-      or (is_own and not cause.is_void and posting.month == posting.own_month))
-    and (is_own or posting.revenue == 0)
+      or (posting.entry_id == cause.id
+        and cause.action == :entered
+        and posting.month == posting.own_month))
 }
 
 // What an entry's goods add to purchase cost, and to the cost of sales.
@@ -131,6 +144,7 @@ pub spec fn cents_sold(entry: Entry, goods: [Portion]) -> Int {
 
 // What an entry adds to revenue, until it's voided.
 pub spec fn cents_earned(entry: Entry) -> Int {
+  if entry.is_void { return 0 }
   match entry.kind {
     :purchase => 0
     :sale => entry.amount.units
@@ -142,32 +156,27 @@ pub spec fn cents_earned(entry: Entry) -> Int {
 pub spec fn records(
   posting: Posting,
   revision: Revision,
-  cause: Entry,
+  cause: Cause,
   closed_through: YearMonth?,
 ) -> Bool {
-  Revision { was: _, entry, before, after } = revision
+  Revision { was, entry, before, after } = revision
   is_own = entry.id == cause.id
-  revenue = if not is_own {
-    0
-  } else if cause.is_void {
-    -cents_earned(entry)
-  } else {
-    cents_earned(entry)
-  }
-
+  is_late = not is_open(posting.own_month, closed_through)
   is_reason_true = match posting.reason {
-    :entered => is_own and not cause.is_void and is_open(posting.own_month, closed_through)
-    :entered_late => is_own and not cause.is_void and not is_open(posting.own_month, closed_through)
-    :voided => is_own and cause.is_void
-    :recosted_by_entry => not is_own and not cause.is_void
-    :recosted_by_void => not is_own and cause.is_void
+    :entered => is_own and cause.action == :entered and not is_late
+    :entered_late => is_own and cause.action == :entered and is_late
+    :voided => is_own and cause.action == :voided
+    :amended => is_own and cause.action == :amended
+    :recosted_by_entry => not is_own and cause.action == :entered
+    :recosted_by_void => not is_own and cause.action == :voided
+    :recosted_by_amendment => not is_own and cause.action == :amended
   }
 
   (posting.entry_id, posting.cause_id, posting.customer_id)
       == (entry.id, cause.id, entry.customer_id)
     and posting.purchased.units == cents_purchased(entry, after) - cents_purchased(entry, before)
     and posting.cost_of_sales.units == cents_sold(entry, after) - cents_sold(entry, before)
-    and posting.revenue.units == revenue
+    and posting.revenue.units == cents_earned(entry) - cents_earned(was)
     and posting.before.value == before
     and posting.after.value == after
     and posting.own_month == entry.date.year_month()
@@ -175,18 +184,42 @@ pub spec fn records(
     and is_reason_true
 }
 
-pub spec fn needs_posting(revision: Revision, cause: Entry) -> Bool {
-  revision.entry.id == cause.id or cents_in(revision.after) != cents_in(revision.before)
+pub spec fn is_moved(was: Entry, entry: Entry) -> Bool {
+  (was.date.year_month(), was.customer_id) != (entry.date.year_month(), entry.customer_id)
 }
 
-// True if there's one posting for each revision that needs one, in order, and no other.
+spec fn cents_counted(entry: Entry) -> Int {
+  if entry.is_void { 0 } else { entry.amount.units }
+}
+
+// The parts of a revision that are each due a posting.
+pub spec fn parts_due(revision: Revision, cause: Cause) -> [Revision] {
+  Revision { was, entry, before, after } = revision
+  if is_moved(was, entry) {
+    return [
+      Revision { was, entry: Entry { ..was, is_void: true }, before, after: [] },
+      Revision { was: Entry { ..entry, is_void: true }, entry, before: [], after },
+    ]
+  }
+
+  is_due = entry.id == cause.id
+    or cents_in(after) != cents_in(before)
+    or cents_counted(entry) != cents_counted(was)
+  if is_due { [revision] } else { [] }
+}
+
+pub spec fn all_due(revisions: [Revision], cause: Cause) -> [Revision] {
+  last = revisions.last() else return []
+  all_due(revisions[..revisions.size - 1], cause) + parts_due(last, cause)
+}
+
+// True if there's one posting for each of `due`, in order, and no other.
 pub spec fn are_recorded(
   postings: [Posting],
-  revisions: [Revision],
-  cause: Entry,
+  due: [Revision],
+  cause: Cause,
   closed_through: YearMonth?,
 ) -> Bool {
-  due = revisions.filter(revision => needs_posting(revision, cause))
   postings.size == due.size
     and every at in 0..due.size { records(postings[at], due[at], cause, closed_through) }
 }
@@ -203,10 +236,7 @@ spec fn cents_kept(posting: Posting) -> Int {
   posting.purchased.units - posting.cost_of_sales.units
 }
 
-// The first entry of the history's tail is the one that has changed.
-pub fn plan(history: History, closed_through: YearMonth?) -> Plan {
-  require not history.tail.is_empty()
-
+pub fn plan(history: History, cause: Cause, closed_through: YearMonth?) -> Plan {
   // Purchase cost, less the cost of sales, moves by exactly as much as the value on hand.
   claim if succeeds {
     result.postings.sum(cents_kept) == cents_in(result.lots) - cents_in(history.lots)
@@ -219,7 +249,7 @@ pub fn plan(history: History, closed_through: YearMonth?) -> Plan {
   claim if succeeds {
     every posting in result.postings {
       is_booked_in(posting.month, posting.own_month, closed_through)
-        and is_explained(posting, history.tail[0].entry)
+        and is_explained(posting, cause)
     }
   }
 
@@ -232,16 +262,21 @@ pub fn plan(history: History, closed_through: YearMonth?) -> Plan {
   claim if fails refusal { history.is_refused_by(refusal) }
 
   claim if succeeds {
-    are_recorded(result.postings, result.revisions, history.tail[0].entry, closed_through)
+    are_recorded(result.postings, all_due(result.revisions, cause), cause, closed_through)
   }
 
-  cause = history.tail[0].entry
   reworked = rework.rework(history)
   var postings = List<Posting>()
   for at, revision in reworked.revisions {
     invariant postings.sum(cents_kept) == reworked.revisions[..at].sum(cents_revised)
+    invariant are_recorded(
+      postings,
+      all_due(reworked.revisions[..at], cause),
+      cause,
+      closed_through,
+    )
 
-    if posting_for(revision, cause, closed_through) is some(posting) { postings.push(posting) }
+    postings.append(postings_for(revision, cause, closed_through))
   }
 
   Plan { lots: reworked.lots, revisions: reworked.revisions, postings, tail: reworked.tail }

@@ -1,11 +1,12 @@
-// What a plan does to a product's whole books. The code only sees the entries from the changed one
-// on, so these claims add the `head` of entries before it. Nothing here is ever run.
+// What a plan does to a product's whole books. The code only sees the entries from the first
+// changed one on, so these claims add the `head` of entries before it. Nothing here is ever run.
 import time { YearMonth }
 import ./portions { Measure, Portion, Purchase, amount_in, cents_in }
 import ./postings {
-  Posting, are_recorded, cents_earned, cents_purchased, cents_sold, needs_posting, plan, records,
+  Cause, Posting, all_due, are_recorded, cents_earned, cents_purchased, cents_sold, is_moved,
+  parts_due, plan, records,
 }
-import ./rework { Costed, History, Revision, revision_of, revisions_to }
+import ./rework { Costed, History, Revision, is_revised, revision_of, revisions_to }
 import ./stock { Entry }
 import ./rules {
   has_right_goods, is_real, left_on_hand, left_with_customer, runs_short, units_gained,
@@ -41,17 +42,17 @@ spec fn is_loaded_after(history: History, head: [Costed]) -> Bool {
     }
 }
 
-// However late an entry or a void comes, all the entries end up costed by the rules, and the lots
-// are again what they leave.
-pub proof fn books_stay_right(head: [Costed], history: History, closed: YearMonth?) {
+// However late an entry, a void or an amendment comes, all the entries end up costed by the rules
+// as they now stand, and the lots are again what they leave.
+pub proof fn books_stay_right(head: [Costed], history: History, cause: Cause, closed: YearMonth?) {
   require is_costed_right(head), is_loaded_after(history, head)
-  claim if plan(history, closed) returns planned {
+  claim if plan(history, cause, closed) returns planned {
     is_costed_right(head + planned.tail) and every measure: Measure {
       amount_in(planned.lots, measure) == left_on_hand(head + planned.tail, measure)
     }
   }
 
-  if plan(history, closed) returns planned {
+  if plan(history, cause, closed) returns planned {
     prove every at in 0..planned.tail.size {
       is_right_after(head + planned.tail[..at], planned.tail[at])
     } by {
@@ -61,15 +62,20 @@ pub proof fn books_stay_right(head: [Costed], history: History, closed: YearMont
 }
 
 // A change is refused just when, counting from an empty warehouse, some entry would run short.
-pub proof fn only_a_shortage_is_refused(head: [Costed], history: History, closed: YearMonth?) {
+pub proof fn only_a_shortage_is_refused(
+  head: [Costed],
+  history: History,
+  cause: Cause,
+  closed: YearMonth?,
+) {
   require is_costed_right(head), is_loaded_after(history, head)
 
   spec is_short = any at in 0..history.tail.size {
     runs_short(head + history.tail[..at + 1], 0, _ => 0)
   }
 
-  claim if plan(history, closed) fails _ { is_short }
-  claim if plan(history, closed) returns _ { not is_short }
+  claim if plan(history, cause, closed) fails _ { is_short }
+  claim if plan(history, cause, closed) returns _ { not is_short }
 
   prove every at in 0..history.tail.size {
     history.runs_short_at(at) == runs_short(head + history.tail[..at + 1], 0, _ => 0)
@@ -104,95 +110,103 @@ pub proof fn no_purchase_is_overdrawn(entries: [Costed], purchase: Purchase, sal
   }
 }
 
-// No entry's cost changes without a posting that says by how much, for which customer and because
-// of which entry. Unless it's the changed entry's own, that's listed as a correction.
-pub proof fn each_changed_cost_is_posted(history: History, closed: YearMonth?, at: Int) {
+// No entry's cost or revenue changes without a posting that says by how much, for which customer
+// and because of which entry. The entry that caused it gets one even if its figures stay. Unless
+// it's a new entry's own, that's listed as a correction.
+pub proof fn each_change_is_posted(history: History, cause: Cause, closed: YearMonth?, at: Int) {
   require 0 <= at < history.tail.size
 
-  spec cause = history.tail[0].entry
-  spec entry = history.tail[at].entry
-  spec before = history.tail[at].goods
-  claim if plan(history, closed) returns planned {
+  spec saved = history.tail[at]
+  spec entry = saved.entry
+  spec earned = cents_earned(entry) - cents_earned(saved.former())
+
+  require keep_their_kinds(history.tail), not is_moved(saved.former(), entry)
+
+  claim if plan(history, cause, closed) returns planned {
     after = planned.tail[at].goods
-    cents_in(after) == cents_in(before) or any posting in planned.postings {
-      (posting.entry_id, posting.cause_id, posting.customer_id)
-          == (entry.id, cause.id, entry.customer_id)
-        and posting.cost_of_sales.units == cents_sold(entry, after) - cents_sold(entry, before)
-        and (entry.id == cause.id or posting.reason != :entered)
+    if cents_in(after) != cents_in(saved.goods)
+        or earned != 0
+        or (entry.id == cause.id and saved.was is not none) {
+      any posting in planned.postings {
+        (posting.entry_id, posting.cause_id, posting.customer_id)
+            == (entry.id, cause.id, entry.customer_id)
+          and posting.cost_of_sales.units
+            == cents_sold(entry, after) - cents_sold(entry, saved.goods)
+          and posting.revenue.units == earned
+          and (cause == Cause { id: entry.id, action: :entered } or posting.reason != :entered)
+      }
     }
   }
 
-  if plan(history, closed) returns planned {
-    change_is_recorded(history.tail, planned.tail, planned.postings, closed, at)
+  if plan(history, cause, closed) returns planned {
+    change_is_recorded(history.tail, planned.tail, planned.postings, cause, closed, at)
   }
 }
 
-// A new entry's revenue is posted, and a voided one's is taken back, even if its goods were free.
-pub proof fn revenue_is_posted(history: History, closed: YearMonth?) {
-  require not history.tail.is_empty()
+// An entry that goes to another month or customer has all its old figures taken out of the old
+// ones, and all its new figures put into the new.
+pub proof fn each_move_is_posted(history: History, cause: Cause, closed: YearMonth?, at: Int) {
+  require 0 <= at < history.tail.size
 
-  spec cause = history.tail[0].entry
+  spec saved = history.tail[at]
 
-  require history.tail[0].goods.is_empty() != cause.is_void
+  require is_moved(saved.former(), saved.entry)
 
-  claim if plan(history, closed) returns planned {
-    any posting in planned.postings {
-      (posting.entry_id, posting.customer_id) == (cause.id, cause.customer_id)
-        and posting.revenue.units
-          == if cause.is_void { -cents_earned(cause) } else { cents_earned(cause) }
-    }
+  claim if plan(history, cause, closed) returns planned {
+    (any posting in planned.postings { is_all_of(posting, -1, saved.former(), saved.goods) })
+      and any posting in planned.postings {
+        is_all_of(posting, 1, saved.entry, planned.tail[at].goods)
+      }
   }
 
-  if plan(history, closed) returns planned {
-    change_is_recorded(history.tail, planned.tail, planned.postings, closed, 0)
+  if plan(history, cause, closed) returns planned {
+    change_is_recorded(history.tail, planned.tail, planned.postings, cause, closed, at)
   }
 }
 
-// Postings move purchase cost to what the purchases that aren't void were bought for, and each
-// customer's cost of sales to what their sales and returns now come to.
-pub proof fn postings_add_up(history: History, closed: YearMonth?, customer_id: Int?) {
-  require not history.tail.is_empty()
-  claim if plan(history, closed) returns planned {
-    history.tail.sum(each => cents_purchased(each.entry, each.goods))
-        + planned.postings.sum(posting => posting.purchased.units)
-      == history.tail.sum(each => cents_paid(each.entry))
-  }
+spec fn is_all_of(posting: Posting, sign: Int, entry: Entry, goods: [Portion]) -> Bool {
+  (posting.entry_id, posting.own_month, posting.customer_id)
+      == (entry.id, entry.date.year_month(), entry.customer_id)
+    and posting.purchased.units == sign * cents_purchased(entry, goods)
+    and posting.revenue.units == sign * cents_earned(entry)
+    and posting.cost_of_sales.units == sign * cents_sold(entry, goods)
+}
 
-  claim if plan(history, closed) returns planned {
-    history.tail.sum(each => cents_sold_to(each.entry, each.goods, customer_id))
-        + planned.postings.sum(posting => cents_posted_to(posting, customer_id))
-      == planned.tail.sum(each => cents_sold_to(each.entry, each.goods, customer_id))
-  }
-
-  if plan(history, closed) returns planned {
-    cause = history.tail[0].entry
-    postings_follow_revisions(
-      planned.postings,
-      planned.revisions,
-      cause,
-      closed,
-      posting => posting.purchased.units,
-      cents_purchased,
-    )
-    revisions_add_up(history.tail, planned.tail, cents_purchased)
-    prove every at in 0..history.tail.size {
-      cents_purchased(planned.tail[at].entry, planned.tail[at].goods)
-        == cents_paid(history.tail[at].entry)
+// Working an entry out again never changes what the customer paid.
+pub proof fn only_changed_entries_post_revenue(history: History, cause: Cause, closed: YearMonth?) {
+  claim if plan(history, cause, closed) returns planned {
+    every posting in planned.postings {
+      posting.revenue == 0 or is_changed(history.tail, posting.entry_id)
     }
+  }
 
-    postings_follow_revisions(
-      planned.postings,
-      planned.revisions,
-      cause,
-      closed,
-      posting => cents_posted_to(posting, customer_id),
-      (entry, goods) => cents_sold_to(entry, goods, customer_id),
-    )
-    revisions_add_up(
-      history.tail,
-      planned.tail,
-      (entry, goods) => cents_sold_to(entry, goods, customer_id),
-    )
+  if plan(history, cause, closed) returns planned {
+    revenue_is_due_to_changes(history.tail, planned.tail, cause)
+  }
+}
+
+spec fn is_changed(tail: [Costed], id: Int) -> Bool {
+  any saved in tail {
+    saved.was is some(was) and (id == was.id or id == saved.entry.id)
+  }
+}
+
+// One of the totals that the reports add up, over all months.
+spec type Total = purchased | revenue_from(Int?) | cost_of_sales_to(Int?)
+
+spec fn cents_posted(posting: Posting, total: Total) -> Int {
+  match total {
+    :purchased => posting.purchased.units
+    :revenue_from(id) => if posting.customer_id == id { posting.revenue.units } else { 0 }
+    :cost_of_sales_to(id) => if posting.customer_id == id { posting.cost_of_sales.units } else { 0 }
+  }
+}
+
+spec fn cents_added(entry: Entry, goods: [Portion], total: Total) -> Int {
+  match total {
+    :purchased => cents_purchased(entry, goods)
+    :revenue_from(id) => if entry.customer_id == id { cents_earned(entry) } else { 0 }
+    :cost_of_sales_to(id) => if entry.customer_id == id { cents_sold(entry, goods) } else { 0 }
   }
 }
 
@@ -200,74 +214,138 @@ spec fn cents_paid(entry: Entry) -> Int {
   if entry.kind == :purchase and not entry.is_void { entry.amount.units } else { 0 }
 }
 
-spec fn cents_sold_to(entry: Entry, goods: [Portion], customer_id: Int?) -> Int {
-  if entry.customer_id == customer_id { cents_sold(entry, goods) } else { 0 }
+// Postings move each total from what the entries came to, to what they come to as they stand. So a
+// customer's margins add up to those of their entries, and purchase cost is what the purchases that
+// aren't void were bought for.
+pub proof fn postings_add_up(history: History, cause: Cause, closed: YearMonth?, total: Total) {
+  require keep_their_kinds(history.tail)
+  claim if plan(history, cause, closed) returns planned {
+    history.tail.sum(each => cents_added(each.former(), each.goods, total))
+        + planned.postings.sum(posting => cents_posted(posting, total))
+      == planned.tail.sum(each => cents_added(each.entry, each.goods, total))
+  }
+
+  claim if plan(history, cause, closed) returns planned {
+    planned.tail.sum(each => cents_added(each.entry, each.goods, :purchased))
+      == history.tail.sum(each => cents_paid(each.entry))
+  }
+
+  if plan(history, cause, closed) returns planned {
+    postings_follow_parts(planned.postings, all_due(planned.revisions, cause), cause, closed, total)
+    parts_add_up(history.tail, planned.tail, cause, total)
+    prove every at in 0..history.tail.size {
+      cents_added(planned.tail[at].entry, planned.tail[at].goods, :purchased)
+        == cents_paid(history.tail[at].entry)
+    }
+  }
 }
 
-spec fn cents_posted_to(posting: Posting, customer_id: Int?) -> Int {
-  if posting.customer_id == customer_id { posting.cost_of_sales.units } else { 0 }
+// The database sees to this.
+spec fn keep_their_kinds(tail: [Costed]) -> Bool {
+  every saved in tail { saved.former().kind == saved.entry.kind }
 }
 
 // ## Lemmas
 
-proof fn change_is_revised(tail: [Costed], done: [Costed], at: Int) {
-  require 0 <= at < done.size <= tail.size, done[at].goods != tail[at].goods
-  claim revisions_to(tail, done).has(revision_of(tail[at], done[at]))
+spec fn due_for(tail: [Costed], done: [Costed], cause: Cause) -> [Revision] {
+  all_due(revisions_to(tail, done), cause)
+}
 
-  if at < done.size - 1 { change_is_revised(tail, done[..done.size - 1], at) }
+spec fn due_for_one(saved: Costed, done: Costed, cause: Cause) -> [Revision] {
+  if is_revised(saved, done) { parts_due(revision_of(saved, done), cause) } else { [] }
+}
+
+proof fn last_is_due_last(tail: [Costed], done: [Costed], cause: Cause) {
+  require 0 < done.size <= tail.size
+
+  spec at = done.size - 1
+  claim due_for(tail, done, cause)
+    == due_for(tail, done[..at], cause) + due_for_one(tail[at], done[at], cause)
+}
+
+proof fn change_is_due(tail: [Costed], done: [Costed], cause: Cause, at: Int) {
+  require 0 <= at < done.size <= tail.size
+  claim every part in due_for_one(tail[at], done[at], cause) {
+    due_for(tail, done, cause).has(part)
+  }
+
+  last_is_due_last(tail, done, cause)
+  if at < done.size - 1 { change_is_due(tail, done[..done.size - 1], cause, at) }
 }
 
 proof fn change_is_recorded(
   tail: [Costed],
   done: [Costed],
   postings: [Posting],
+  cause: Cause,
   closed: YearMonth?,
   at: Int,
 ) {
   require 0 <= at < done.size <= tail.size
-
-  spec cause = tail[0].entry
-
-  require are_recorded(postings, revisions_to(tail, done), cause, closed)
-
-  spec revision = revision_of(tail[at], done[at])
-  claim if revision.before != revision.after and needs_posting(revision, cause) {
-    any posting in postings { records(posting, revision, cause, closed) }
+  require are_recorded(postings, due_for(tail, done, cause), cause, closed)
+  claim every part in due_for_one(tail[at], done[at], cause) {
+    any posting in postings { records(posting, part, cause, closed) }
   }
 
-  if revision.before != revision.after and needs_posting(revision, cause) {
-    change_is_revised(tail, done, at)
-  }
+  change_is_due(tail, done, cause, at)
 }
 
-proof fn revisions_add_up(tail: [Costed], done: [Costed], worth: fn(Entry, [Portion]) -> Int) {
+proof fn revenue_is_due_to_changes(tail: [Costed], done: [Costed], cause: Cause) {
   require done.size <= tail.size, every at in 0..done.size { done[at].entry == tail[at].entry }
-  claim revisions_to(tail, done)
-      .sum(each => worth(each.entry, each.after) - worth(each.entry, each.before))
-    == done.sum(each => worth(each.entry, each.goods))
-      - tail[..done.size].sum(each => worth(each.entry, each.goods))
-
-  if not done.is_empty() { revisions_add_up(tail, done[..done.size - 1], worth) }
-}
-
-proof fn postings_follow_revisions(
-  postings: [Posting],
-  revisions: [Revision],
-  cause: Entry,
-  closed: YearMonth?,
-  posted: fn(Posting) -> Int,
-  worth: fn(Entry, [Portion]) -> Int,
-) {
-  require are_recorded(postings, revisions, cause, closed)
-  require every revision in revisions {
-    change = worth(revision.entry, revision.after) - worth(revision.entry, revision.before)
-    (needs_posting(revision, cause) or change == 0) and every posting in postings {
-      if records(posting, revision, cause, closed) { posted(posting) == change }
-    }
+  claim every part in due_for(tail, done, cause) {
+    part.was == part.entry or is_changed(tail, part.entry.id)
   }
 
-  claim postings.sum(posted)
-    == revisions.sum(each => worth(each.entry, each.after) - worth(each.entry, each.before))
+  if not done.is_empty() {
+    last_is_due_last(tail, done, cause)
+    revenue_is_due_to_changes(tail, done[..done.size - 1], cause)
+  }
+}
+
+spec fn cents_due(part: Revision, total: Total) -> Int {
+  Revision { was, entry, before, after } = part
+  if total is :revenue_from(id) {
+    if entry.customer_id == id { cents_earned(entry) - cents_earned(was) } else { 0 }
+  } else {
+    cents_added(entry, after, total) - cents_added(entry, before, total)
+  }
+}
+
+proof fn parts_add_up(tail: [Costed], done: [Costed], cause: Cause, total: Total) {
+  require done.size <= tail.size, every at in 0..done.size { done[at].entry == tail[at].entry }
+  require keep_their_kinds(tail)
+  claim due_for(tail, done, cause).sum(part => cents_due(part, total))
+    == done.sum(each => cents_added(each.entry, each.goods, total))
+      - tail[..done.size].sum(each => cents_added(each.former(), each.goods, total))
+
+  if not done.is_empty() {
+    at = done.size - 1
+    last_is_due_last(tail, done, cause)
+    parts_of_one_add_up(tail[at], done[at], cause, total)
+    parts_add_up(tail, done[..at], cause, total)
+  }
+}
+
+proof fn parts_of_one_add_up(saved: Costed, done: Costed, cause: Cause, total: Total) {
+  require done.entry == saved.entry, saved.former().kind == saved.entry.kind
+  claim due_for_one(saved, done, cause).sum(part => cents_due(part, total))
+    == cents_added(done.entry, done.goods, total) - cents_added(saved.former(), saved.goods, total)
+}
+
+proof fn postings_follow_parts(
+  postings: [Posting],
+  due: [Revision],
+  cause: Cause,
+  closed: YearMonth?,
+  total: Total,
+) {
+  require are_recorded(postings, due, cause, closed)
+  claim postings.sum(posting => cents_posted(posting, total))
+    == due.sum(part => cents_due(part, total))
+
+  prove every at in 0..due.size {
+    cents_posted(postings[at], total) == cents_due(due[at], total)
+  }
 }
 
 proof fn one_entry_is_right(head: [Costed], history: History, done: [Costed], next: Costed) {

@@ -22,6 +22,8 @@ pub data Entry is Row {
   is_void: Bool = false,  // It was a mistake, and counts for nothing.
 }
 
+pub fn Entry.voided(self) -> Entry { Entry { ..self, is_void: true } }
+
 fn Entry.returned_sale(self) -> Int { @sale_id else panic("a return names its sale") }
 
 pub type Refusal = out_of_stock(Entry) | not_with_customer(Entry)
