@@ -288,5 +288,108 @@ pub Migrations is db.Schema {
           initially deferred for each row execute function check_name_key('customer')
         """,
     ),
+    // An amendment is known by the last posting before it, which tells what any posting's entries
+    // said at the time. It has a restatement for its own entry, and for each return whose refund or
+    // customer follows. Adding that is what changes the entry, so none changes without its record.
+    // An older build would describe a closed month's entries as they are now, so it must not start.
+    db.step(
+      "create_amendment",
+      """
+        select id from books for update;
+        create table amendment (
+          after_posting_id bigint primary key,
+          entry_id bigint not null references entry,
+          note text not null check (note <> ''),
+          amended_by bigint not null references account,
+          amended_at timestamptz not null default clock_timestamp());
+        create index amendment_by_entry on amendment (entry_id, after_posting_id);
+        create table restatement (
+          entry_id bigint not null references entry,
+          after_posting_id bigint not null references amendment,
+          before jsonb not null,
+          after jsonb not null check (after <> before),
+          primary key (entry_id, after_posting_id));
+
+        create function restate_entry() returns trigger language plpgsql as $$ begin
+          update entry
+          set date = said.date, units = said.units, amount = said.amount,
+            customer_id = said.customer_id, reference = said.reference
+          from jsonb_populate_record(null::entry, new.after) said,
+            amendment join entry amended on amended.id = amendment.entry_id
+          where entry.id = new.entry_id
+            and new.before = jsonb_build_object('date', entry.date, 'units', entry.units,
+              'amount', entry.amount, 'customer_id', entry.customer_id, 'reference', entry.reference)
+            and amendment.after_posting_id = new.after_posting_id
+            and new.after_posting_id = (select max(id) from posting)
+            and (entry.id = amended.id
+              or entry.sale_id = coalesce(amended.sale_id, amended.id)
+                and (said.date, said.units, said.reference)
+                  is not distinct from (entry.date, entry.units, entry.reference));
+          if not found then
+            raise 'that amendment cannot restate entry %', new.entry_id;
+          end if;
+          return null;
+        end $$;
+        create trigger entry_is_restated after insert on restatement
+          for each row execute function restate_entry();
+
+        create function tally_amendment() returns trigger language plpgsql as $$ begin
+          update tally set entered_purchases = entered_purchases + new.amount - old.amount
+          where id = new.product_id;
+          return null;
+        end $$;
+        create trigger purchase_is_amended after update on entry for each row
+          when (new.kind = 'purchase' and new.amount <> old.amount)
+          execute function tally_amendment()
+        """,
+    ).block_rollback(),
+    db_rules.on_update("amendment_is_never_changed", "amendment", "false"),
+    db_rules.on_delete("amendment_is_never_deleted", "amendment", "false"),
+    db_rules.on_update("restatement_is_never_changed", "restatement", "false"),
+    db_rules.on_delete("restatement_is_never_deleted", "restatement", "false"),
+    db_rules.on_insert(
+      "amendment_is_restated_and_posted",
+      "amendment",
+      """
+        exists (
+            select 1 from restatement
+            where entry_id = new.entry_id and after_posting_id = new.after_posting_id)
+          and exists (
+            select 1 from posting
+            where entry_id = new.entry_id and id > new.after_posting_id and reason = 'amended')
+        """,
+    ),
+    db_rules.on_insert(
+      "returns_stay_within_their_sale",
+      "amendment",
+      """
+        not exists (
+          select 1 from entry amended
+            join entry sale on sale.id = coalesce(amended.sale_id, amended.id)
+            join entry back on back.sale_id = sale.id and back.voided_at is null
+          where amended.id = new.entry_id
+          group by sale.id
+          having sum(back.units) > sale.units or sum(back.amount) > sale.amount
+            or bool_or(back.date < sale.date or back.customer_id <> sale.customer_id))
+        """,
+    ),
+    db_rules.on_update(
+      "entry_is_only_voided_or_restated",
+      "entry",
+      """
+        old.voided_at is null
+          and (new.id, new.kind, new.product_id, new.sale_id)
+            is not distinct from (old.id, old.kind, old.product_id, old.sale_id)
+          and ((new.date, new.units, new.amount, new.customer_id, new.reference)
+              is not distinct from (old.date, old.units, old.amount, old.customer_id, old.reference)
+            or (
+              select before = jsonb_build_object('date', old.date, 'units', old.units,
+                  'amount', old.amount, 'customer_id', old.customer_id, 'reference', old.reference)
+                and after = jsonb_build_object('date', new.date, 'units', new.units,
+                  'amount', new.amount, 'customer_id', new.customer_id, 'reference', new.reference)
+              from restatement where entry_id = new.id order by after_posting_id desc limit 1))
+        """,
+    ),
+    db_rules.drop("entry_is_only_voided"),
   ]
 }

@@ -638,13 +638,13 @@ test "the database refuses each other way to reopen or rewrite a closed month" {
     expect refusal_of(["truncate books"]) == no_truncating
     expect refusal_of(["truncate entry cascade"]) == no_truncating
     expect refusal_of(["update entry set date = '2027-01-09' where id = 2"])
-      == "entry_is_only_voided"
+      == "entry_is_only_voided_or_restated"
     expect refusal_of(["update entry set reference = 'DN 7' where id = 1"])
-      == "entry_is_only_voided"
+      == "entry_is_only_voided_or_restated"
     expect refusal_of([
       "update entry set voided_at = now() where id = 3",
       "update entry set voided_at = null where id = 3",
-    ]) == "entry_is_only_voided"
+    ]) == "entry_is_only_voided_or_restated"
     expect refusal_of(["update customer set name = 'Bar' where id = 1"])
       == "customer_is_never_renamed"
     expect refusal_of(["update books set closed_through = '2027-02'"]) == "accepted"
@@ -950,6 +950,102 @@ test "a sale can be voided once its returns are, and then has no more of them" {
     expect shop.take_back(2, "2027-01-11", 1).text_at("field") == "sale_id"
     expect shop.margins("2027-01") == "1 0.00 0.00 0.00 0.00 3"
     expect shop.totals() == "20.00 0.00 20.00"
+  })
+}
+
+// ## Amendments in the database
+
+fn amendment_of(id: Int) -> sql.Statement {
+  """
+    insert into amendment (after_posting_id, entry_id, note, amended_by)
+    select max(id), {id}, 'Slip', 2 from posting
+    """
+}
+
+// It's part of the latest amendment. `lie` is merged into what the entry said before.
+fn restatement_of(id: Int, changes: Str, lie: Str = `{}`) -> sql.Statement {
+  """
+    insert into restatement
+    select id, (select max(after_posting_id) from amendment),
+      details || {lie}::text::jsonb, details || {changes}::text::jsonb
+    from entry, jsonb_build_object('date', date, 'units', units, 'amount', amount,
+      'customer_id', customer_id, 'reference', reference) details
+    where id = {id}
+    """
+}
+
+fn amended_posting_of(id: Int) -> sql.Statement {
+  """
+    insert into posting
+      (month, own_month, reason, entry_id, cause_id, purchased, revenue, cost_of_sales, before, after)
+    values ('2027-02', '2027-01', 'amended', {id}, {id}, 0, 0, 0, '[]', '[]')
+    """
+}
+
+fn refusal_to_amend(id: Int, changes: Str, also: sql.Statement? = none) -> Text {
+  var statements: List<sql.Statement> = [amendment_of(id), restatement_of(id, changes)]
+  if also is some(statement) { statements.push(statement) }
+  refusal_of(statements + [amended_posting_of(id)])
+}
+
+const not_restated: Str = "code P0001"
+
+test "the database only changes an entry's details by a true and lasting record" {
+  with_closed_january(() => {
+    changes = `{"reference":"A"}`
+    expect refusal_of([amendment_of(2), restatement_of(2, changes)])
+      == "amendment_is_restated_and_posted"
+    expect refusal_of([amendment_of(2), amended_posting_of(2)])
+      == "amendment_is_restated_and_posted"
+    expect refusal_of([amendment_of(2), restatement_of(2, `{}`, lie: `{"units":6}`)])
+      == not_restated
+    expect refusal_to_amend(2, changes, "update entry set units = 6 where id = 2")
+      == "entry_is_only_voided_or_restated"
+    expect refusal_to_amend(2, changes, "update entry set product_id = 2 where id = 2")
+      == "entry_is_only_voided_or_restated"
+    expect refusal_to_amend(2, changes, restatement_of(3, `{"units":2}`)) == not_restated
+    expect refusal_to_amend(1, changes, restatement_of(3, `{"amount":1}`)) == not_restated
+
+    for reference in ["A", "B", "A"] {
+      expect refusal_to_amend(2, json.object().put("reference", reference).finish()) == "accepted"
+    }
+
+    // An amendment that's over can't be used again.
+    expect refusal_of(["update entry set reference = 'B' where id = 2"])
+      == "entry_is_only_voided_or_restated"
+    expect refusal_of([restatement_of(3, `{"amount":1}`)]) == not_restated
+
+    expect refusal_of(["update amendment set note = 'Other'"]) == "amendment_is_never_changed"
+    expect refusal_of([
+      """
+        with gone as (delete from amendment returning *)
+        insert into amendment select after_posting_id, entry_id, 'Other', 1 from gone
+        """,
+    ]) == "amendment_is_never_deleted"
+    expect refusal_of(["update restatement set before = '1'"]) == "restatement_is_never_changed"
+    expect refusal_of(["delete from restatement"]) == "restatement_is_never_deleted"
+    expect refusal_of(["truncate restatement"]) == no_truncating
+
+    expect refusal_of(["update entry set voided_at = now() where id = 3"]) == "accepted"
+    expect refusal_to_amend(3, changes) == "entry_is_only_voided_or_restated"
+  })
+}
+
+test "the database refuses an amendment that leaves a return outside its sale, or loses a cent" {
+  with_closed_january(() => {
+    for (id, changes) in [
+      (2, `{"date":"2027-01-12"}`),
+      (2, `{"amount":4.99}`),
+      (2, `{"customer_id":2}`),
+      (3, `{"date":"2027-01-09"}`),
+      (3, `{"units":6}`),
+    ] {
+      expect refusal_to_amend(id, changes) == "returns_stay_within_their_sale"
+    }
+
+    expect refusal_to_amend(1, `{"amount":40.01}`) == "code P0001"  // from check_totals
+    to_cafe = `{"customer_id":2}`
+    expect refusal_to_amend(2, to_cafe, restatement_of(3, to_cafe)) == "accepted"
   })
 }
 
