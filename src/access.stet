@@ -156,6 +156,11 @@ pub Entries is row_ids.Table {
 pub fn entries() -> sql.Rows<Entries> { Entries.rows().read_only() }
 pub fn Turn.entries(self) -> sql.Writable<Entries, sql.Everyone> { Entries.rows() }
 
+pub type Restatements {}
+Restatements is tables.Shared { name = "restatement" }
+
+pub fn restatements() -> sql.Rows<Restatements> { Restatements.rows().read_only() }
+
 pub type Costings {}
 Costings is tables.Shared { name = "costing" }
 

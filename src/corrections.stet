@@ -8,6 +8,7 @@ import server/owned
 import server/verbs { Verbs }
 import ./access { Accountant }
 import ./books
+import ./details { Details }
 import ./portions { Money, Portion, total_cost }
 import ./postings { Posting, Reason }
 import ./stock { Kind }
@@ -25,7 +26,7 @@ data Filter is http.Query {
   cause_id: Int? = none,
 }
 
-// Only what never changes about an entry, since a closed month's corrections show it.
+// An entry as it was when a correction was made, since a closed month's corrections never change.
 data Mention is Json, Row {
   id: Int,
   kind: Kind,
@@ -70,11 +71,35 @@ fn list_corrections(
   wanted = shortened_to_fit(edit tx, rows, paging.page())
   page = tx.page<Posted>(rows, "id", wanted)
 
-  ids = page.items.map(item => item.posting.entry_id)
-    + page.items.map(item => item.posting.cause_id)
-  found = tx.all<Mention>("select * from {access.entries()} where id = any({ids})")
-  mentions = Map.of(found, mention => (mention.id, mention))
+  mentions = load_mentions(edit tx, accountant, page.items.map(item => item.id))
   Page { items: page.items.map(item => correction(item, mentions)), next: page.next }
+}
+
+fn Mention.saying(self, details: Details) -> Mention {
+  Mention { ..self, date: details.date, units: details.units, reference: details.reference }
+}
+
+data MentionRow is Row { posting_id: Int, now: Mention, former: json.AsText<Details>? }
+
+// Returns each posting's entry and cause, by the posting's id and theirs. If one has been restated
+// since, the first such record has what it said then.
+fn load_mentions(
+  edit tx: Tx,
+  accountant: Accountant,
+  posting_ids: [Int],
+) -> Map<(Int, Int), Mention> {
+  rows = tx.all<MentionRow>("""
+    select posting.id as posting_id, entry.*, (
+        select restatement.before from {access.restatements()}
+        where restatement.entry_id = entry.id and after_posting_id >= posting.id
+        order by after_posting_id limit 1) as former
+    from {accountant.postings()} join {access.entries()} on entry.id = any(array[entry_id, cause_id])
+    where posting.id = any({posting_ids})
+    """)
+  Map.of(rows, row => {
+    mention = if row.former is some(former) { row.now.saying(former.value) } else { copy row.now }
+    ((row.posting_id, mention.id), mention)
+  })
 }
 
 // These come to about 1.5 MB of JSON.
@@ -100,10 +125,10 @@ fn shortened_to_fit(
   }
 }
 
-fn correction(posted: Posted, mentions: Map<Int, Mention>) -> Correction {
+fn correction(posted: Posted, mentions: Map<(Int, Int), Mention>) -> Correction {
   posting = posted.posting
-  entry = mentions.get(posting.entry_id) else panic("a foreign key keeps the entry")
-  cause = mentions.get(posting.cause_id) else panic("a foreign key keeps the cause")
+  entry = mentions.get((posted.id, posting.entry_id)) else panic("a foreign key keeps the entry")
+  cause = mentions.get((posted.id, posting.cause_id)) else panic("a foreign key keeps the cause")
   Correction {
     id: posted.id,
     explanation: explain(posted, entry, cause),

@@ -1049,6 +1049,24 @@ test "the database refuses an amendment that leaves a return outside its sale, o
   })
 }
 
+test "a correction goes on describing entries as they were when it was made" {
+  with_closed_january(() => {
+    for reference in ["A", "B", "C"] {
+      expect refusal_of([correction_with(1)]) == "accepted"
+      changes = json.object().put("reference", reference).finish()
+      for id in [2, 1] { expect refusal_to_amend(id, changes) == "accepted" }
+    }
+
+    listed = add_account("bo", "accountant").get("/corrections?entry_id=2")
+    expect not listed.json_at("items.0").contains("reference")
+    expect fields(
+      listed,
+      "1.entry.reference 2.entry.reference 2.cause.reference 4.cause.reference 5.entry.reference",
+      under: "items.",
+    ) == `"A" "A" "A" "B" "C"`
+  })
+}
+
 // ## Waiting for a long change
 
 // Runs the scene while another copy of the server is busy with a change that takes this long.
