@@ -156,10 +156,17 @@ pub Entries is row_ids.Table {
 pub fn entries() -> sql.Rows<Entries> { Entries.rows().read_only() }
 pub fn Turn.entries(self) -> sql.Writable<Entries, sql.Everyone> { Entries.rows() }
 
+pub type Amendments {}
+Amendments is tables.Shared { name = "amendment" }
+
+pub fn Turn.amendments(self) -> sql.Writable<Amendments, sql.Everyone> { Amendments.rows() }
+
+// Adding a row here is what changes an entry's fixed columns.
 pub type Restatements {}
 Restatements is tables.Shared { name = "restatement" }
 
 pub fn restatements() -> sql.Rows<Restatements> { Restatements.rows().read_only() }
+pub fn Turn.restatements(self) -> sql.Writable<Restatements, sql.Everyone> { Restatements.rows() }
 
 pub type Costings {}
 Costings is tables.Shared { name = "costing" }

@@ -6,6 +6,7 @@ import sql { Row }
 import time { Date }
 import server/db { Tx }
 import server/http
+import server/row
 import ./access { Turn }
 import ./portions { Money, Portion, total_cost }
 import ./postings { Cause, Posting }
@@ -33,6 +34,11 @@ pub fn settle(edit tx: Tx, turn: Turn, product_id: Int, cause: Cause, changes: [
   save_lots(edit tx, turn, product_id, history.lots, plan.lots)
   save_postings(edit tx, turn, product_id, plan.postings)
   plan.postings.count(posting => posting.reason != :entered)
+}
+
+// Postings are numbered in the order of the turns, so this marks a point in the books' history.
+pub fn last_posting_id(edit tx: Tx, turn: Turn) -> Int {
+  row.required(tx.one<Int>("select id from {turn.postings()} order by id desc limit 1"))
 }
 
 // Postgres ends a transaction that's idle for 3 s, so that a server that freezes can't hold the
@@ -82,7 +88,7 @@ fn load_costed(edit tx: Tx, condition: sql.Fragment<Wanted>) -> List<Costed> {
     where {condition}
     order by date, kind <> 'purchase', id
     """)
-  rows.map(row => Costed { entry: row.entry, goods: row.goods?.value else [] })
+  rows.map(each => Costed { entry: each.entry, goods: each.goods?.value else [] })
 }
 
 // A day's purchases come first, so that a delivery can supply any sale of its own date.

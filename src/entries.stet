@@ -30,13 +30,13 @@ pub fn add_routes(edit router: http.Router<Text>) {
   router.read("GET /entries", list_entries)
 }
 
-type Units = Int where 1 <= it <= 1_000_000_000
-type Amount = Money where 0 <= it <= 1_000_000_000
-type Day = Date where it.year >= 1  // Postgres has no year 0.
-type Reference = Text where it.char_count() <= 200
+pub type Units = Int where 1 <= it <= 1_000_000_000
+pub type Amount = Money where 0 <= it <= 1_000_000_000
+pub type Day = Date where it.year >= 1  // Postgres has no year 0.
+pub type Reference = Text where it.char_count() <= 200
 
 // An entry, and its cost as things stand.
-data EntryView is Json, Row {
+pub data EntryView is Json, Row {
   id: Id<Entries>,
   kind: Kind,
   product_id: Int,
@@ -56,9 +56,13 @@ data EntryView is Json, Row {
 data Detail is Row { entry: EntryView, goods: json.AsText<List<Portion>> }
 
 // `goods` says which purchases its units are from, and `corrections` how many the request caused.
-data EntryReply is Json { entry: format.Flat<EntryView>, goods: List<Portion>, corrections: Int? }
+pub data EntryReply is Json {
+  entry: format.Flat<EntryView>,
+  goods: List<Portion>,
+  corrections: Int?,
+}
 
-fn reply_for(edit tx: Tx, id: Int, corrections: Int? = none) -> EntryReply {
+pub fn reply_for(edit tx: Tx, id: Int, corrections: Int? = none) -> EntryReply {
   found = error.found(tx.one<Detail>("""
     select * from {access.entries()} join {access.costings()} on entry_id = id where id = {id}
     """))
@@ -98,15 +102,23 @@ data NewEntry {
   sale_id: Int? = none,
 }
 
-fn record(edit tx: Tx, turn: Turn, new: NewEntry) -> Created<EntryReply> {
+pub fn check_date(date: Date) {
   // No clerk's calendar is more than 14 hours ahead of UTC.
-  if new.date > time.date(Clock.now() + 14h) {
+  if date > time.date(Clock.now() + 14h) {
     fail error.with_field(
       error.bad_request("that date hasn't come yet", code: "future_date"),
       "date",
     )
   }
+}
 
+pub fn check_customer(edit tx: Tx, id: Int) {
+  customer = tx.one<Int>("select id from {access.customers()} where id = {id}")
+  _ = error.check_field("customer_id", customer, "names no customer")
+}
+
+fn record(edit tx: Tx, turn: Turn, new: NewEntry) -> Created<EntryReply> {
+  check_date(new.date)
   product = tx.one<Int>("select id from {access.products()} where id = {new.product_id}")
   product_id = error.check_field("product_id", product, "names no product")
 
@@ -147,11 +159,9 @@ data NewSale is Json {
 }
 
 fn record_sale(clerk: Clerk, edit tx: Tx, new: NewSale) -> Created<EntryReply> {
-  customer = tx.one<Int>("select id from {access.customers()} where id = {new.customer_id}")
-  customer_id = error.check_field("customer_id", customer, "names no customer")
-
+  check_customer(edit tx, new.customer_id)
   turn = access.take_turn(edit tx, clerk)
-  NewSale { product_id, date, units, amount, reference, .. } = new
+  NewSale { product_id, customer_id, date, units, amount, reference } = new
   sale = NewEntry { kind: :sale, product_id, date, units, amount, reference, customer_id }
   record(edit tx, turn, sale)
 }

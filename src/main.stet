@@ -10,6 +10,7 @@ import server/db { Db, Tx }
 import server/http
 import ./access { Role }
 import ./accounts
+import ./amendments
 import ./catalog
 import ./corrections
 import ./database
@@ -19,6 +20,7 @@ import ./on_hand
 
 fn add_routes(edit router: http.Router<Text>) {
   accounts.add_routes(edit router)
+  amendments.add_routes(edit router)
   catalog.add_routes(edit router)
   corrections.add_routes(edit router)
   entries.add_routes(edit router)

@@ -953,6 +953,183 @@ test "a sale can be voided once its returns are, and then has no more of them" {
   })
 }
 
+// ## Amendments
+
+// `changes` is JSON, without its braces.
+fn Shop.amend(self, id: Int, changes: Str, note: Str = "Slip") -> Reply {
+  separator = if changes.is_empty() { "" } else { "," }
+  @clerk.post("/entries/{id}/amend", "\{\"note\":{json.quote(note)}{separator}{changes}}")
+}
+
+fn Shop.margin(self, month: Str, customer: Int) -> Text {
+  margins = @list<Margin>("/months/{month}/margins?limit=9")
+  found = margins.first_where(each => each.customer_id == customer) else return "none"
+  "{found.margin}"
+}
+
+fn expect_conflict(reply: Reply, code: Str) {
+  expect reply.status() == 409 and reply.text_at("code") == code
+}
+
+test "an amended price leaves each sale in its place" {
+  with_shop(shop => {
+    _ = shop.buy("2026-11-02", 10, "100")
+    _ = shop.buy("2026-11-02", 10, "200")
+    for customer in 1..=2 { _ = shop.sell("2026-11-10", 10, "300", customer) }
+
+    purchase = shop.amend(1, `"amount":110.00`, "Invoice 88")
+    expect purchase.status() == 200
+    expect fields(purchase, "id amount cost goods.0.cost corrections") == "1 110.00 110.00 110.00 2"
+    expect shop.cost_of(3) == "110.00" and shop.explanations("entry_id=4").is_empty()
+
+    expect fields(shop.amend(3, `"amount":310.00`), "cost corrections") == "110.00 1"
+    expect shop.margin("2026-11", 1) == "200.00" and shop.margin("2026-11", 2) == "100.00"
+    for same in [`"amount":310.00`, `"date":null,"units":10,"reference":null`, ""] {
+      again = shop.amend(3, same)
+      expect again.status() == 200 and again.int_at("corrections") == 0
+    }
+
+    expect test_db.rows("select * from amendment").size == 2
+  })
+}
+
+test "a sale's refunds are worked out again in the order they were entered" {
+  with_shop(shop => {
+    _ = shop.buy("2026-11-02", 3, "6")
+    _ = shop.sell("2026-11-10", 3, "9")
+    for date in ["2026-11-12", "2026-11-11"] { _ = shop.take_back(2, date, 1) }
+    _ = shop.sell("2026-11-13", 2, "8", customer: 2)
+
+    expect shop.amend(2, `"amount":10.00`).int_at("corrections") == 3
+    expect shop.refunds([3, 4]) == "3.33 3.34" and shop.margin("2026-11", 1) == "1.33"
+
+    expect_conflict(shop.amend(2, `"units":1`), "not_with_customer")
+    expect_conflict(shop.amend(2, `"date":"2026-11-12"`), "before_sale")
+    expect_conflict(shop.amend(3, `"date":"2026-11-14"`), "out_of_stock")
+
+    expect fields(shop.amend(3, `"units":2`), "amount corrections") == "6.67 2"
+    expect shop.refunds([3, 4]) == "6.67 3.33"
+    expect shop.margins("2026-11").starts_with("1 0.00 0.00 ")
+  })
+}
+
+fn Shop.refunds(self, ids: [Int]) -> Text {
+  ids.map(id => @clerk.get("/entries/{id}").json_at("amount")).join(" ")
+}
+
+test "nothing else changes a refund, and a void return stays as it was" {
+  with_shop(shop => {
+    _ = shop.buy("2026-11-02", 9, "9")
+    _ = shop.sell("2026-11-10", 3, "10")
+    for date in ["2026-11-11", "2026-11-20"] { _ = shop.take_back(2, date, 1) }
+    _ = shop.void(3)
+
+    // On its own, return 4 would now refund 3.33.
+    expect shop.amend(4, `"date":"2026-11-21","units":1`).int_at("corrections") == 1
+    moved = shop.amend(2, `"date":"2026-11-15","customer_id":2,"units":3,"amount":10`)
+    expect moved.int_at("corrections") == 4 and shop.refunds([3, 4]) == "3.33 3.34"
+
+    expect shop.amend(2, `"units":1`).status() == 200 and shop.refunds([3, 4]) == "3.33 10.00"
+    expect shop.clerk.get("/entries/3").int_at("customer_id") == 1
+  })
+}
+
+test "a sale's date takes it to another month, and keeps its place in the order of entry" {
+  with_shop(shop => {
+    _ = shop.buy("2026-10-02", 10, "100")
+    _ = shop.buy("2026-10-03", 10, "200")
+    _ = shop.sell("2026-10-30", 10, "300")
+    _ = shop.sell("2026-11-05", 10, "300", customer: 2)
+    _ = shop.close("2026-10")
+
+    expect fields(shop.amend(3, `"date":"2026-12-01"`), "cost corrections") == "200.00 3"
+    expect shop.cost_of(4) == "100.00" and shop.margin("2026-11", 2) == "200.00"
+    expect all_months[..3].map(month => shop.margin(month, 1)).join(" ") == "200.00 -200.00 100.00"
+
+    expect fields(shop.amend(3, `"date":"2026-11-05"`), "cost corrections") == "100.00 3"
+    expect all_months[..3].map(month => shop.margin(month, 1)).join(" ") == "200.00 0.00 0.00"
+    expect shop.margin("2026-11", 2) == "100.00"
+  })
+}
+
+test "a purchase's date moves its lot, and an amendment is judged whole" {
+  with_shop(shop => {
+    _ = shop.buy("2026-11-02", 10, "100")
+    _ = shop.buy("2026-11-03", 10, "200")
+    _ = shop.sell("2026-11-10", 10, "300")
+
+    expect shop.amend(1, `"date":"2026-12-01"`).int_at("corrections") == 3
+    expect shop.cost_of(3) == "200.00"
+    expect shop.figures("2026-11") == "0.00 200.00 200.00 0.00 300.00 100.00"
+    expect shop.figures("2026-12") == "0.00 100.00 0.00 100.00 0.00 0.00"
+    expect shop.clerk.get("/products/1/lots").json_at("items")
+      == `[{"purchase_id":1,"bought_on":"2026-12-01","units":10,"cost":100.00}]`
+
+    for (id, changes) in [(2, `"units":9`), (2, `"date":"2026-11-11"`), (3, `"units":15`)] {
+      expect_conflict(shop.amend(id, changes), "out_of_stock")
+    }
+
+    expect test_db.rows("select * from amendment").size == 1
+    expect shop.amend(3, `"units":15,"date":"2026-12-02"`).json_at("cost") == "250.00"
+  })
+}
+
+test "an amendment that makes no sense is refused, and leaves nothing behind" {
+  with_shop(shop => {
+    _ = shop.buy("2026-11-02", 10, "100")
+    _ = shop.sell("2026-11-10", 4, "80")
+    for _ in 0..2 { _ = shop.take_back(2, "2026-11-12", 2) }
+    _ = shop.void(4)
+
+    expect_bad(shop.clerk.post("/entries/1/amend", `{"units":11}`), "note")
+    for note in ["", " \u{a0}", "é".repeat(201)] {
+      expect_bad(shop.amend(1, `"units":11`, note), "note")
+    }
+
+    for (id, field, value) in [
+      (1, "units", "0"),
+      (1, "units", "1000000001"),
+      (1, "amount", "-1"),
+      (1, "amount", "1000000000.01"),
+      (1, "date", `"2027-03-02"`),
+      (1, "reference", "\"{"x".repeat(201)}\""),
+      (1, "product_id", "2"),
+      (3, "sale_id", "2"),
+      (1, "ammount", "1"),
+      (3, "amount", "40"),
+      (4, "amount", "40"),
+      (1, "customer_id", "1"),
+      (3, "customer_id", "1"),
+    ] {
+      expect_bad(shop.amend(id, "\"{field}\":{value}"), field)
+    }
+
+    // Postgres can't store this character.
+    expect shop.amend(1, `"reference":"\u0000"`).status() == 400
+    expect shop.amend(1, `"units":11`, "a\u{0}").status() == 400
+
+    expect shop.amend(2, `"customer_id":9`).body
+      == shop.sell("2026-11-10", 1, "1", customer: 9).body
+    expect shop.amend(9, `"units":1`).status() == 404
+    for other in [shop.accountant, admin()] {
+      expect Shop { ..shop, clerk: other }.amend(1, `"units":11`).status() == 403
+    }
+
+    // Each of these also deserves the refusals that follow it.
+    expect_conflict(shop.amend(4, `"date":"2026-11-01","units":9`), "already_void")
+    expect_conflict(shop.amend(3, `"date":"2026-11-01","units":9`), "before_sale")
+    expect_conflict(shop.amend(2, `"date":"2026-11-01","units":1`), "not_with_customer")
+    expect_conflict(shop.amend(4, ""), "already_void")
+
+    expect test_db.rows("select * from amendment").is_empty() and shop.explanations("").size == 1
+    expect shop.amend(1, `"units":11`, "é".repeat(200)).status() == 200
+  })
+}
+
+fn expect_bad(reply: Reply, field: Str) {
+  expect reply.status() == 400 and reply.text_at("field") == field
+}
+
 // ## Amendments in the database
 
 fn amendment_of(id: Int) -> sql.Statement {
@@ -1109,15 +1286,16 @@ test "each kind of change to the books waits for as long as another may take" {
     _ = shop.buy("2027-01-05", 10, "20")
     for _ in 0..2 { _ = shop.sell("2027-01-06", 1, "5") }
     while_books_are_held(295s, () => {
-      statuses = tasks.map_index(5, kind => match kind {
+      statuses = tasks.map_index(6, kind => match kind {
         0 => shop.buy("2027-01-07", 1, "3").status()
         1 => shop.sell("2027-01-07", 4, "20").status()
         2 => shop.take_back(2, "2027-01-07", 1).status()
         3 => shop.void(3).status()
+        4 => shop.amend(2, `"amount":6`).status()
         else => shop.close("2027-01").status()
       })
 
-      expect statuses == [201, 201, 201, 200, 200]
+      expect statuses == [201, 201, 201, 200, 200, 200]
     })
 
     expect shop.totals() == "23.00 8.00 15.00"
@@ -1252,7 +1430,8 @@ test "while customers and postings are locked, what needs them fails after 30 s"
 test "every request but a change to the books has 30 s, counting the check of its token" {
   set_time_limit(5m)
   token_check = each(0s, 20s, 60s)
-  exempt = "/purchases /sales /returns /entries/:id/void /months/:month/close /healthz"
+  exempt =
+    "/purchases /sales /returns /entries/:id/void /entries/:id/amend /months/:month/close /healthz"
   with_shop(shop => {
     routes = scenarios.served_routes().filter(((_, pattern)) => not exempt.words().has(pattern))
     expect routes.size >= 15
@@ -1286,6 +1465,7 @@ test "each route is only for its own role" {
     for (allowed, method, paths) in [
       ("admin", "POST", "/accounts /accounts/9/token"),
       ("clerk", "POST", "/products /customers /purchases /sales /returns /entries/9/void"),
+      ("clerk", "POST", "/entries/9/amend"),
       ("accountant", "POST", "/months/2027-01/close"),
       ("accountant", "GET", "/months /months/2027-01 /months/2027-01/margins /corrections"),
       ("anyone", "GET", "/products /customers /entries /entries/9"),
@@ -1321,6 +1501,7 @@ fn set_up_roles(name: Str) -> access_test.Customer {
   sale_id = shop.sell("2027-01-10", 5, "25", customer, product).int_at("id")
   _ = shop.take_back(sale_id, "2027-01-11", 1)
   _ = shop.buy("2027-01-01", 2, "1", product)
+  _ = shop.amend(sale_id, `"amount":26`)
   _ = shop.close(if name == access_test.names[0] { "2026-10" } else { "2026-11" })
   _ = shop.accountant.get("/corrections?entry_id={sale_id}")
 
@@ -1345,6 +1526,7 @@ fn set_up_roles(name: Str) -> access_test.Customer {
     never_changes: [
       ([shop.accountant, admin()], "select * from entry"),
       ([shop.accountant, admin()], "select * from posting"),
+      ([shop.accountant, admin()], "select * from amendment"),
       ([shop.clerk, admin()], "select * from books"),
     ],
   }
