@@ -159,6 +159,7 @@ pub fn Turn.entries(self) -> sql.Writable<Entries, sql.Everyone> { Entries.rows(
 pub type Amendments {}
 Amendments is tables.Shared { name = "amendment" }
 
+pub fn amendments() -> sql.Rows<Amendments> { Amendments.rows().read_only() }
 pub fn Turn.amendments(self) -> sql.Writable<Amendments, sql.Everyone> { Amendments.rows() }
 
 // Adding a row here is what changes an entry's fixed columns.

@@ -2,11 +2,13 @@
 import error
 import json { Json }
 import sql { Row }
-import server/db { Tx }
-import server/http
+import server/db { Page, Tx }
+import server/http { SignedIn }
+import server/verbs { Verbs }
 import ./access { Clerk, Turn }
 import ./books { Change }
-import ./details { Details }
+import ./catalog { Paging }
+import ./details { Details, Fields }
 import ./entries { Amount, Day, EntryReply, Reference, Units }
 import ./postings { Cause }
 import ./queueing
@@ -17,6 +19,8 @@ pub fn add_routes(edit router: http.Router<Text>) {
   router.with(books.route_limits(), group => {
     queueing.add_change(edit group, "POST /entries/:id/amend", amend_entry)
   })
+
+  router.query("GET /entries/:id/amendments", list_amendments)
 }
 
 type Note = Text where it.char_count() <= 200 and not it.is_blank()
@@ -162,4 +166,38 @@ fn save(edit tx: Tx, turn: Turn, id: Int, note: Str, drafts: [Draft]) {
   })
 
   _ = tx.insert_all(turn.restatements(), rows)
+}
+
+// ## The record
+
+data Recorded is Row { amended_by: Int, amended_at: Moment, note: Text, restatement: Restatement }
+
+data AmendmentView is Json {
+  amended_by: Int,
+  amended_at: Moment,
+  note: Text,
+  before: Fields,
+  after: Fields,
+}
+
+// Oldest first.
+fn list_amendments(_: SignedIn<Text>, edit tx: Tx, id: Int, paging: Paging) -> Page<AmendmentView> {
+  kind = error.found(tx.one<Kind>("select kind from {access.entries()} where id = {id}"))
+  rows: sql.Rows<Recorded> = """
+    select * from {access.amendments()} join {access.restatements()} using (entry_id, after_posting_id)
+    where entry_id = {id}
+    """
+  page = tx.page<Recorded>(rows, "after_posting_id", paging.page())
+  Page { items: page.items.map(item => item.view(kind)), next: page.next }
+}
+
+fn Recorded.view(self, kind: Kind) -> AmendmentView {
+  (before, after) = (@restatement.before.value, @restatement.after.value)
+  AmendmentView {
+    amended_by: @amended_by,
+    amended_at: @amended_at,
+    note: @note,
+    before: before.unlike(after, kind),
+    after: after.unlike(before, kind),
+  }
 }

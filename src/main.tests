@@ -967,6 +967,13 @@ fn Shop.margin(self, month: Str, customer: Int) -> Text {
   "{found.margin}"
 }
 
+// Returns each amendment's `before` and `after`.
+fn Shop.record_of(self, id: Int) -> List<Text> {
+  listed =
+    @list<json.RawJson>("/entries/{id}/amendments?limit=2").map(each => json.parse(each.text()))
+  listed.map(each => "{each.at("before").json()} {each.at("after").json()}")
+}
+
 fn expect_conflict(reply: Reply, code: Str) {
   expect reply.status() == 409 and reply.text_at("code") == code
 }
@@ -989,7 +996,7 @@ test "an amended price leaves each sale in its place" {
       expect again.status() == 200 and again.int_at("corrections") == 0
     }
 
-    expect test_db.rows("select * from amendment").size == 2
+    expect shop.record_of(3) == [`{"amount":300.00} {"amount":310.00}`]
   })
 }
 
@@ -1009,6 +1016,7 @@ test "a sale's refunds are worked out again in the order they were entered" {
 
     expect fields(shop.amend(3, `"units":2`), "amount corrections") == "6.67 2"
     expect shop.refunds([3, 4]) == "6.67 3.33"
+    expect shop.record_of(3) == [`{"units":1} {"units":2}`] and shop.record_of(4).is_empty()
     expect shop.margins("2026-11").starts_with("1 0.00 0.00 ")
   })
 }
@@ -1123,6 +1131,63 @@ test "an amendment that makes no sense is refused, and leaves nothing behind" {
 
     expect test_db.rows("select * from amendment").is_empty() and shop.explanations("").size == 1
     expect shop.amend(1, `"units":11`, "é".repeat(200)).status() == 200
+  })
+}
+
+test "an entry's amendments say who changed what, when and why, and outlast its void" {
+  with_shop(shop => {
+    _ = shop.buy("2026-11-02", 10, "100")
+    _ = shop.sell("2026-11-10", 4, "80")
+    expect shop.record_of(2).is_empty() and shop.clerk.get("/entries/3/amendments").status() == 404
+
+    scenarios.wait(2h)
+    other = Shop { ..shop, clerk: add_account("bo", "clerk") }
+    _ = other.amend(2, `"reference":"A","units":4,"date":"2026-11-11"`, " Wrong day")
+    _ = shop.amend(2, `"units":5,"amount":0,"customer_id":2`)
+    _ = shop.amend(2, `"reference":""`)
+    expect shop.void(2).status() == 200 and shop.totals() == "100.00 0.00 100.00"
+
+    expect shop.record_of(2) == [
+      `{"date":"2026-11-10","reference":null} {"date":"2026-11-11","reference":"A"}`,
+      `{"units":4,"amount":80.00,"customer_id":1} {"units":5,"amount":0.00,"customer_id":2}`,
+      `{"reference":"A"} {"reference":""}`,
+    ]
+
+    listed = admin().get("/entries/2/amendments")
+    expect fields(listed, "0.amended_by 0.note 1.amended_by", under: "items.") == `4 " Wrong day" 2`
+    expect listed.text_at("items.0.amended_at").starts_with("2027-03-01T11:0")
+  })
+}
+
+test "clerks who amend an entry at once each keep their change, and a retry undoes nothing" {
+  with_shop(shop => {
+    _ = shop.buy("2026-11-02", 10, "100")
+    keyed = Shop { ..shop, clerk: add_account("bo", "clerk").with_header("idempotency-key", "k") }
+    while_books_are_held(5s, () => tasks.each_index(2, task => {
+      reply = if task == 0 { shop.amend(1, `"units":12`) } else { keyed.amend(1, `"amount":120`) }
+      expect reply.status() == 200
+    }))
+
+    expect fields(shop.clerk.get("/entries/1"), "units amount") == "12 120.00"
+    expect shop.record_of(1).size == 2 and shop.totals() == "120.00 0.00 120.00"
+
+    _ = shop.amend(1, `"amount":130`)
+    expect keyed.amend(1, `"amount":120`).status() == 200
+    expect shop.record_of(1).size == 3 and shop.totals() == "130.00 0.00 130.00"
+  })
+}
+
+test "an amendment is saved whole, with its record, or not at all, whatever fails" {
+  set_time_limit(5m)
+  with_shop(shop => {
+    _ = shop.buy("2026-11-02", 10, "100")
+    _ = shop.sell("2026-11-10", 4, "80")
+    _ = shop.take_back(2, "2026-11-12", 1)
+    keyed = Shop { ..shop, clerk: shop.clerk.with_header("idempotency-key", "k") }
+    _ = simulate(() => keyed.amend(2, `"units":5`))
+    expect keyed.amend(2, `"units":5`).int_at("corrections") == 2
+    expect shop.record_of(2) == [`{"units":4} {"units":5}`]
+    expect shop.margins("2026-11") == "1 64.00 40.00 24.00 0.00 2"
   })
 }
 
@@ -1331,7 +1396,7 @@ test "nothing but a change to the books waits for one, however many do" {
       began = Clock.monotonic()
       paths = """
         /months /months/2027-01 /months/2027-01/margins /corrections /products /customers /entries
-        /entries/1 /stock /products/1/stock /products/1/lots
+        /entries/1 /entries/1/amendments /stock /products/1/stock /products/1/lots
         """
       for path in paths.words() { expect shop.accountant.get(path).status() == 200 }
       for path in ["/products", "/customers"] {
@@ -1468,7 +1533,7 @@ test "each route is only for its own role" {
       ("clerk", "POST", "/entries/9/amend"),
       ("accountant", "POST", "/months/2027-01/close"),
       ("accountant", "GET", "/months /months/2027-01 /months/2027-01/margins /corrections"),
-      ("anyone", "GET", "/products /customers /entries /entries/9"),
+      ("anyone", "GET", "/products /customers /entries /entries/9 /entries/9/amendments"),
       ("anyone", "GET", "/stock /products/1/stock /products/1/lots"),
     ] {
       for path in paths.words() {
@@ -1501,6 +1566,7 @@ fn set_up_roles(name: Str) -> access_test.Customer {
   sale_id = shop.sell("2027-01-10", 5, "25", customer, product).int_at("id")
   _ = shop.take_back(sale_id, "2027-01-11", 1)
   _ = shop.buy("2027-01-01", 2, "1", product)
+  _ = shop.void(shop.buy("2027-01-25", 1, "1", product).int_at("id"))
   _ = shop.amend(sale_id, `"amount":26`)
   _ = shop.close(if name == access_test.names[0] { "2026-10" } else { "2026-11" })
   _ = shop.accountant.get("/corrections?entry_id={sale_id}")
@@ -1509,7 +1575,13 @@ fn set_up_roles(name: Str) -> access_test.Customer {
   spare = json.object().put("name", "{name} spare").finish()
   for path in ["/products", "/customers"] { _ = shop.clerk.post(path, spare) }
   _ = shop.buy("2027-01-20", 1, "1", product)
-  for path in ["/products", "/customers", "/products/{product}/lots"] {
+  _ = shop.amend(sale_id, `"amount":27`)
+  for path in [
+    "/products",
+    "/customers",
+    "/products/{product}/lots",
+    "/entries/{sale_id}/amendments",
+  ] {
     next = shop.clerk.get("{path}?limit=1").text_at("next")
     expect shop.clerk.get("{path}?after={next}").status() == 200
   }
