@@ -71,8 +71,10 @@ fn list_corrections(
   wanted = shortened_to_fit(edit tx, rows, paging.page())
   page = tx.page<Posted>(rows, "id", wanted)
 
-  mentions = load_mentions(edit tx, accountant, page.items.map(item => item.id))
-  Page { items: page.items.map(item => correction(item, mentions)), next: page.next }
+  ids = page.items.map(item => item.id)
+  mentions = load_mentions(edit tx, accountant, ids)
+  amended = load_amendments(edit tx, accountant, ids)
+  Page { items: page.items.map(item => correction(item, mentions, amended)), next: page.next }
 }
 
 fn Mention.saying(self, details: Details) -> Mention {
@@ -102,6 +104,43 @@ fn load_mentions(
   })
 }
 
+// The amendment behind a correction. The refunds are those of the corrected entry, if it's a return
+// whose refund changed.
+data Amended is Row {
+  posting_id: Int,
+  note: Text,
+  before: json.AsText<Details>,
+  after: json.AsText<Details>,
+  old_customer: Text?,
+  new_customer: Text?,
+  old_refund: Money?,
+  new_refund: Money?,
+}
+
+// A posting's amendment is the last one before it. Nothing that this reads ever changes.
+fn load_amendments(edit tx: Tx, accountant: Accountant, posting_ids: [Int]) -> Map<Int, Amended> {
+  rows = tx.all<Amended>("""
+    select posting.id as posting_id, note, own.before, own.after,
+      (select name from {access.customers()} where id = (own.before ->> 'customer_id')::bigint)
+        as old_customer,
+      (select name from {access.customers()} where id = (own.after ->> 'customer_id')::bigint)
+        as new_customer,
+      (back.before ->> 'amount')::numeric as old_refund,
+      (back.after ->> 'amount')::numeric as new_refund
+    from {accountant.postings()}
+      join {access.entries()} on entry.id = posting.entry_id
+      join {access.amendments()} on amendment.after_posting_id = (
+        select max(after_posting_id) from {access.amendments()} where after_posting_id < posting.id)
+      join {access.restatements()} own
+        on (own.entry_id, own.after_posting_id) = (posting.cause_id, amendment.after_posting_id)
+      left join {access.restatements()} back
+        on (back.entry_id, back.after_posting_id) = (entry.id, amendment.after_posting_id)
+          and entry.kind = 'customer_return' and back.before -> 'amount' <> back.after -> 'amount'
+    where posting.id = any({posting_ids}) and reason in ('amended', 'recosted_by_amendment')
+    """)
+  Map.of(rows, row => (row.posting_id, row))
+}
+
 // These come to about 1.5 MB of JSON.
 const max_portions_per_page = 20_000
 
@@ -125,13 +164,17 @@ fn shortened_to_fit(
   }
 }
 
-fn correction(posted: Posted, mentions: Map<(Int, Int), Mention>) -> Correction {
+fn correction(
+  posted: Posted,
+  mentions: Map<(Int, Int), Mention>,
+  amended: Map<Int, Amended>,
+) -> Correction {
   posting = posted.posting
   entry = mentions.get((posted.id, posting.entry_id)) else panic("a foreign key keeps the entry")
   cause = mentions.get((posted.id, posting.cause_id)) else panic("a foreign key keeps the cause")
   Correction {
     id: posted.id,
-    explanation: explain(posted, entry, cause),
+    explanation: explain(posted, entry, cause, amended.get(posted.id)),
     reason: posting.reason,
     month: posting.month,
     own_month: posting.own_month,
@@ -152,12 +195,15 @@ fn margin_of(posting: Posting) -> Money { posting.revenue - posting.cost_of_sale
 
 // ## Wording
 
-fn explain(posted: Posted, entry: Mention, cause: Mention) -> Text {
+// Closed months show these words, so they can't be changed for corrections that have been made.
+fn explain(posted: Posted, entry: Mention, cause: Mention, amendment: Amended?) -> Text {
   posting = posted.posting
   var text = "On {time.date(posted.posted_at)}, {described(cause)} was {verb(posting.reason)}."
-  if entry.id != cause.id {
-    (before, after) = (total_cost(posting.before.value), total_cost(posting.after.value))
-    text.add(" That changed the cost of {described(entry)} from {before} to {after}.")
+  if amendment is some(amended) {
+    text.add(" {changes_in(amended, cause.kind)}. The note says \"{amended.note}\".")
+    text.add(effects_of(amended, posting, entry))
+  } else if entry.id != cause.id {
+    text.add(cost_change(posting, entry))
   }
 
   text.add(
@@ -170,6 +216,67 @@ fn explain(posted: Posted, entry: Mention, cause: Mention) -> Text {
 
   if posting.month != posting.own_month {
     text.add(" {posting.own_month} was closed, so this is booked in {posting.month}.")
+  }
+
+  text
+}
+
+fn cost_change(posting: Posting, entry: Mention) -> Text {
+  (before, after) = (total_cost(posting.before.value), total_cost(posting.after.value))
+  " That changed the cost of {described(entry)} from {before} to {after}."
+}
+
+fn changes_in(amended: Amended, kind: Kind) -> Text {
+  (before, after) = (amended.before.value, amended.after.value)
+  changed = after.unlike(before, kind)
+  var changes = List<Text>()
+  if changed.date is not none { changes.push("date went from {before.date} to {after.date}") }
+  if changed.units is not none {
+    changes.push("units went from {before.units} to {after.units}")
+  }
+
+  if changed.amount is not none {
+    changes.push("amount went from {before.amount} to {after.amount}")
+  }
+
+  if changed.customer_id is not none {
+    was = customer_named(before.customer_id, amended.old_customer)
+    changes.push(
+      "customer went from {was} to {customer_named(after.customer_id, amended.new_customer)}"
+    )
+  }
+
+  if changed.reference is not none {
+    changes.push("reference went from {quoted(before.reference)} to {quoted(after.reference)}")
+  }
+
+  "Its {changes.join(", and its ")}"
+}
+
+fn customer_named(id: Int?, name: Text?) -> Text {
+  "{id else panic("a sale has a customer")} ({name else panic("a foreign key keeps the customer")})"
+}
+
+fn quoted(reference: Text?) -> Text {
+  if reference is some(words) { "\"{words}\"" } else { "none" }
+}
+
+// An entry that isn't void has goods. So a posting only lacks them, before or after, if it's one of
+// the two that move an entry.
+fn effects_of(amended: Amended, posting: Posting, entry: Mention) -> Text {
+  var text = ""
+  if amended.old_refund is some(before) and amended.new_refund is some(after) {
+    text.add(" That changed the refund of {described(entry)} from {before} to {after}.")
+  }
+
+  customer = if posting.customer_id is some(id) { " for customer {id}" } else { "" }
+  place = "{posting.own_month}{customer}"
+  if posting.after.value.is_empty() {
+    text.add(" This takes the old figures of {noun(entry.kind)} {entry.id} out of {place}.")
+  } else if posting.before.value.is_empty() {
+    text.add(" This puts the new figures of {noun(entry.kind)} {entry.id} into {place}.")
+  } else if posting.cost_of_sales != 0 {
+    text.add(cost_change(posting, entry))
   }
 
   text

@@ -989,6 +989,14 @@ test "an amended price leaves each sale in its place" {
     expect fields(purchase, "id amount cost goods.0.cost corrections") == "1 110.00 110.00 110.00 2"
     expect shop.cost_of(3) == "110.00" and shop.explanations("entry_id=4").is_empty()
 
+    cause = "On 2027-03-01, purchase 1 (10 units on 2026-11-02) was amended. "
+      + `Its amount went from 100.00 to 110.00. The note says "Invoice 88".`
+    expect shop.explanations("cause_id=1") == [
+      "{cause} Purchase cost rose by 10.00.",
+      "{cause} That changed the cost of sale 3 (10 units on 2026-11-10) from 100.00 to 110.00. "
+        + "The margin fell by 10.00.",
+    ]
+
     expect fields(shop.amend(3, `"amount":310.00`), "cost corrections") == "110.00 1"
     expect shop.margin("2026-11", 1) == "200.00" and shop.margin("2026-11", 2) == "100.00"
     for same in [`"amount":310.00`, `"date":null,"units":10,"reference":null`, ""] {
@@ -997,6 +1005,98 @@ test "an amended price leaves each sale in its place" {
     }
 
     expect shop.record_of(3) == [`{"amount":300.00} {"amount":310.00}`]
+  })
+}
+
+// The rows that the build before amendments saved for the next test's entries.
+const books_before_amendments: Sql = """
+  insert into name_key values ('product', 1, 'rice'), ('customer', 1, 'deli');
+  insert into product (name) values ('Rice');
+  insert into customer (name) values ('Deli');
+  with entered as (
+      insert into entry (kind, product_id, date, units, amount, customer_id, reference, recorded_by)
+      values ('purchase', 1, '2026-11-05', 20, 40, null, null, 1),
+        ('sale', 1, '2026-11-10', 5, 25, 1, null, 1),
+        ('purchase', 1, '2026-11-02', 6, 18, null, 'DN 7', 1)
+      returning *),
+    goods as (
+      select number, cost, jsonb_build_array(jsonb_build_object(
+        'purchase_id', id, 'bought_on', date, 'units', drawn.units, 'cost', cost)) as list
+      from (values (0, 1, 5, 10), (1, 1, 20, 40), (2, 3, 5, 15), (3, 3, 6, 18))
+        drawn (number, id, units, cost) join entered using (id)),
+    left_over as (insert into lot values (1, 1, '2026-11-05', 20, 40), (3, 1, '2026-11-02', 1, 3)),
+    costed as (insert into costing select number, cost, list from goods where number > 0),
+    posted as (
+      insert into posting (month, own_month, reason, entry_id, cause_id, customer_id,
+        purchased, revenue, cost_of_sales, before, after)
+      select '2026-11', '2026-11', reason, entry_id, cause_id, customer_id, purchased, revenue, sold,
+        coalesce((select list from goods where number = had), '[]'),
+        (select list from goods where number = has)
+      from (values ('entered', 1, 1, null, 40, 0, 0, null, 1), ('entered', 2, 2, 1, 0, 25, 10, null, 0),
+          ('entered', 3, 3, null, 18, 0, 0, null, 3), ('recosted_by_entry', 2, 3, 1, 0, 0, 5, 0, 2))
+        figures (reason, entry_id, cause_id, customer_id, purchased, revenue, sold, had, has))
+  update product set purchased = 58, cost_of_sales = 15;
+  update books set closed_through = '2026-11'
+  """
+
+test "an amendment changes no figure or word of a closed month" {
+  with_shop(shop => {
+    _ = shop.buy("2026-11-05", 20, "40")
+    _ = shop.sell("2026-11-10", 5, "25")
+    late = `{"product_id":1,"date":"2026-11-02","units":6,"amount":18,"reference":"DN 7"}`
+    _ = shop.clerk.post("/purchases", late)
+    _ = shop.close("2026-11")
+    amend_november(shop)
+  })
+}
+
+const steps_before_amendments = 28
+
+test "nor of one that an older build closed" {
+  steps = database.Migrations.steps[..steps_before_amendments]
+  test_db.run(main, steps, inserts: [books_before_amendments], () => amend_november(new_shop()))
+}
+
+fn amend_november(shop: Shop) {
+  november = shop.all_about("2026-11")
+  expect november[2].contains("purchase 3 (6 units on 2026-11-02, DN 7) was entered.")
+
+  expect shop.amend(3, `"units":4,"amount":16,"reference":"DN 8"`).int_at("corrections") == 2
+  expect shop.cost_of(2) == "18.00" and shop.all_about("2026-11") == november
+  expect shop.figures("2026-12") == "43.00 -2.00 3.00 38.00 0.00 -3.00"
+  expect shop.explanations("month=2026-12")[0]
+    == "On 2027-03-01, purchase 3 (4 units on 2026-11-02, DN 8) was amended. "
+      + "Its units went from 6 to 4, and its amount went from 18.00 to 16.00, "
+      + `and its reference went from "DN 7" to "DN 8". The note says "Slip". `
+      + "Purchase cost fell by 2.00. 2026-11 was closed, so this is booked in 2026-12."
+}
+
+test "a sale that goes to another customer takes its returns along" {
+  with_shop(shop => {
+    _ = shop.buy("2026-11-02", 10, "100")
+    _ = shop.sell("2026-11-10", 4, "80")
+    _ = shop.take_back(2, "2026-12-03", 1)
+    _ = shop.close("2026-11")
+
+    expect shop.amend(2, `"customer_id":2`).int_at("corrections") == 4
+    expect shop.margins("2026-11") == "1 80.00 40.00 40.00 0.00 0"
+    deli = "1 -80.00 -40.00 -40.00 -40.00 2"
+    expect shop.margins("2026-12") == "{deli}, 2 60.00 30.00 30.00 40.00 2"
+    listed = shop.clerk.get("/entries?customer_id=2")
+    expect fields(listed, "size 0.id 1.id", under: "items.") == "2 2 3"
+
+    cause = "On 2027-03-01, sale 2 (4 units on 2026-11-10) was amended. "
+      + `Its customer went from 1 (Deli) to 2 (Cafe). The note says "Slip".`
+    late = "2026-11 was closed, so this is booked in 2026-12."
+    expect shop.explanations("month=2026-12").map(words => words.trim_prefix("{cause} This ")) == [
+      "takes the old figures of sale 2 out of 2026-11 for customer 1. The margin fell by 40.00. {late}",
+      "puts the new figures of sale 2 into 2026-11 for customer 2. The margin rose by 40.00. {late}",
+      "takes the old figures of return 3 out of 2026-12 for customer 1. The margin rose by 10.00.",
+      "puts the new figures of return 3 into 2026-12 for customer 2. The margin fell by 10.00.",
+    ]
+
+    _ = shop.void(3)
+    expect shop.margins("2026-12") == "{deli}, 2 80.00 40.00 40.00 40.00 3"
   })
 }
 
@@ -1009,6 +1109,10 @@ test "a sale's refunds are worked out again in the order they were entered" {
 
     expect shop.amend(2, `"amount":10.00`).int_at("corrections") == 3
     expect shop.refunds([3, 4]) == "3.33 3.34" and shop.margin("2026-11", 1) == "1.33"
+    expect shop.explanations("entry_id=4")[0].ends_with(
+      "That changed the refund of return 4 (1 unit on 2026-11-11) from 3.00 to 3.34. "
+        + "The margin fell by 0.34."
+    )
 
     expect_conflict(shop.amend(2, `"units":1`), "not_with_customer")
     expect_conflict(shop.amend(2, `"date":"2026-11-12"`), "before_sale")
