@@ -5,14 +5,20 @@ import ./model { Event, Outcome, Part }
 
 pub const all_months: List<Text> = ["2026-10", "2026-11", "2026-12", "2027-01", "2027-02"]
 
-type Money = Decimal(2)
+pub type Money = Decimal(2)
 
 // An event and the rest of its paperwork. A return's revenue is negative.
-pub data Paper { event: Event, product_id: Int, customer_id: Int?, revenue: Int }
+pub data Paper {
+  event: Event,
+  product_id: Int,
+  customer_id: Int?,
+  revenue: Int,
+  reference: Text? = none,
+}
 
 // These have the fields of the service's replies.
 pub data Goods is Json { purchase_id: Int, units: Int, cost: Money }
-pub data Mention is Json { id: Int, product_id: Int, date: Text, units: Int }
+pub data Mention is Json { id: Int, product_id: Int, date: Text, units: Int, reference: Text? }
 
 pub data Booking is Json {
   explanation: Text,
@@ -50,7 +56,7 @@ pub data Margin is Json {
 }
 
 pub data Ledger {
-  papers: List<Paper> = [],  // those that aren't void
+  papers: List<Paper> = [],  // those that aren't void, in the order they were entered
   first_open: Text = all_months[0],
   bookings: List<Booking> = [],
 }
@@ -79,7 +85,13 @@ pub fn Ledger.change(edit self, cause: Paper, is_void: Bool) -> Int? {
     id = paper.event.id
     if paper == cause or was.cents.get(id) != now.cents.get(id) {
       (before, after) = (as_goods(was.goods.get(id) else []), as_goods(now.goods.get(id) else []))
-      @bookings.push(@booking(paper, cause, is_void, before, after))
+      verb = if is_void { "voided" } else { "entered" }
+      var words = "On 2027-03-01, {cause.described()} was {verb}."
+      if paper != cause { words += paper.recosted(before, after) }
+
+      revenue = if paper != cause { 0 } else if is_void { -paper.revenue } else { paper.revenue }
+      why = reason(paper == cause, is_void, paper.month() < @first_open)
+      @book(paper, cause, Line { reason: why, words, revenue, before, after })
     }
   }
 
@@ -87,57 +99,55 @@ pub fn Ledger.change(edit self, cause: Paper, is_void: Bool) -> Int? {
   @corrections().size - corrections_so_far
 }
 
-fn Ledger.booking(
-  self,
-  paper: Paper,
-  cause: Paper,
-  is_void: Bool,
-  before: [Goods],
-  after: [Goods],
-) -> Booking {
-  own_month = "{paper.event.date.year_month()}"
+// What a booking is for. `words` begin its explanation.
+data Line {
+  reason: Text,
+  words: Text,
+  revenue: Int,
+  before: List<Goods> = [],
+  after: List<Goods> = [],
+}
+
+fn cost_of(goods: [Goods]) -> Money { goods.sum(each => each.cost) }
+
+fn Ledger.book(edit self, paper: Paper, cause: Paper, line: Line) {
+  own_month = paper.month()
   month = if own_month < @first_open { copy @first_open } else { copy own_month }
-  (old_cost, new_cost) = (before.sum(goods => goods.cost), after.sum(goods => goods.cost))
+  (old_cost, new_cost) = (cost_of(line.before), cost_of(line.after))
   (purchased, cost_of_sales) = match paper.event.action {
     :buy(_) => (new_cost - old_cost, Money.units(0))
     :sell => (Money.units(0), new_cost - old_cost)
     :bring_back(_) => (Money.units(0), old_cost - new_cost)
   }
 
-  revenue =
-    Money.units(if paper != cause { 0 } else if is_void { -paper.revenue } else { paper.revenue })
+  revenue = Money.units(line.revenue)
   margin = revenue - cost_of_sales
-
-  var words = "On 2027-03-01, {cause.described()} was {if is_void { "voided" } else { "entered" }}."
-  if paper != cause {
-    words += " That changed the cost of {paper.described()} from {old_cost} to {new_cost}."
-  }
-
-  words += if paper.event.action is :buy(_) {
-    " Purchase cost {moved(purchased)}."
-  } else {
-    " The margin {moved(margin)}."
-  }
+  var words = line.words
+    + if paper.event.action is :buy(_) {
+      " Purchase cost {moved(purchased)}."
+    } else {
+      " The margin {moved(margin)}."
+    }
 
   if month != own_month {
     words += " {own_month} was closed, so this is booked in {month}."
   }
 
-  Booking {
+  @bookings.push(Booking {
     explanation: words,
-    reason: reason(paper == cause, is_void, month != own_month),
+    reason: line.reason,
     month,
     own_month,
     customer_id: paper.customer_id,
-    entry: paper.mention(),
+    entry: if paper.event.id == cause.event.id { cause.mention() } else { paper.mention() },
     cause: cause.mention(),
     purchased,
     revenue,
     cost_of_sales,
     margin,
-    goods_before: before,
-    goods_after: after,
-  }
+    goods_before: line.before,
+    goods_after: line.after,
+  })
 }
 
 fn reason(is_own: Bool, is_void: Bool, is_late: Bool) -> Str {
@@ -153,18 +163,35 @@ fn moved(by_how_much: Money) -> Text {
   if by_how_much > 0 { "rose by {by_how_much}" } else { "is unchanged" }
 }
 
-fn Paper.mention(self) -> Mention {
-  Mention { id: @event.id, product_id: @product_id, date: "{@event.date}", units: @event.units }
+fn Paper.month(self) -> Text { "{@event.date.year_month()}" }
+
+// What the paper was for, or what it refunded.
+pub fn Paper.amount(self) -> Money {
+  Money.units(if @event.action is :buy(cents) { cents } else { @revenue.abs() })
 }
 
-fn Paper.described(self) -> Text {
+fn Paper.mention(self) -> Mention {
+  Event { id, date, units, .. } = @event
+  Mention { id, product_id: @product_id, date: "{date}", units, reference: @reference }
+}
+
+fn Paper.name(self) -> Text {
   noun = match @event.action {
     :buy(_) => "purchase"
     :sell => "sale"
     :bring_back(_) => "return"
   }
 
-  "{noun} {@event.id} ({@event.units} unit{if @event.units == 1 { "" } else { "s" }} on {@event.date})"
+  "{noun} {@event.id}"
+}
+
+fn Paper.described(self) -> Text {
+  units = "{@event.units} unit{if @event.units == 1 { "" } else { "s" }}"
+  "{@name()} ({units} on {@event.date}{if @reference is some(words) { ", {words}" } else { "" }})"
+}
+
+fn Paper.recosted(self, before: [Goods], after: [Goods]) -> Text {
+  " That changed the cost of {@described()} from {cost_of(before)} to {cost_of(after)}."
 }
 
 // A refund is the units' share of what the customer has paid for those that they still have.
@@ -173,6 +200,93 @@ pub fn Ledger.refund(self, sale: Paper, units: Int) -> Int {
   kept = sale.event.units - returns.sum(paper => paper.event.units)
   paid = sale.revenue + returns.sum(paper => paper.revenue)
   if units > kept { 0 } else { (2 * paid * units + kept) / (2 * kept) }
+}
+
+// Returns how many corrections it takes to have a paper say this, or the code of its refusal.
+pub fn Ledger.amend(edit self, wanted: Paper, note: Str) -> Text {
+  at = @papers.find_where(paper => paper.event.id == wanted.event.id) else panic("it isn't void")
+  former = copy @papers[at]
+  if wanted == former { return "0" }
+
+  var papers = copy @papers
+  papers[at] = wanted
+  sale_id = if wanted.event.action is :bring_back(id) { id } else { wanted.event.id }
+  sale = papers.first_where(paper => paper.event.id == sale_id) else panic("it has a return")
+  returns = papers.filter(paper => paper.event.action == :bring_back(sale_id))
+  if returns.any(back => back.event.date < sale.event.date) { return "before_sale" }
+  if returns.sum(back => back.event.units) > sale.event.units { return "not_with_customer" }
+  now = work_out(papers, wanted.product_id) else return "out_of_stock"
+  was = work_out(@papers, wanted.product_id) else panic("it was accepted")
+
+  // Enter the papers again, as if they had been typed this way.
+  var retyped = Ledger {}
+  for paper in papers {
+    var typed = copy paper
+    if paper.event.action == :bring_back(sale_id) {
+      typed.customer_id = sale.customer_id
+      if (wanted.event.units, wanted.revenue) != (former.event.units, former.revenue) {
+        typed.revenue = -retyped.refund(sale, paper.event.units)
+      }
+    }
+
+    retyped.papers.push(typed)
+  }
+
+  corrections_so_far = @corrections().size
+  words = "On 2027-03-01, {wanted.described()} was amended. "
+    + "Its {differences(former, wanted)}. The note says \"{note}\"."
+  for i, paper in copy @papers {
+    id = paper.event.id
+    (before, after) = (as_goods(was.goods.get(id) else []), as_goods(now.goods.get(id) else []))
+    why = if i == at { "amended" } else { "recosted_by_amendment" }
+    line = Line { reason: why, words, revenue: 0, before, after }
+    if i == at or paper != retyped.papers[i] or cost_of(before) != cost_of(after) {
+      @correct(paper, retyped.papers[i], wanted, line)
+    }
+  }
+
+  @papers = retyped.papers
+  "{@corrections().size - corrections_so_far}"
+}
+
+fn differences(was: Paper, now: Paper) -> Text {
+  (had, has) = (was.amendable(), now.amendable())
+  changed = had.keys().filter(field => had[field] != has[field])
+  changed.map(field => "{field} went from {had[field]} to {has[field]}").join(", and its ")
+}
+
+fn Paper.amendable(self) -> Map<Text, Text> {
+  var fields = Map<Text, Text>()
+  fields["date"] = "{@event.date}"
+  fields["units"] = "{@event.units}"
+  if @event.action is not :bring_back(_) { fields["amount"] = "{@amount()}" }
+  fields["customer"] = if @customer_id == 1 { "1 (Deli)" } else { "2 (Cafe)" }
+  fields["reference"] = if @reference is some(words) { "\"{words}\"" } else { "none" }
+  fields
+}
+
+fn Ledger.correct(edit self, was: Paper, now: Paper, cause: Paper, line: Line) {
+  var words = copy line.words
+  if now.event.action is :bring_back(_) and now.revenue != was.revenue {
+    words += " That changed the refund of {now.described()} from {was.amount()} to {now.amount()}."
+  }
+
+  if (was.month(), was.customer_id) == (now.month(), now.customer_id) {
+    if now.event.action is not :buy(_) and cost_of(line.before) != cost_of(line.after) {
+      words += now.recosted(line.before, line.after)
+    }
+
+    return @book(now, cause, Line { ..line, words, revenue: now.revenue - was.revenue })
+  }
+
+  out = "{words} This takes the old figures of {was.name()} out of {was.place()}."
+  @book(was, cause, Line { ..line, words: out, revenue: -was.revenue, after: [] })
+  into = "{words} This puts the new figures of {now.name()} into {now.place()}."
+  @book(now, cause, Line { ..line, words: into, revenue: now.revenue, before: [] })
+}
+
+fn Paper.place(self) -> Text {
+  if @customer_id is some(id) { "{@month()} for customer {id}" } else { @month() }
 }
 
 pub fn Ledger.corrections(self) -> List<Booking> {

@@ -1723,8 +1723,56 @@ fn expect_outcome(reply: Reply, status: Int, corrections: Int?) {
   if corrections is some(count) { expect reply.int_at("corrections") == count }
 }
 
+fn random_date(edit rng: random.Rng) -> Date {
+  Date.read("{all_months[rng.below(5)]}-0{rng.between(1, 2)}") else panic("that's a date")
+}
+
+// Each field is sent a third of the time, and may be the same as it was.
+fn amend_at_random(shop: Shop, edit expected: Ledger, edit rng: random.Rng) {
+  var paper = copy rng.choice(expected.papers) else return
+  var changes = List<Text>()
+  if rng.below(3) == 0 {
+    paper.event.date = random_date(edit rng)
+    changes.push("\"date\":\"{paper.event.date}\"")
+  }
+
+  if rng.below(3) == 0 {
+    paper.event.units = rng.between(1, paper.event.units + 2)
+    changes.push("\"units\":{paper.event.units}")
+  }
+
+  if rng.below(3) == 0 and paper.event.action is not :bring_back(_) {
+    cents = rng.below(2000)
+    if paper.event.action is :sell {
+      paper.revenue = cents
+    } else {
+      paper.event.action = :buy(cents)
+    }
+
+    changes.push("\"amount\":{dollars(cents)}")
+  }
+
+  if rng.below(3) == 0 and paper.event.action is :sell {
+    customer_id = rng.between(1, 2)
+    paper.customer_id = customer_id
+    changes.push("\"customer_id\":{customer_id}")
+  }
+
+  if rng.below(3) == 0 {
+    reference = "DN {rng.below(3)}"
+    paper.reference = reference
+    changes.push("\"reference\":\"{reference}\"")
+  }
+
+  note = "Slip {expected.bookings.size}"
+  reply = shop.amend(paper.event.id, changes.join(","), note)
+  expect reply.status() is 200 | 409
+  expect reply.json_at(if reply.status() == 200 { "corrections" } else { "code" }).trim_chars("\"")
+    == expected.amend(paper, note)
+}
+
 fn take_random_step(shop: Shop, edit expected: Ledger, edit rng: random.Rng) {
-  date = Date.read("{all_months[rng.below(5)]}-0{rng.between(1, 2)}") else panic("that's a date")
+  date = random_date(edit rng)
   (cents, choice) = (if rng.below(10) == 0 { 0 } else { rng.below(2000) }, rng.below(10))
   if choice == 0 and rng.choice(expected.papers) is some(paper) {
     return expect_outcome(shop.void(paper.event.id), 200, expected.change(paper, is_void: true))
@@ -1737,7 +1785,13 @@ fn take_random_step(shop: Shop, edit expected: Ledger, edit rng: random.Rng) {
   sale = rng.choice(expected.papers.filter(each => each.event.action is :sell))
   reply = if choice <= 3 and sale is some(from) {
     back = Event { ..event, units: event.units / 3 + 1, action: :bring_back(from.event.id) }
-    paper = Paper { ..from, event: back, revenue: -expected.refund(from, back.units) }
+    paper = Paper {
+      ..from,
+      event: back,
+      revenue: -expected.refund(from, back.units),
+      reference: none,
+    }
+
     shop.take_back(from.event.id, "{date}", back.units)
   } else if choice <= 6 {
     shop.sell("{date}", event.units, dollars(cents), customer_id, product_id)
@@ -1791,7 +1845,23 @@ fn totals_of(purchased: Int, on_hand: Int) -> Text {
   "{dollars(purchased)} {dollars(purchased - on_hand)} {dollars(on_hand)}"
 }
 
+data Standing is Json { kind: Text, amount: ledger.Money, cost: ledger.Money, voided_by: Int? }
+
+// This compares the service with itself, so it holds even if the model shares a mistake.
+fn expect_margins_of_entries(shop: Shop, customer_id: Int) {
+  standing = shop.list<Standing>("/entries?customer_id={customer_id}")
+  earned = standing.filter(each => each.voided_by is none).sum(each => if each.kind == "sale" {
+    each.amount - each.cost
+  } else {
+    each.cost - each.amount
+  })
+
+  margins = all_months.flat_map(month => shop.list<Margin>("/months/{month}/margins?limit=2"))
+  expect margins.filter(each => each.customer_id == customer_id).sum(each => each.margin) == earned
+}
+
 fn expect_same_books(shop: Shop, expected: Ledger) {
+  for customer_id in 1..=2 { expect_margins_of_entries(shop, customer_id) }
   (rice, salt) = (expect_same_stock(shop, expected, 1), expect_same_stock(shop, expected, 2))
   expect shop.totals() == totals_of(rice.0 + salt.0, rice.1 + salt.1)
   expect shop.accountant.get("/months/2027-02").json_at("closing_value") == dollars(rice.1 + salt.1)
@@ -1808,7 +1878,7 @@ fn expect_same_books(shop: Shop, expected: Ledger) {
   for at, correction in listed { expect correction == wanted[at] }
 }
 
-test "months of entries in any order give the model's books, and closed months never change" {
+test "months of entries and amendments give the model's books, and closed months never change" {
   set_time_limit(5m)
 
   // Each bit leaves a month to be closed along with the next, so up to four are closed at once.
@@ -1816,7 +1886,11 @@ test "months of entries in any order give the model's books, and closed months n
   with_shop(shop => {
     var rng = random.new(u64(seed)), expected = Ledger {}, reported = Map<Text, List<Text>>()
     for number, month in all_months {
-      for _ in 0..40 { take_random_step(shop, edit expected, edit rng) }
+      for step in 0..40 {
+        take_random_step(shop, edit expected, edit rng)
+        if step % 2 == 0 { amend_at_random(shop, edit expected, edit rng) }
+      }
+
       expect_same_books(shop, expected)
       for closed, reports in reported { expect shop.all_about(closed) == reports }
       if number == 4 or (seed >> number) & 1 == 1 { continue }
@@ -1832,5 +1906,6 @@ test "months of entries in any order give the model's books, and closed months n
     start([])
     expect_same_books(shop, expected)
     expect expected.corrections().size > 20
+    expect expected.corrections().count(each => each.reason == "recosted_by_amendment") > 20
   })
 }
