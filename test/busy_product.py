@@ -1,12 +1,13 @@
 #!/usr/bin/env python3
 """Has clerks trade one product through two copies of the server, while the accountant closes a
-month. Then enters a delivery that changes every sale, and tries the largest entries allowed.
+month. Then enters and amends a delivery that changes every sale, and tries the largest entries
+allowed.
 
 Set SALES for a longer run."""
 import os
 from concurrent.futures import ThreadPoolExecutor
 
-from service import add_account, call, timed, two_copies
+from service import add_account, amend, call, timed, two_copies
 
 SALES = int(os.environ.get("SALES", 1500))
 
@@ -47,6 +48,9 @@ def run():
     units = rounds * 30
     late = timed("the late delivery", lambda: buy("2020-01-01", units, units))
     assert late["corrections"] == rounds * 10 + 1
+    for amount in [units * 2, units]:
+        amended = timed("amending it", lambda: amend(clerk, late["id"], amount=amount))
+        assert amended["corrections"] == rounds * 10 + 1
     totals = {"purchased": units * 3, "cost_of_sales": units, "value_on_hand": units * 2}
     assert timed("the totals", lambda: call(accountant, "GET", "/stock")) == totals
     assert timed("January's reports", january) == seen[rounds // 2]
@@ -72,7 +76,10 @@ def run():
     most = 1_000_000_000
     buy("2020-02-01", most - 1, most, product=2)
     buy("2020-02-01", most, most, product=2)
-    assert sell("2020-02-01", most, most, product=2)["cost"] == most + 1
+    largest = sell("2020-02-01", most, most, product=2)
+    assert largest["cost"] == most + 1
+    longest = "\U0001F35A" * 200
+    assert amend(clerk, largest["id"], units=most - 1, note=longest, reference=longest)["cost"] == most
 
 
 def void_all(clerk, sale_id, purchase_id):

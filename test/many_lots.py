@@ -10,7 +10,7 @@ import time
 from concurrent.futures import ThreadPoolExecutor
 from subprocess import PIPE
 
-from service import add_account, call, every_item, timed, two_copies
+from service import add_account, amend, call, every_item, timed, two_copies
 
 LOTS = int(os.environ.get("LOTS", 25_000))
 PSQL = ["psql", os.environ["DATABASE_URL"], "-XqAt", "-v", "ON_ERROR_STOP=1"]
@@ -46,6 +46,8 @@ def run():
     assert timed("an earlier delivery", lambda: buy("2020-02-29", 1, 3))["corrections"] == 2
     totals = {"purchased": LOTS * 2 + 10, "cost_of_sales": 3, "value_on_hand": LOTS * 2 + 7}
     assert call(clerk, "GET", f"/products/{product}/stock") == totals | {"units_on_hand": LOTS + 1}
+    moved = timed("moving the sale", lambda: amend(clerk, sale["id"], date="2020-03-04", amount=2))
+    assert moved["corrections"] == 2 and moved["cost"] == sale["cost"] + 1
     assert held_up(lambda: sell("2020-03-05", 1, 5))["cost"] == 7
 
 

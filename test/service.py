@@ -11,9 +11,11 @@ PORTS = [int(os.environ["PORT"]), int(os.environ["PORT"]) + 1]
 ADMIN = "an-admin-token-for-this-test"
 
 
-def send(token, method, path, body=None, copy=0):
+def send(token, method, path, body=None, copy=0, key=None):
     connection = http.client.HTTPConnection("127.0.0.1", PORTS[copy % 2], timeout=300)
     headers = {"authorization": f"Bearer {token}", "content-type": "application/json"}
+    if key:
+        headers["idempotency-key"] = key
     connection.request(method, path, body and json.dumps(body), headers)
     response = connection.getresponse()
     text = response.read()
@@ -21,10 +23,14 @@ def send(token, method, path, body=None, copy=0):
     return response.status, json.loads(text, parse_float=Decimal)
 
 
-def call(token, method, path, body=None, copy=0):
-    status, reply = send(token, method, path, body, copy)
+def call(token, method, path, body=None, copy=0, key=None):
+    status, reply = send(token, method, path, body, copy, key)
     assert status in (200, 201), (method, path, status, reply)
     return reply
+
+
+def amend(token, entry_id, copy=0, key=None, **changes):
+    return call(token, "POST", f"/entries/{entry_id}/amend", {"note": "Slip"} | changes, copy, key)
 
 
 def every_item(token, path):
