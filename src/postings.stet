@@ -74,6 +74,7 @@ fn counted_amount(entry: Entry) -> Money {
 
 // Posts the difference that a revision makes, to its entry's month and customer.
 fn posting_for(revision: Revision, cause: Cause, closed_through: YearMonth?) -> Posting {
+  require revision.was.kind == revision.entry.kind
   claim records(result, revision, cause, closed_through)
 
   entry = revision.entry
@@ -102,6 +103,7 @@ fn posting_for(revision: Revision, cause: Cause, closed_through: YearMonth?) -> 
 // An entry that goes to another month or customer is posted as if it were voided and entered again.
 // One that only draws on other purchases, at the same cost, gets no posting.
 fn postings_for(revision: Revision, cause: Cause, closed_through: YearMonth?) -> List<Posting> {
+  require revision.was.kind == revision.entry.kind
   claim are_recorded(result, parts_due(revision, cause), cause, closed_through)
   claim result.sum(cents_kept) == cents_revised(revision)
 

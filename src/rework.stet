@@ -4,7 +4,7 @@ part rework_rules
 
 import ./portions { Measure, Portion, amount_in, cents_in, is_front_of, is_oldest_first, units_in }
 import ./rules { has_right_goods, left_on_hand, left_with_customer }
-import ./stock { Entry, Refusal, Stock, cents_gained, is_all_bought, is_refusal_of }
+import ./stock { Entry, Refusal, Stock, cents_gained, gained, is_all_bought, is_refusal_of }
 
 // An entry and the goods that it moves, which are none until it has been worked out, or if it's
 // void.
@@ -52,7 +52,23 @@ fn pass_of(costed: Costed) -> Pass {
 }
 
 fn undo_pass(edit stock: Stock, tail: [Costed], pass: Pass) {
-  for costed in reverse tail {
+  claim cents_in(stock.lots) == cents_in(old stock.lots) - cents_moved_in(tail, pass)
+  claim every measure: Measure {
+    amount_in(stock.lots, measure)
+      == amount_in(old stock.lots, measure) - moved_in(tail, pass, measure)
+  }
+
+  claim identical(stock.sold, old stock.sold)
+
+  for at, costed in reverse tail {
+    invariant cents_in(stock.lots) == cents_in(old stock.lots) - cents_moved_in(tail[at..], pass)
+    invariant every measure: Measure {
+      amount_in(stock.lots, measure)
+        == amount_in(old stock.lots, measure) - moved_in(tail[at..], pass, measure)
+    }
+
+    invariant identical(stock.sold, old stock.sold)
+
     if pass_of(costed) == pass { stock.undo(costed.entry.kind, costed.goods) }
   }
 }
@@ -66,6 +82,7 @@ fn rewind(history: History) -> Stock {
   undo_pass(edit stock, history.tail, :first)
   undo_pass(edit stock, history.tail, :in_order)
   undo_pass(edit stock, history.tail, :last)
+  proof passes_undo_all(history.tail)
 
   for at, costed in history.earlier {
     invariant every id: Int {

@@ -98,7 +98,35 @@ spec fn History.has_units_of(self, done: [Costed]) -> Bool {
     }
 }
 
+// What the entries that one pass undoes had added to what's on hand.
+spec fn moved_in(tail: [Costed], pass: Pass, measure: Measure) -> Int {
+  tail.sum(each => if pass_of(each) == pass {
+    gained(each.entry.kind, each.goods, measure)
+  } else {
+    0
+  })
+}
+
+spec fn cents_moved_in(tail: [Costed], pass: Pass) -> Int {
+  tail.sum(each => if pass_of(each) == pass {
+    cents_gained(each.entry.kind, each.goods)
+  } else {
+    0
+  })
+}
+
 // ## Lemmas
+
+proof fn passes_undo_all(tail: [Costed]) {
+  claim cents_moved(tail)
+    == cents_moved_in(tail, :first) + cents_moved_in(tail, :in_order) + cents_moved_in(tail, :last)
+  claim every measure: Measure {
+    left_on_hand(tail, measure)
+      == moved_in(tail, :first, measure)
+        + moved_in(tail, :in_order, measure)
+        + moved_in(tail, :last, measure)
+  }
+}
 
 proof fn shortage_is_seen(history: History, done: [Costed], stock: Stock) {
   require done.size < history.tail.size, history.leaves(done, stock), history.has_units_of(done)
