@@ -270,6 +270,7 @@ pub fn plan(history: History, cause: Cause, closed_through: YearMonth?) -> Plan 
   reworked = rework.rework(history)
   var postings = List<Posting>()
   for at, revision in reworked.revisions {
+    // The postings so far move the value on hand by as much as their revisions do.
     invariant postings.sum(cents_kept) == reworked.revisions[..at].sum(cents_revised)
     invariant are_recorded(
       postings,

@@ -255,21 +255,12 @@ spec fn due_for_one(saved: Costed, done: Costed, cause: Cause) -> [Revision] {
   if is_revised(saved, done) { parts_due(revision_of(saved, done), cause) } else { [] }
 }
 
-proof fn last_is_due_last(tail: [Costed], done: [Costed], cause: Cause) {
-  require 0 < done.size <= tail.size
-
-  spec at = done.size - 1
-  claim due_for(tail, done, cause)
-    == due_for(tail, done[..at], cause) + due_for_one(tail[at], done[at], cause)
-}
-
 proof fn change_is_due(tail: [Costed], done: [Costed], cause: Cause, at: Int) {
   require 0 <= at < done.size <= tail.size
   claim every part in due_for_one(tail[at], done[at], cause) {
     due_for(tail, done, cause).has(part)
   }
 
-  last_is_due_last(tail, done, cause)
   if at < done.size - 1 { change_is_due(tail, done[..done.size - 1], cause, at) }
 }
 
@@ -297,7 +288,6 @@ proof fn revenue_is_due_to_changes(tail: [Costed], done: [Costed], cause: Cause)
   }
 
   if not done.is_empty() {
-    last_is_due_last(tail, done, cause)
     revenue_is_due_to_changes(tail, done[..done.size - 1], cause)
   }
 }
@@ -320,7 +310,6 @@ proof fn parts_add_up(tail: [Costed], done: [Costed], cause: Cause, total: Total
 
   if not done.is_empty() {
     at = done.size - 1
-    last_is_due_last(tail, done, cause)
     parts_of_one_add_up(tail[at], done[at], cause, total)
     parts_add_up(tail, done[..at], cause, total)
   }
@@ -342,10 +331,6 @@ proof fn postings_follow_parts(
   require are_recorded(postings, due, cause, closed)
   claim postings.sum(posting => cents_posted(posting, total))
     == due.sum(part => cents_due(part, total))
-
-  prove every at in 0..due.size {
-    cents_posted(postings[at], total) == cents_due(due[at], total)
-  }
 }
 
 proof fn one_entry_is_right(head: [Costed], history: History, done: [Costed], next: Costed) {

@@ -47,6 +47,7 @@ pub fn refund_each(units: Units, paid: Cost, returned: [Units]) -> List<Cost>? {
 
   var kept = Kept { units, paid }, amounts = List<Cost>()
   for at, back in returned {
+    // The refunds so far are right, and `kept` is what they leave of the sale.
     invariant amounts.size == at and are_shares(amounts, units, paid, returned)
     invariant kept.units == units - returned[..at].sum()
     invariant kept.paid.units == paid.units - cents_of(amounts)

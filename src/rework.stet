@@ -67,8 +67,6 @@ fn undo_pass(edit stock: Stock, tail: [Costed], pass: Pass) {
         == amount_in(old stock.lots, measure) - moved_in(tail[at..], pass, measure)
     }
 
-    invariant identical(stock.sold, old stock.sold)
-
     if pass_of(costed) == pass { stock.undo(costed.entry.kind, costed.goods) }
   }
 }
