@@ -12,5 +12,8 @@ limits src/main.stet
   // Costings, lots and postings are only written as a proved plan says.
   only src/books may use src/access.Turn.costings, src/access.Turn.lots, src/access.Turn.postings
 
+  // An entry is only restated where the amendment is judged, and its books are settled.
+  only src/amendments may use src/access.Turn.amendments, src/access.Turn.restatements
+
   // A name only gets its key where it's compared with the others.
   only src/catalog may use src/access.name_keys
