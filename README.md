@@ -44,6 +44,7 @@ The correction has its figures, the purchases that the sale drew on before and a
 | | `POST /sales` | The same, and `customer_id` |
 | | `POST /returns` | `sale_id`, `date`, `units` |
 | | `POST /entries/:id/void` | Takes a mistaken purchase, sale or return out of the books |
+| | `POST /entries/:id/amend` | `note`, and the fields to put right (below) |
 | Accountant | `POST /months/:month/close` | Closes a month, such as 2026-11, and any before it |
 | | `GET /months` | The last month that's closed |
 | | `GET /months/:month` | Opening value, purchases, cost of sales, closing value, revenue and margin |
@@ -52,10 +53,24 @@ The correction has its figures, the purchases that the sale drew on before and a
 | Any of them | `GET /products`, `GET /customers` | Ids and names |
 | | `GET /entries` | Filters: `kind` (purchase, sale or customer_return), `product_id`, `customer_id`, `from`, `through` |
 | | `GET /entries/:id` | Its cost as things stand, and the purchases that its units are from |
+| | `GET /entries/:id/amendments` | Oldest first: `amended_by`, `amended_at`, `note`, and the amended fields `before` and `after` |
 | | `GET /stock`, `GET /products/:id/stock` | Purchase cost, cost of sales and value on hand |
 | | `GET /products/:id/lots` | What's left of each purchase, in the order it will be sold |
 
 An `amount` is for all of an entry's units together. Any entry can have a `reference`, such as a delivery note's number. A list takes `limit` and `after`, which is the last page's `next`. A page of large corrections may be short, so read on until there's no `next`. Send an `idempotency-key` header with a write, and a retry won't record it twice. A refusal has an `error`, and usually a `code` or a `field`.
+
+## Amending an entry
+An amendment takes a `note` that says why, and any of `date`, `units` and `reference`. It may also have `amount` for a purchase or a sale, and `customer_id` for a sale. The entry keeps its id and its place in the order of entry, and its product is costed as if it had been typed that way. The reply is the entry, with how many `corrections` that took. One that can't stand gets 409, with the code `already_void`, `before_sale`, `not_with_customer` or `out_of_stock`.
+
+```sh
+api $CLERK /entries/3/amend --json '{"amount": 24.00, "note": "Invoice 88"}'
+```
+
+The purchase's correction has the reason `amended`. The sale's has `recosted_by_amendment`, and this:
+
+> On 2027-01-07, purchase 3 (6 units on 2026-11-02, DN 7) was amended. Its amount went from 18.00 to 24.00. The note says "Invoice 88". That changed the cost of sale 2 (5 units on 2026-11-10) from 15.00 to 20.00. The margin fell by 5.00. 2026-11 was closed, so this is booked in 2026-12.
+
+Once this version has started on a database, one from before amendments won't start there. Stop any older copy that's still running before anyone amends an entry, since it would describe a closed month's entries as they are now.
 
 ## Names
 A name that's the same as another product's, or another customer's, gets 409, the code `name_taken`, and an error such as "product 1 has that name". Case doesn't count, in any alphabet, so "STRASSE" is "Straße" and "IŞIK" is "Işık". Nor does white space at either end, the length or kind of a run of it between words, or whether an accent is its own character. A name is kept and shown as it was typed.
@@ -65,30 +80,32 @@ The rule stops there. These are all different names: "Café" and "Cafe", "Kır" 
 Look-alikes from before this rule stay separate and usable, and a further one is refused with the lowest of their ids. Once this version has started on a database, an older one can't add products or customers there, and answers 500 if asked to.
 
 ## What's proved, and what isn't
-**Proved,** of `plan`, which works out each new entry or void for the routes. src/rules.stet states the costing rules, and src/proved.stet applies them to a product's whole books.
-- However late an entry or a void comes, every entry of its product ends up costed by the rules, counting from an empty warehouse. The lots are what that leaves of each purchase, in units and cents.
+**Proved,** of `plan`, which works out each new entry, void or amendment for the routes. src/rules.stet states the costing rules, and src/proved.stet applies them to a product's whole books.
+- However late an entry, a void or an amendment comes, every entry of its product ends up costed by the rules for what it now says, counting from an empty warehouse. The lots are what that leaves of each purchase, in units and cents.
 - A sale leaves nothing on hand that's older than something it took, and takes nothing that wasn't there. Part of a purchase costs its share of what's left, with half a cent rounded up.
 - A return brings back what its sale drew last, to the purchases that it came from, at its share of the cost it left with. No more units or cost come back than left, and once all the units are back, so is all the cost.
 - It refuses a change exactly when some sale or return would then run short, and names such an entry.
-- The changed entry gets a posting, and so does each other entry whose cost changes. A posting has its entry's customer, its change in cost, the goods before and after, and the entry that caused it. Only the changed entry's has revenue.
-- The postings bring purchase cost to what the purchases were bought for, and each customer's cost of sales to what their sales and returns now cost. Purchase cost, less the cost of sales, moves by exactly as much as the value on hand.
+- The changed entry gets a posting, and so does each other entry whose cost, refund or customer changes. No others do. A posting has its entry's customer, its change in cost and revenue, the goods before and after, and the entry that caused it. Costing an entry again never posts revenue.
+- An entry that goes to another month or customer gets two postings. One takes all its old figures out of the old, and one puts all its new figures into the new.
+- The postings bring purchase cost to what the purchases were bought for, and each customer's revenue and cost of sales to those of their sales and returns as they now stand. Purchase cost, less the cost of sales, moves by exactly as much as the value on hand.
 - Each posting is in its entry's own month if that's open, and otherwise in the first open month. It's marked as a correction unless it's a new entry's own, in its own month.
 
-It's also proved that a refund is the units' share of what remains paid, and never more than that. Finding what remains paid is only tested.
+It's also proved that a refund is the units' share of what remains paid, and never more than that. For a new return, finding what remains paid is only tested. When a sale's refunds are worked out again, it's proved that each is its share of what the earlier ones left, that they come to no more than was paid, and to all of it once every unit is back. When that's done, and to which returns in what order, is only tested.
 
-**Where the proofs stop.** They see no SQL. They trust that the entries come in the right order, that the earlier ones and the lots were saved as the last plan said, and that each return's sale is loaded with it. They cover the calls that return or refuse, so that none panics is only tested. A few things are checked on every call, such as that no sale is costed twice and no amount overflows, and a failure there rolls the change back.
+**Where the proofs stop.** They see no SQL. They trust that the entries come in the right order, that the earlier ones and the lots were saved as the last plan said, that each return's sale is loaded with it, and that each changed entry comes with what it said before. They cover the calls that return or refuse, so that none panics is only tested. A few things are checked on every call, such as that no sale is costed twice, no entry changes its kind and no amount overflows, and a failure there rolls the change back.
 
 **Checked by the database** at each commit, for anyone who leaves its triggers in place:
 - Each product's purchase cost equals its cost of sales plus its value on hand. Its two totals are the sums of its postings, and its purchase cost is also the sum of its purchases that aren't void.
 - No posting is added to a closed month, or ever changed or deleted. No month is reopened, whether by changing, deleting or truncating the row that says which are closed.
-- An entry's kind, product, customer, sale, date, units, amount and reference never change, and a void is never undone. No customer is renamed, and no entry or customer is deleted or replaced.
-- A new return has its sale's product and customer, isn't dated before it, and doesn't take that sale's returns past its units or its amount.
+- An entry's kind, product and sale never change. Its date, units, amount, customer and reference only change by an amendment's record, which has who made it, when, why, and what the entry really said before. No such record is changed or deleted, and each amendment has a correction.
+- A void is never undone, and a void entry never changes. No customer is renamed, and no entry or customer is deleted or replaced.
+- A new return has its sale's product and customer, isn't dated before it, and doesn't take that sale's returns past its units or its amount. The same holds for a sale's returns after an amendment.
 - A new product or customer has a row in `name_key`, by which its look-alikes find it. The database doesn't compare the names.
 
-**Only tested:** loading entries and saving a plan, including each entry's stored cost and each posting's revenue; which names are the same, and that no two such are added; and the reports, wording, roles, locking, queueing, time limits, paging and retries. The tests run months of random entries, voids and closings for two products, and compare the costs, lots, monthly reports and each correction's figures and words with a plain model. They also try the roles on whatever routes there are, race clerks with each other and with the accountant, hold up the database to time each route, and inject crashes and network faults into a sale and a new name.
+**Only tested:** loading entries and saving a plan, including each entry's stored cost; which fields an amendment takes, the order of its refusals, and which returns follow it; that a correction goes on describing entries as they were; which names are the same, and that no two such are added; and the reports, wording, roles, locking, queueing, time limits, paging and retries. The tests run months of random entries, voids, amendments and closings for two products, and compare the costs, lots, monthly reports and each correction's figures and words with a plain model. They also try the roles on whatever routes there are, race clerks with each other and with the accountant, hold up the database to time each route, and inject crashes and network faults into a sale, an amendment and a new name.
 
 ## Size
-Changes to the books take turns, at 100 to 170 a second on a four-core machine. An entry only has the later entries of its own product worked out again. A delivery that changed 100,000 sales took 8 seconds and about 120 MB, and one that changed 300,000 took 30. With 60,000 purchases of a product on hand, a delivery before them took 1 second, and a return to all of them took 7. A change fails, and saves nothing, if it needs more than 30 seconds of the server's CPU time or 5 minutes in all. Every other request has 30 seconds, and then gets 503 or 504.
+Changes to the books take turns, at 100 to 170 a second on a four-core machine. An entry only has the later entries of its own product worked out again. A delivery that changed 100,000 sales took 8 seconds and about 120 MB, and one that changed 300,000 took 30. Amending the first one's amount took 13 seconds. Amending a sale with 10,000 returns took 8, and one with 25,000 took 20 to 65. With 60,000 purchases of a product on hand, a delivery before them took 1 second, and a return to all of them took 7. A change fails, and saves nothing, if it needs more than 30 seconds of the server's CPU time or 5 minutes in all. Every other request has 30 seconds, and then gets 503 or 504.
 
 Other clerks wait for that time, and so does the closing of a month. Between them they hold at most three of a copy's connections, so reports are still answered. A report can still be held up for some seconds if it shares a core with a large change. SQL_POOL sets how many connections it has, which is 16 by default and should be at least 6.
 
