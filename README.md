@@ -105,7 +105,7 @@ It's also proved that a refund is the units' share of what remains paid, and nev
 **Only tested:** loading entries and saving a plan, including each entry's stored cost; which fields an amendment takes, the order of its refusals, and which returns follow it; that a correction goes on describing entries as they were; which names are the same, and that no two such are added; and the reports, wording, roles, locking, queueing, time limits, paging and retries. The tests run months of random entries, voids, amendments and closings for two products, and compare the costs, lots, monthly reports and each correction's figures and words with a plain model. They also try the roles on whatever routes there are, race clerks with each other and with the accountant, hold up the database to time each route, and inject crashes and network faults into a sale, an amendment and a new name.
 
 ## Size
-Changes to the books take turns, at 100 to 170 a second on a four-core machine. An entry only has the later entries of its own product worked out again. A delivery that changed 100,000 sales took 8 seconds and about 120 MB, and one that changed 300,000 took 30. Amending the first one's amount took 13 seconds. Amending a sale with 10,000 returns took 8, and one with 25,000 took 20 to 65. With 60,000 purchases of a product on hand, a delivery before them took 1 second, and a return to all of them took 7. A change fails, and saves nothing, if it needs more than 30 seconds of the server's CPU time or 5 minutes in all. Every other request has 30 seconds, and then gets 503 or 504.
+Changes to the books take turns, at 100 to 170 a second on a four-core machine. An entry only has the later entries of its own product worked out again. A delivery that changed 100,000 sales took 8 seconds and about 120 MB, and one that changed 300,000 took 30. Amending the amount of a delivery that 100,000 sales drew on took 13 seconds. Amending a sale with 10,000 returns took 8, and one with 25,000 took 20 to 65. With 60,000 purchases of a product on hand, a delivery before them took 1 second, and a return to all of them took 7. A change fails, and saves nothing, if it needs more than 30 seconds of the server's CPU time or 5 minutes in all. Every other request has 30 seconds, and then gets 503 or 504.
 
 Other clerks wait for that time, and so does the closing of a month. Between them they hold at most three of a copy's connections, so reports are still answered. A report can still be held up for some seconds if it shares a core with a large change. SQL_POOL sets how many connections it has, which is 16 by default and should be at least 6.
 
