@@ -1,7 +1,7 @@
 # Notes
 
 ## Open questions
-- **Should a return's amendments list a refund or a customer that only followed from another change?** We say no. They list what a clerk amended on that return, so new units show as `units` alone, and amending a sale adds nothing to its returns' lists. The old refund and customer are kept, and the corrections show what changed.
+- **Should a closed month's margins show a customer's new name?** We say no. The ticket has the margin reports use the new name, but rule 4 says that a closed month never changes. So it keeps the names that it was closed with, typos included, and only open months follow a rename. The customer's id is the same in both.
 
 ## What must always hold
 1. What I paid for goods equals the cost of what I sold plus the value of what I have, to the cent.
@@ -15,6 +15,8 @@
 9. After any amendments, every cost and lot is what it would be if the entries had been typed right at first, and each customer's margins over all months add up to those of their entries as they stand.
 10. No entry is amended without a lasting record of who did it, when, why, and what it said before.
 11. No amendment changes a figure or a word of a closed month.
+12. No rename leaves a product or a customer with the same name as another of its kind, even when clerks rename and add at once through different copies of the service.
+13. A rename moves no cost, revenue or margin.
 
 ## Other rules
 - There's one business, with one currency of two decimal places. Units are whole numbers. An entry has at most 1,000,000,000 units, and an amount from 0 to 1,000,000,000.00.
@@ -36,11 +38,14 @@
 - An amendment needs a note, and its values have a new entry's limits. What's left out or null stays, so a reference can be emptied but not removed. One that changes nothing records nothing.
 - An amendment is judged whole. A bad field is refused first, and then the first that applies of `already_void`, `before_sale`, `not_with_customer` and `out_of_stock`. A void entry is refused even if nothing differs.
 - An amended entry gets a correction even if no figure moves, and so does each other entry whose cost, refund or customer changes. One whose own month or customer changes gets two, even if both are booked in the same month: the first takes it out as it was, and the second puts it in as it is.
-- A correction goes on describing entries as they were when it was made.
+- A return's amendments list only what a clerk amended on it, and not a refund or a customer that followed from another change. So new units show as `units` alone, and amending a sale adds nothing to its returns' lists.
+- A correction goes on describing entries, and naming customers, as they were when it was made, even while its month is open.
 - Two names are the same if they differ only in case, in any alphabet; in white space at either end; in the length or kind of a run of white space between words; or in whether an accented letter is one character or a letter and a combining accent. Accents, punctuation and whether there's a space at all still count.
 - A name that's taken is refused with the lowest id that has it. One that's accepted is kept exactly as typed. A product and a customer may share a name, and accounts' names aren't compared.
-- Look-alike names that were saved before that rule stay separate and usable. Products and customers can't be renamed, merged or deleted.
-- Purchases, sales, returns, voids, amendments and closings wait their turn, and have 5 minutes in all. Every other request has 30 seconds, and then fails with 503 or 504.
+- Look-alike names that were saved before that rule stay separate and usable. Products and customers can't be merged or deleted.
+- A clerk can rename a product or a customer, any number of times. It keeps its id and its entries, and no correction is made. The lists, open months' margins and new corrections use the new name.
+- A rename has a new name's limits, and only another's name is in its way. Sending exactly the name that it has changes nothing, even if it has an older look-alike. The old name is free at once, unless such a look-alike has it.
+- Purchases, sales, returns, voids, amendments and closings wait their turn, and have 5 minutes in all. Every other request, including a rename, has 30 seconds, and then fails with 503 or 504.
 - A token's check has 30 seconds, even for a change to the books. If the accounts can't be read for that long, the change gets 503 and saves nothing.
 - A change that was sent with a valid token is saved, even if the token is replaced while it waits.
 - Roles don't include each other. Everyone who's signed in can see entries and their costs.
