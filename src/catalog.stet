@@ -1,4 +1,4 @@
-// The names that entries refer to. They're never changed, since closed months' reports show them.
+// The products and customers that entries refer to, and their names.
 import error
 import json { Json }
 import sql { Row }
@@ -13,6 +13,7 @@ import ./names
 
 pub fn add_routes(edit router: http.Router<Text>) {
   router.change("POST /products", add_product)
+  router.change("POST /products/:id/rename", rename_product)
   router.read("GET /products", list_products)
   router.change("POST /customers", add_customer)
   router.read("GET /customers", list_customers)
@@ -27,15 +28,22 @@ data Named is Json { name: Name }
 data Product is Json, Row { id: Id<Products>, name: Text }
 
 fn add_product(clerk: Clerk, edit tx: Tx, new: Named) -> Created<Product> {
-  if lock_name(edit tx, :product, new.name) is some(id) {
-    fail error.conflict("product {id} has that name", code: "name_taken")
-  }
-
+  lock_name(edit tx, :product, new.name)
   added = row.required(tx.execute_one<Product>("""
     insert into {access.products_for(clerk)} (name) values ({new.name}) returning *
     """))
   save_keys(edit tx, :product, [Listed { id: added.id.value, name: new.name }])
   Created(added)
+}
+
+fn rename_product(clerk: Clerk, edit tx: Tx, id: Int, new: Named) -> Product {
+  product = error.found(tx.find<Product>(access.products(), id))
+  if product.name == new.name { return product }
+
+  lock_name(edit tx, :product, new.name, own_id: id)
+  tx.must_change("update {access.products_for(clerk)} set name = {new.name} where id = {id}")
+  save_keys(edit tx, :product, [Listed { id, name: new.name }])
+  Product { ..product, name: new.name }
 }
 
 fn list_products(_: SignedIn<Text>, paging: Paging) -> Page<Product> {
@@ -45,10 +53,7 @@ fn list_products(_: SignedIn<Text>, paging: Paging) -> Page<Product> {
 data Customer is Json, Row { id: Id<Customers>, name: Text }
 
 fn add_customer(clerk: Clerk, edit tx: Tx, new: Named) -> Created<Customer> {
-  if lock_name(edit tx, :customer, new.name) is some(id) {
-    fail error.conflict("customer {id} has that name", code: "name_taken")
-  }
-
+  lock_name(edit tx, :customer, new.name)
   added = row.required(tx.execute_one<Customer>("""
     insert into {access.customers_for(clerk)} (name) values ({new.name}) returning *
     """))
@@ -74,8 +79,8 @@ fn listing(kind: Kind) -> sql.Rows<Listed> {
   }
 }
 
-// Returns the lowest id that has the same name. Until the commit, no other clerk can add one.
-fn lock_name(edit tx: Tx, kind: Kind, name: Str) -> Int? {
+// Refuses a name that any but `own_id` has. Until the commit, no other clerk can take it.
+fn lock_name(edit tx: Tx, kind: Kind, name: Str, own_id: Int? = none) {
   key = names.key(name)
   tx.execute(
     "select pg_advisory_xact_lock(hashtext(current_schema() || {kind}::text), hashtext({key}))"
@@ -85,7 +90,9 @@ fn lock_name(edit tx: Tx, kind: Kind, name: Str) -> Int? {
     where kind = {kind} and key = {key}
     order by id
     """)
-  alike.first_where(other => names.are_same(other.name, name))?.id
+  holder =
+    alike.first_where(other => other.id != own_id and names.are_same(other.name, name)) else return
+  fail error.conflict("{kind} {holder.id} has that name", code: "name_taken")
 }
 
 data NameKey is Row { kind: Kind, id: Int, key: Text }

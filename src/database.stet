@@ -391,5 +391,19 @@ pub Migrations is db.Schema {
         """,
     ),
     db_rules.drop("entry_is_only_voided"),
+    // A rename loses its old key, so like a new name it has to be given one before the commit.
+    db.step(
+      "renamed_product_has_a_key",
+      """
+        create function drop_name_key() returns trigger language plpgsql as $$ begin
+          delete from name_key where id = new.id and kind = tg_argv[0];
+          return null;
+        end $$;
+        create trigger old_name_loses_its_key after update of name on product
+          for each row execute function drop_name_key('product');
+        create constraint trigger rename_has_a_key after update of name on product
+          initially deferred for each row execute function check_name_key('product')
+        """,
+    ).ignorable(),
   ]
 }

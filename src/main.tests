@@ -1413,6 +1413,105 @@ test "a correction goes on describing entries as they were when it was made" {
   })
 }
 
+// ## Renames
+
+fn Shop.rename(self, kind: Str, id: Int, name: Str) -> Reply {
+  @clerk.post("/{kind}s/{id}/rename", json.object().put("name", name).finish())
+}
+
+data Listed is Json { id: Int, name: Text }
+
+fn Shop.names_of(self, kind: Str) -> Text {
+  @list<Listed>("/{kind}s?limit=9").map(each => "{each.id} {each.name}").join(", ")
+}
+
+// Purchase 1 is 10 of Rice for 100.00, and sale 2 is 4 of those to "Conrer Deli" for 80.00.
+fn with_typo(scene: fn(Shop)) {
+  with_server(() => {
+    shop = new_shop()
+    for name in ["Rice", "Salt"] { _ = add_name(shop.clerk, "product", name) }
+    for name in ["Conrer Deli", "Cafe"] { _ = add_name(shop.clerk, "customer", name) }
+    _ = shop.buy("2026-12-02", 10, "100")
+    expect shop.sell("2026-12-10", 4, "80").int_at("id") == 2
+    scene(shop)
+  })
+}
+
+test "a renamed product keeps its stock, and may take a customer's name" {
+  with_typo(shop => {
+    renamed = shop.rename("product", 1, "Basmati rice")
+    expect renamed.status() == 200 and renamed.body == `{"id":1,"name":"Basmati rice"}`
+    expect shop.names_of("product") == "1 Basmati rice, 2 Salt"
+    expect fields(shop.clerk.get("/products/1/stock"), "purchased cost_of_sales value_on_hand")
+      == "100.00 40.00 60.00"
+    expect shop.rename("product", 2, "Cafe").status() == 200
+    expect shop.names_of("customer") == "1 Conrer Deli, 2 Cafe" and shop.explanations("").is_empty()
+  })
+}
+
+test "a product's rename takes its new name, and frees its old one" {
+  with_typo(shop => {
+    expect_taken(shop.rename("product", 1, " SALT "), "product 2")
+    for _ in 0..2 { expect shop.rename("product", 2, " SALT ").status() == 200 }
+    expect shop.names_of("product") == "1 Rice, 2  SALT "
+
+    expect shop.rename("product", 2, "Sea salt").status() == 200
+    expect_taken(add_name(shop.clerk, "product", "sea  salt"), "product 2")
+    expect add_name(shop.clerk, "product", "Salt").status() == 201
+  })
+}
+
+test "a rename is refused with the lowest other id that has the name" {
+  kind = "product"
+  with_server(() => {
+    shop = new_shop()
+    for name in ["Kır", "Kir", "Tea"] { _ = add_name(shop.clerk, kind, name) }
+
+    // This is the same as both of the first two, which differ from each other.
+    for (id, holder) in [(1, 2), (2, 1), (3, 1)] {
+      expect_taken(shop.rename(kind, id, "KIR"), "{kind} {holder}")
+    }
+  })
+}
+
+test "a rename that makes no sense is refused, and changes no name" {
+  kind = "product"
+  with_typo(shop => {
+    before = shop.names_of(kind)
+    expect_bad(shop.clerk.post("/{kind}s/1/rename", `{}`), "name")
+    for name in ["", " ", "é".repeat(201)] { expect_bad(shop.rename(kind, 1, name), "name") }
+    expect_bad(shop.clerk.post("/{kind}s/1/rename", `{"name":"Good","id":1}`), "id")
+    expect shop.rename(kind, 1, "a\u{0}").status() == 400  // Postgres can't store this character.
+    for name in ["Good", "Salt", "Cafe"] { expect shop.rename(kind, 99, name).status() == 404 }
+    for other in [shop.accountant, admin()] {
+      expect Shop { ..shop, clerk: other }.rename(kind, 1, "Good").status() == 403
+    }
+
+    expect shop.names_of(kind) == before
+    expect shop.rename(kind, 1, "é".repeat(200)).status() == 200
+  })
+}
+
+test "a rename's retry undoes no later one, even if it changed nothing" {
+  name = each("Sea salt", "Salt")
+  with_typo(shop => {
+    keyed = Shop { ..shop, clerk: shop.clerk.with_header("idempotency-key", "k") }
+    first = keyed.rename("product", 2, name)
+    expect first.status() == 200 and shop.rename("product", 2, "Rock salt").status() == 200
+    expect keyed.rename("product", 2, name).body == first.body
+    expect shop.names_of("product") == "1 Rice, 2 Rock salt"
+  })
+}
+
+test "the database refuses a rename that its look-alikes couldn't find" {
+  with_shop(_ => {
+    rule = "code P0001"  // from check_name_key
+    tea: sql.Statement = "update product set name = 'Tea' where id = 1"
+    expect refusal_of([tea]) == rule
+    expect refusal_of([tea, "insert into name_key values ('product', 1, 'tea')"]) == "accepted"
+  })
+}
+
 // ## Waiting for a long change
 
 // Runs the scene while another copy of the server is busy with a change that takes this long.
@@ -1634,7 +1733,7 @@ test "each route is only for its own role" {
     for (allowed, method, paths) in [
       ("admin", "POST", "/accounts /accounts/9/token"),
       ("clerk", "POST", "/products /customers /purchases /sales /returns /entries/9/void"),
-      ("clerk", "POST", "/entries/9/amend"),
+      ("clerk", "POST", "/entries/9/amend /products/9/rename"),
       ("accountant", "POST", "/months/2027-01/close"),
       ("accountant", "GET", "/months /months/2027-01 /months/2027-01/margins /corrections"),
       ("anyone", "GET", "/products /customers /entries /entries/9 /entries/9/amendments"),
@@ -1678,6 +1777,7 @@ fn set_up_roles(name: Str) -> access_test.Customer {
   // Each of these lists gets a second page, so that `after` is tried.
   spare = json.object().put("name", "{name} spare").finish()
   for path in ["/products", "/customers"] { _ = shop.clerk.post(path, spare) }
+  _ = shop.rename("product", product, "{name} renamed")
   _ = shop.buy("2027-01-20", 1, "1", product)
   _ = shop.amend(sale_id, `"amount":27`)
   for path in [
@@ -1703,6 +1803,7 @@ fn set_up_roles(name: Str) -> access_test.Customer {
       ([shop.accountant, admin()], "select * from entry"),
       ([shop.accountant, admin()], "select * from posting"),
       ([shop.accountant, admin()], "select * from amendment"),
+      ([shop.accountant, admin()], "select * from product"),
       ([shop.clerk, admin()], "select * from books"),
     ],
   }
