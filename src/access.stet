@@ -186,3 +186,9 @@ Postings is tables.Shared { name = "posting" }
 
 pub fn Accountant.postings(self) -> sql.Rows<Postings> { Postings.rows().read_only() }
 pub fn Turn.postings(self) -> sql.Writable<Postings, sql.Everyone> { Postings.rows() }
+
+// The database adds these as a month is closed.
+pub type ClosedNames {}
+ClosedNames is tables.Shared { name = "closed_name" }
+
+pub fn Accountant.closed_names(self) -> sql.Rows<ClosedNames> { ClosedNames.rows().read_only() }

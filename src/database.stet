@@ -405,5 +405,41 @@ pub Migrations is db.Schema {
           initially deferred for each row execute function check_name_key('product')
         """,
     ).ignorable(),
+    // A closed month never changes, so its margins keep the names that it was closed with. An older
+    // build would show them as they are now, so it must not start.
+    db.step(
+      "create_closed_name",
+      """
+        create table closed_name (
+          month text collate "C" not null,
+          customer_id bigint not null,
+          name text not null,
+          primary key (month, customer_id));
+
+        create function keep_closed_names() returns trigger language plpgsql as $$ begin
+          insert into closed_name
+          select month, customer_id, (select name from customer where id = customer_id)
+          from posting
+          where month > coalesce(old.closed_through, '') and month <= new.closed_through
+            and customer_id is not null
+          group by month, customer_id;
+          return null;
+        end $$;
+        create trigger closing_keeps_names after update on books
+          for each row execute function keep_closed_names()
+        """,
+    ).block_rollback(),
+    db.step(
+      "fill_closed_name",
+      """
+        insert into closed_name
+        select month, customer.id, name from posting join customer on customer.id = customer_id
+        where month <= (select closed_through from books)
+        group by month, customer.id
+        on conflict do nothing
+        """,
+    ),
+    db_rules.on_update("closed_name_is_never_changed", "closed_name", "false"),
+    db_rules.on_delete("closed_name_is_never_deleted", "closed_name", "false"),
   ]
 }

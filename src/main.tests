@@ -1512,6 +1512,40 @@ test "the database refuses a rename that its look-alikes couldn't find" {
   })
 }
 
+fn closed_names() -> Text {
+  with db.Pool = db.new_pool(), db.Db = test_db.of_scene() {
+    db.all<Text>("select concat_ws(' ', month, customer_id, name) from closed_name order by 1")
+      .join(", ")
+  }
+}
+
+test "each month that's closed keeps its own customers' names, for good" {
+  with_shop(shop => {
+    _ = shop.buy("2026-10-02", 10, "100")
+    for (month, customer) in [("2026-10", 1), ("2026-11", 2), ("2026-12", 1), ("2027-01", 2)] {
+      for _ in 0..2 { _ = shop.sell("{month}-10", 1, "20", customer) }
+    }
+
+    for month in ["2026-11", "2026-12"] { expect shop.close(month).status() == 200 }
+    expect closed_names() == "2026-10 1 Deli, 2026-11 2 Cafe, 2026-12 1 Deli"
+    expect refusal_of(["update closed_name set name = 'Bar'"]) == "closed_name_is_never_changed"
+    expect refusal_of([
+      """
+        with gone as (delete from closed_name returning *)
+        insert into closed_name select month, customer_id, 'Bar' from gone
+        """,
+    ]) == "closed_name_is_never_deleted"
+    expect refusal_of(["truncate closed_name"]) == no_truncating
+  })
+}
+
+test "so does one that an older build closed" {
+  steps = database.Migrations.steps[..steps_before_name_keys]
+  test_db.run(main, steps, inserts: [books_with_look_alikes], () => {
+    expect closed_names() == "2026-11 1 Deli, 2026-11 2 deli"
+  })
+}
+
 // ## Waiting for a long change
 
 // Runs the scene while another copy of the server is busy with a change that takes this long.

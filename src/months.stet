@@ -79,6 +79,7 @@ data CustomerMargin is Json, Row {
   corrections: Int,
 }
 
+// A closed month has the names that it was closed with.
 fn list_margins(
   accountant: Accountant,
   edit tx: Tx,
@@ -86,7 +87,10 @@ fn list_margins(
   paging: Paging,
 ) -> Page<CustomerMargin> {
   rows: sql.Rows<CustomerMargin> = """
-    select customer.id as customer_id, name,
+    select customer.id as customer_id,
+      coalesce((
+        select closed_name.name from {accountant.closed_names()}
+        where closed_name.month = {month} and closed_name.customer_id = customer.id), name) as name,
       sum(revenue) as revenue,
       sum(cost_of_sales) as cost_of_sales,
       sum(revenue - cost_of_sales) as margin,
