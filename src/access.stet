@@ -192,3 +192,9 @@ pub type ClosedNames {}
 ClosedNames is tables.Shared { name = "closed_name" }
 
 pub fn Accountant.closed_names(self) -> sql.Rows<ClosedNames> { ClosedNames.rows().read_only() }
+
+// And these as a sale goes to another customer.
+pub type AmendmentNames {}
+AmendmentNames is tables.Shared { name = "amendment_name" }
+
+pub fn amendment_names() -> sql.Rows<AmendmentNames> { AmendmentNames.rows().read_only() }

@@ -104,8 +104,9 @@ fn load_mentions(
   })
 }
 
-// The amendment behind a correction. The refunds are those of the corrected entry, if it's a return
-// whose refund changed.
+// The amendment behind a correction. It has the customers' names as they were then, if it changed
+// the customer. The refunds are those of the corrected entry, if it's a return whose refund
+// changed.
 data Amended is Row {
   posting_id: Int,
   note: Text,
@@ -121,10 +122,12 @@ data Amended is Row {
 fn load_amendments(edit tx: Tx, accountant: Accountant, posting_ids: [Int]) -> Map<Int, Amended> {
   rows = tx.all<Amended>("""
     select posting.id as posting_id, note, own.before, own.after,
-      (select name from {access.customers()} where id = (own.before ->> 'customer_id')::bigint)
-        as old_customer,
-      (select name from {access.customers()} where id = (own.after ->> 'customer_id')::bigint)
-        as new_customer,
+      (select name from {access.amendment_names()} kept
+        where (kept.after_posting_id, kept.customer_id)
+          = (own.after_posting_id, (own.before ->> 'customer_id')::bigint)) as old_customer,
+      (select name from {access.amendment_names()} kept
+        where (kept.after_posting_id, kept.customer_id)
+          = (own.after_posting_id, (own.after ->> 'customer_id')::bigint)) as new_customer,
       (back.before ->> 'amount')::numeric as old_refund,
       (back.after ->> 'amount')::numeric as new_refund
     from {accountant.postings()}
@@ -254,7 +257,7 @@ fn changes_in(amended: Amended, kind: Kind) -> Text {
 }
 
 fn customer_named(id: Int?, name: Text?) -> Text {
-  "{id else panic("a sale has a customer")} ({name else panic("a foreign key keeps the customer")})"
+  "{id else panic("a sale has a customer")} ({name else panic("its amendment keeps the name")})"
 }
 
 fn quoted(reference: Text?) -> Text {

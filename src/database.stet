@@ -441,5 +441,39 @@ pub Migrations is db.Schema {
     ),
     db_rules.on_update("closed_name_is_never_changed", "closed_name", "false"),
     db_rules.on_delete("closed_name_is_never_deleted", "closed_name", "false"),
+    // Likewise, an amendment that changes a sale's customer keeps both names for its corrections.
+    db.step(
+      "create_amendment_name",
+      """
+        create table amendment_name (
+          after_posting_id bigint not null,
+          customer_id bigint not null,
+          name text not null,
+          primary key (after_posting_id, customer_id));
+
+        create function keep_amendment_names() returns trigger language plpgsql as $$ begin
+          insert into amendment_name
+          select new.after_posting_id, id, name from customer
+          where id in ((new.before ->> 'customer_id')::bigint, (new.after ->> 'customer_id')::bigint)
+          on conflict do nothing;
+          return null;
+        end $$;
+        create trigger amendment_keeps_names after insert on restatement for each row
+          when (new.before -> 'customer_id' <> new.after -> 'customer_id')
+          execute function keep_amendment_names()
+        """,
+    ).block_rollback(),
+    db.step(
+      "fill_amendment_name",
+      """
+        insert into amendment_name
+        select after_posting_id, id, name from restatement join customer
+          on id in ((before ->> 'customer_id')::bigint, (after ->> 'customer_id')::bigint)
+        where before -> 'customer_id' <> after -> 'customer_id'
+        on conflict do nothing
+        """,
+    ),
+    db_rules.on_update("amendment_name_is_never_changed", "amendment_name", "false"),
+    db_rules.on_delete("amendment_name_is_never_deleted", "amendment_name", "false"),
   ]
 }

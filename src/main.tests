@@ -1546,6 +1546,41 @@ test "so does one that an older build closed" {
   })
 }
 
+test "the names that an amendment keeps are never changed" {
+  with_typo(shop => {
+    expect shop.amend(2, `"customer_id":2`).status() == 200
+    expect refusal_of(["update amendment_name set name = 'Bar'"])
+      == "amendment_name_is_never_changed"
+    expect refusal_of(["delete from amendment_name"]) == "amendment_name_is_never_deleted"
+    expect refusal_of(["truncate amendment_name"]) == no_truncating
+  })
+}
+
+const steps_before_renames = 37
+
+const cafe_and_clerk: Sql = """
+  insert into name_key values ('customer', 2, 'cafe');
+  insert into customer (name) values ('Cafe');
+  insert into account (name, role) values ('bo', 'clerk')
+  """
+
+test "a correction that an older build made still names its customers" {
+  steps = database.Migrations.steps[..steps_before_renames]
+  test_db.run(
+    main,
+    steps,
+    autostart: false,
+    inserts: [books_before_amendments, cafe_and_clerk],
+    () => {
+      expect refusal_to_amend(2, `{"customer_id":2}`) == "accepted"
+      start([])  // This doesn't wait for the migrations.
+      expect scenarios.becomes_true(30s, () => anonymous().get("/healthz").end is :status(200))
+      shop = new_shop()
+      expect shop.explanations("month=2027-02")[0].contains("from 1 (Deli) to 2 (Cafe)")
+    },
+  )
+}
+
 // ## Waiting for a long change
 
 // Runs the scene while another copy of the server is busy with a change that takes this long.
