@@ -16,6 +16,7 @@ pub fn add_routes(edit router: http.Router<Text>) {
   router.change("POST /products/:id/rename", rename_product)
   router.read("GET /products", list_products)
   router.change("POST /customers", add_customer)
+  router.change("POST /customers/:id/rename", rename_customer)
   router.read("GET /customers", list_customers)
 }
 
@@ -59,6 +60,17 @@ fn add_customer(clerk: Clerk, edit tx: Tx, new: Named) -> Created<Customer> {
     """))
   save_keys(edit tx, :customer, [Listed { id: added.id.value, name: new.name }])
   Created(added)
+}
+
+// Closed months and earlier corrections have their own copies of the old name.
+fn rename_customer(clerk: Clerk, edit tx: Tx, id: Int, new: Named) -> Customer {
+  customer = error.found(tx.find<Customer>(access.customers(), id))
+  if customer.name == new.name { return customer }
+
+  lock_name(edit tx, :customer, new.name, own_id: id)
+  tx.must_change("update {access.customers_for(clerk)} set name = {new.name} where id = {id}")
+  save_keys(edit tx, :customer, [Listed { id, name: new.name }])
+  Customer { ..customer, name: new.name }
 }
 
 fn list_customers(_: SignedIn<Text>, paging: Paging) -> Page<Customer> {

@@ -475,5 +475,15 @@ pub Migrations is db.Schema {
     ),
     db_rules.on_update("amendment_name_is_never_changed", "amendment_name", "false"),
     db_rules.on_delete("amendment_name_is_never_deleted", "amendment_name", "false"),
+    db.step(
+      "renamed_customer_has_a_key",
+      """
+        create trigger old_name_loses_its_key after update of name on customer
+          for each row execute function drop_name_key('customer');
+        create constraint trigger rename_has_a_key after update of name on customer
+          initially deferred for each row execute function check_name_key('customer')
+        """,
+    ),
+    db_rules.drop("customer_is_never_renamed"),
   ]
 }

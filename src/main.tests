@@ -645,8 +645,6 @@ test "the database refuses each other way to reopen or rewrite a closed month" {
       "update entry set voided_at = now() where id = 3",
       "update entry set voided_at = null where id = 3",
     ]) == "entry_is_only_voided_or_restated"
-    expect refusal_of(["update customer set name = 'Bar' where id = 1"])
-      == "customer_is_never_renamed"
     expect refusal_of(["update books set closed_through = '2027-02'"]) == "accepted"
   })
 }
@@ -1437,6 +1435,98 @@ fn with_typo(scene: fn(Shop)) {
   })
 }
 
+fn Shop.names_in(self, month: Str) -> Text {
+  rows = @list<json.RawJson>("/months/{month}/margins?limit=9")
+  rows.map(each => "{json.parse(each.text()).at("name").text()}").join(", ")
+}
+
+test "a renamed customer keeps their one row of margins" {
+  with_typo(shop => {
+    renamed = shop.rename("customer", 1, "Corner Deli")
+    expect renamed.status() == 200 and renamed.body == `{"id":1,"name":"Corner Deli"}`
+    expect shop.names_of("customer") == "1 Corner Deli, 2 Cafe"
+    expect shop.names_in("2026-12") == "Corner Deli"
+    expect shop.margins("2026-12") == "1 80.00 40.00 40.00 0.00 0"
+
+    _ = shop.sell("2026-12-11", 1, "20")
+    expect shop.margins("2026-12") == "1 100.00 50.00 50.00 0.00 0"
+  })
+}
+
+test "a customer can't take another's name, but can respell their own" {
+  with_typo(shop => {
+    expect_taken(shop.rename("customer", 1, " CAFE "), "customer 2")
+    for _ in 0..2 {
+      expect shop.rename("customer", 2, " CAFE ").status() == 200
+      expect shop.names_of("customer") == "1 Conrer Deli, 2  CAFE "
+    }
+  })
+}
+
+test "a customer's old name is free at once" {
+  with_typo(shop => {
+    _ = shop.rename("customer", 1, "Corner Deli")
+    expect_taken(add_name(shop.clerk, "customer", "corner  deli"), "customer 1")
+    expect shop.rename("customer", 2, "Conrer Deli").status() == 200
+    expect add_name(shop.clerk, "customer", "Cafe").status() == 201
+  })
+}
+
+const older_bakeries: Sql = """
+  insert into customer (name) values ('Conrer Deli'), ('Cafe'), ('Bakery'), ('bakery');
+  insert into product (name) values ('Rice'), ('Salt'), ('Bakery'), ('bakery')
+  """
+
+test "an older look-alike keeps its name, and is in the way of any other spelling" {
+  kind = each("product", "customer")
+  steps = database.Migrations.steps[..steps_before_name_keys]
+  test_db.run(main, steps, inserts: [older_bakeries], () => {
+    shop = new_shop()
+    expect shop.rename(kind, 4, "bakery").body == `{"id":4,"name":"bakery"}`
+    expect_taken(shop.rename(kind, 1, "bakery"), "{kind} 3")
+    expect_taken(shop.rename(kind, 3, "BAKERY"), "{kind} 4")
+    expect shop.rename(kind, 3, "North Bakery").status() == 200
+    expect_taken(add_name(shop.clerk, kind, "Bakery"), "{kind} 4")
+    expect_taken(shop.rename(kind, 3, "Bakery"), "{kind} 4")
+  })
+}
+
+test "a correction names customers as they were when it was made" {
+  with_typo(shop => {
+    _ = shop.rename("customer", 1, "Corner Deli")
+    _ = shop.rename("customer", 2, "Harbour Cafe")
+    expect shop.amend(2, `"customer_id":2`).int_at("corrections") == 2
+    first = shop.explanations("")
+    expect first.count(words => words.contains("from 1 (Corner Deli) to 2 (Harbour Cafe)")) == 2
+
+    _ = shop.rename("customer", 2, "Bar")
+    _ = shop.amend(2, `"customer_id":1`)
+    all = shop.explanations("")
+    expect all[..2] == first
+    expect all.count(words => words.contains("from 2 (Bar) to 1 (Corner Deli)")) == 2
+  })
+}
+
+test "a rename changes no word of a closed month" {
+  with_typo(shop => {
+    _ = shop.amend(2, `"customer_id":2`)
+    _ = shop.sell("2027-01-05", 1, "20")
+    _ = shop.close("2026-12")
+    december = shop.all_about("2026-12")
+
+    expect shop.rename("customer", 1, "Corner Deli").status() == 200
+    expect shop.rename("customer", 2, "Conrer Deli").status() == 200
+    expect shop.rename("product", 1, "Basmati rice").status() == 200
+    _ = shop.close("2027-01")
+    _ = shop.rename("customer", 1, "Market")
+    _ = shop.sell("2026-12-11", 1, "20")
+
+    expect shop.all_about("2026-12") == december
+    expect all_months[2..].map(month => shop.names_in(month)).join("; ")
+      == "Conrer Deli, Cafe; Corner Deli; Market"
+  })
+}
+
 test "a renamed product keeps its stock, and may take a customer's name" {
   with_typo(shop => {
     renamed = shop.rename("product", 1, "Basmati rice")
@@ -1462,7 +1552,7 @@ test "a product's rename takes its new name, and frees its old one" {
 }
 
 test "a rename is refused with the lowest other id that has the name" {
-  kind = "product"
+  kind = each("product", "customer")
   with_server(() => {
     shop = new_shop()
     for name in ["Kır", "Kir", "Tea"] { _ = add_name(shop.clerk, kind, name) }
@@ -1475,7 +1565,7 @@ test "a rename is refused with the lowest other id that has the name" {
 }
 
 test "a rename that makes no sense is refused, and changes no name" {
-  kind = "product"
+  kind = each("product", "customer")
   with_typo(shop => {
     before = shop.names_of(kind)
     expect_bad(shop.clerk.post("/{kind}s/1/rename", `{}`), "name")
@@ -1509,6 +1599,10 @@ test "the database refuses a rename that its look-alikes couldn't find" {
     tea: sql.Statement = "update product set name = 'Tea' where id = 1"
     expect refusal_of([tea]) == rule
     expect refusal_of([tea, "insert into name_key values ('product', 1, 'tea')"]) == "accepted"
+
+    bar: sql.Statement = "update customer set name = 'Bar' where id = 1"
+    expect refusal_of([bar]) == rule
+    expect refusal_of([bar, "insert into name_key values ('customer', 1, 'bar')"]) == "accepted"
   })
 }
 
@@ -1543,6 +1637,9 @@ test "so does one that an older build closed" {
   steps = database.Migrations.steps[..steps_before_name_keys]
   test_db.run(main, steps, inserts: [books_with_look_alikes], () => {
     expect closed_names() == "2026-11 1 Deli, 2026-11 2 deli"
+    shop = new_shop()
+    expect shop.rename("customer", 2, "Bar").status() == 200
+    expect shop.names_in("2026-11") == "Deli, deli"
   })
 }
 
@@ -1576,6 +1673,7 @@ test "a correction that an older build made still names its customers" {
       start([])  // This doesn't wait for the migrations.
       expect scenarios.becomes_true(30s, () => anonymous().get("/healthz").end is :status(200))
       shop = new_shop()
+      expect shop.rename("customer", 2, "Bar").status() == 200
       expect shop.explanations("month=2027-02")[0].contains("from 1 (Deli) to 2 (Cafe)")
     },
   )
@@ -1802,7 +1900,7 @@ test "each route is only for its own role" {
     for (allowed, method, paths) in [
       ("admin", "POST", "/accounts /accounts/9/token"),
       ("clerk", "POST", "/products /customers /purchases /sales /returns /entries/9/void"),
-      ("clerk", "POST", "/entries/9/amend /products/9/rename"),
+      ("clerk", "POST", "/entries/9/amend /products/9/rename /customers/9/rename"),
       ("accountant", "POST", "/months/2027-01/close"),
       ("accountant", "GET", "/months /months/2027-01 /months/2027-01/margins /corrections"),
       ("anyone", "GET", "/products /customers /entries /entries/9 /entries/9/amendments"),
@@ -1847,6 +1945,7 @@ fn set_up_roles(name: Str) -> access_test.Customer {
   spare = json.object().put("name", "{name} spare").finish()
   for path in ["/products", "/customers"] { _ = shop.clerk.post(path, spare) }
   _ = shop.rename("product", product, "{name} renamed")
+  _ = shop.rename("customer", customer, "{name} renamed")
   _ = shop.buy("2027-01-20", 1, "1", product)
   _ = shop.amend(sale_id, `"amount":27`)
   for path in [
@@ -1873,6 +1972,7 @@ fn set_up_roles(name: Str) -> access_test.Customer {
       ([shop.accountant, admin()], "select * from posting"),
       ([shop.accountant, admin()], "select * from amendment"),
       ([shop.accountant, admin()], "select * from product"),
+      ([shop.accountant, admin()], "select * from customer"),
       ([shop.clerk, admin()], "select * from books"),
     ],
   }
