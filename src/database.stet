@@ -485,5 +485,22 @@ pub Migrations is db.Schema {
         """,
     ),
     db_rules.drop("customer_is_never_renamed"),
+    // An update to a column that a foreign key could use waits for whoever is adding a reference to
+    // its row, as a long change to the books is. A partial index is as strict, but can't be so
+    // used.
+    db.step(
+      "product_name_is_no_key",
+      """
+        alter table product drop constraint product_name_key;
+        create unique index product_name_key on product (name) where name is not null
+        """,
+    ).ignorable(),
+    db.step(
+      "customer_name_is_no_key",
+      """
+        alter table customer drop constraint customer_name_key;
+        create unique index customer_name_key on customer (name) where name is not null
+        """,
+    ).ignorable(),
   ]
 }

@@ -1593,6 +1593,13 @@ test "a rename's retry undoes no later one, even if it changed nothing" {
   })
 }
 
+test "the database refuses exactly the name that another has" {
+  with_shop(_ => {
+    expect refusal_of(["update product set name = 'Salt' where id = 1"]) == "code 23505"
+    expect refusal_of(["update customer set name = 'Cafe' where id = 1"]) == "code 23505"
+  })
+}
+
 test "the database refuses a rename that its look-alikes couldn't find" {
   with_shop(_ => {
     rule = "code P0001"  // from check_name_key
@@ -1776,6 +1783,27 @@ test "nothing but a change to the books waits for one, however many do" {
       expect add_account("bo", "clerk").get("/products").status() == 200
       expect Clock.monotonic() - began < 1s
     })
+  })
+}
+
+test "a rename doesn't wait for a long change, even to its own product and customer" {
+  with_shop(shop => {
+    _ = shop.buy("2027-01-05", 10, "20")
+
+    // This holds up a sale after it has saved its entry.
+    while_held("lock lot in share mode", 60s, () => tasks.each_index(2, task => {
+      if task == 0 {
+        expect shop.patient().sell("2027-01-06", 1, "5").status() == 201
+      } else {
+        _ = tasks.sleep(1s)
+        hasty = Shop { ..shop, clerk: shop.clerk.with_timeout(1s) }
+        for kind in ["customer", "product"] {
+          expect hasty.rename(kind, 1, "New").end is :status(200)
+        }
+      }
+    }))
+
+    expect shop.totals() == "20.00 2.00 18.00" and shop.names_in("2027-01") == "New"
   })
 }
 
