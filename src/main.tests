@@ -1582,6 +1582,73 @@ test "a rename that makes no sense is refused, and changes no name" {
   })
 }
 
+test "of two renames and a new name that are alike and sent at once, one succeeds" {
+  (kind, first) = (each("product", "customer"), each(0..3))
+  with_shop(shop => {
+    // This holds up the writes, so that each request has had its chance to look first.
+    while_held("lock product, customer in share mode", 5s, () => {
+      replies = tasks.map_index(3, task => {
+        if task != first { _ = tasks.sleep(1s) }
+        if task == 2 { return add_name(shop.clerk, kind, "market") }
+        shop.rename(kind, task + 1, ["Market", "MARKET"][task])
+      })
+
+      for task, reply in replies {
+        if task != first { expect_taken(reply, "{kind} {replies[first].int_at("id")}") }
+      }
+    })
+
+    expect shop.names_of(kind).lower_ascii().count("market") == 1
+  })
+}
+
+test "when clerks rename one customer at once, only the name that it's left with is taken" {
+  with_shop(shop => {
+    tried = ["North", "South", "West"]
+    while_held("lock customer in share mode", 5s, () => {
+      expect tasks.map(tried, name => shop.rename("customer", 1, name).status()) == [200, 200, 200]
+    })
+
+    kept = shop.clerk.get("/customers").text_at("items.0.name")
+    for name in tried {
+      expect add_name(shop.clerk, "customer", name.lower_ascii()).status()
+        == if name == kept { 409 } else { 201 }
+    }
+  })
+}
+
+test "a rename that's under way as a sale is amended and its month closed changes neither" {
+  with_typo(shop => {
+    // This holds up the rename after it has set the name.
+    while_held("lock name_key in share mode", 10s, () => {
+      seen = tasks.map_index(2, task => {
+        if task == 0 {
+          expect shop.rename("customer", 1, "Corner Deli").status() == 200
+        } else {
+          _ = tasks.sleep(1s)
+          expect shop.amend(2, `"customer_id":2`).status() == 200
+          expect shop.close("2026-12").status() == 200
+        }
+
+        shop.all_about("2026-12").join("")
+      })
+
+      expect seen[0] == seen[1] and not seen[0].contains("Corner Deli")
+    })
+  })
+}
+
+test "a rename is saved with its key, or not at all, whatever fails" {
+  set_time_limit(5m)
+  with_shop(shop => {
+    keyed = Shop { ..shop, clerk: shop.clerk.with_header("idempotency-key", "k") }
+    _ = simulate(() => keyed.rename("customer", 1, "Bar"))
+    expect keyed.rename("customer", 1, "Bar").status() == 200
+    expect_taken(add_name(shop.clerk, "customer", "bar"), "customer 1")
+    expect add_name(shop.clerk, "customer", "deli").status() == 201
+  })
+}
+
 test "a rename's retry undoes no later one, even if it changed nothing" {
   name = each("Sea salt", "Salt")
   with_typo(shop => {

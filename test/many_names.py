@@ -1,6 +1,6 @@
 #!/usr/bin/env python3
 """Starts two copies at once on many names that have no keys yet, as after an upgrade. Then races
-look-alikes through both, and tries the longest name allowed.
+new look-alikes and renames through both, and tries the longest name allowed.
 
 Set NAMES for a longer run."""
 import os
@@ -33,10 +33,32 @@ def taken_by(kind, id):
     return 409, {"error": f"{kind} {id} has that name", "code": "name_taken"}
 
 
-def run():
-    def add(kind, name, copy=0):
-        return send(clerk, "POST", f"/{kind}s", {"name": name}, copy)
+def add(kind, name, copy=0):
+    return send(clerk, "POST", f"/{kind}s", {"name": name}, copy)
 
+
+def rename(kind, id, name, copy=0, key=None):
+    return send(clerk, "POST", f"/{kind}s/{id}/rename", {"name": name}, copy, key)
+
+
+def race_renames(kind):
+    with ThreadPoolExecutor(3) as clerks:
+        for number in range(50):
+            first = clerks.submit(rename, kind, 1, f"Market {number}")
+            second = clerks.submit(rename, kind, 2, f"MARKET {number}", 1)
+            third = clerks.submit(add, kind, f"market {number}", number)
+            replies = [each.result() for each in [first, second, third]]
+            [id] = [body["id"] for status, body in replies if status in (200, 201)]
+            assert replies.count(taken_by(kind, id)) == 2, replies
+
+    sea_salt = timed("a rename", lambda: rename(kind, 2, "Sea salt", key=kind))
+    assert sea_salt == (200, {"id": 2, "name": "Sea salt"})
+    assert rename(kind, 2, "Rock salt")[0] == 200
+    assert rename(kind, 2, "Sea salt", 1, key=kind) == sea_salt
+    assert call(clerk, "GET", f"/{kind}s")["items"][1] == {"id": 2, "name": "Rock salt"}
+
+
+def run():
     for number in [1, NAMES // 4, NAMES // 2]:
         assert add("customer", f"SHOP  {number}", number) == taken_by("customer", number)
     assert timed("a new name", lambda: add("customer", "New"))[0] == 201
@@ -49,11 +71,16 @@ def run():
                 [id] = [body["id"] for status, body in replies if status == 201]
                 assert replies.count(taken_by(kind, id)) == 7, replies
 
+    for kind in ["product", "customer"]:
+        race_renames(kind)
+
     # Each of these musical notes is three characters, and 12 bytes, in a key.
     longest = "".join(chr(0x1D160 + number * number % 199 % 5) for number in range(200))
     added = call(clerk, "POST", "/customers", {"name": longest})
     assert added["name"] == longest
     assert add("customer", longest, 1) == taken_by("customer", added["id"])
+    assert rename("customer", 1, longest) == taken_by("customer", added["id"])
+    assert rename("product", 1, longest) == (200, {"id": 1, "name": longest})
 
 
 with two_copies():
