@@ -48,6 +48,7 @@ pub data Figures is Json {
 
 pub data Margin is Json {
   customer_id: Int,
+  name: Text,
   revenue: Money,
   cost_of_sales: Money,
   margin: Money,
@@ -59,6 +60,23 @@ pub data Ledger {
   papers: List<Paper> = [],  // those that aren't void, in the order they were entered
   first_open: Text = all_months[0],
   bookings: List<Booking> = [],
+  names: List<Text> = ["Deli", "Cafe"],        // of customers 1 and 2
+  closed_with: Map<Text, List<Text>> = Map(),  // what those were as each month was closed
+}
+
+pub fn Ledger.close_before(edit self, month: Str) {
+  for closed in all_months.filter(each => @first_open <= each < month) {
+    @closed_with[closed] = @names
+  }
+
+  @first_open = month
+}
+
+// Returns false if the other customer has that name. It only knows ASCII, without spaces.
+pub fn Ledger.rename(edit self, customer_id: Int, name: Str) -> Bool {
+  if @names[2 - customer_id].lower_ascii() == name.lower_ascii() { return false }
+  @names[customer_id - 1] = name
+  true
 }
 
 pub fn as_goods(parts: [Part]) -> List<Goods> {
@@ -234,7 +252,7 @@ pub fn Ledger.amend(edit self, wanted: Paper, note: Str) -> Text {
 
   corrections_so_far = @corrections().size
   words = "On 2027-03-01, {wanted.described()} was amended. "
-    + "Its {differences(former, wanted)}. The note says \"{note}\"."
+    + "Its {differences(former, wanted, @names)}. The note says \"{note}\"."
   for i, paper in copy @papers {
     id = paper.event.id
     (before, after) = (as_goods(was.goods.get(id) else []), as_goods(now.goods.get(id) else []))
@@ -249,18 +267,18 @@ pub fn Ledger.amend(edit self, wanted: Paper, note: Str) -> Text {
   "{@corrections().size - corrections_so_far}"
 }
 
-fn differences(was: Paper, now: Paper) -> Text {
-  (had, has) = (was.amendable(), now.amendable())
+fn differences(was: Paper, now: Paper, names: [Text]) -> Text {
+  (had, has) = (was.amendable(names), now.amendable(names))
   changed = had.keys().filter(field => had[field] != has[field])
   changed.map(field => "{field} went from {had[field]} to {has[field]}").join(", and its ")
 }
 
-fn Paper.amendable(self) -> Map<Text, Text> {
+fn Paper.amendable(self, names: [Text]) -> Map<Text, Text> {
   var fields = Map<Text, Text>()
   fields["date"] = "{@event.date}"
   fields["units"] = "{@event.units}"
   if @event.action is not :bring_back(_) { fields["amount"] = "{@amount()}" }
-  fields["customer"] = if @customer_id == 1 { "1 (Deli)" } else { "2 (Cafe)" }
+  if @customer_id is some(id) { fields["customer"] = "{id} ({names[id - 1]})" }
   fields["reference"] = if @reference is some(words) { "\"{words}\"" } else { "none" }
   fields
 }
@@ -311,12 +329,14 @@ pub fn Ledger.figures(self, month: Str) -> Figures {
 }
 
 pub fn Ledger.margins(self, month: Str) -> List<Margin> {
+  names = if month < @first_open { copy @closed_with[month] } else { copy @names }
   var margins = List<Margin>()
   for customer_id in 1..=2 {
     booked = @bookings.filter(each => each.month == month and each.customer_id == customer_id)
     if booked.is_empty() { continue }
     margins.push(Margin {
       customer_id,
+      name: names[customer_id - 1],
       revenue: booked.sum(each => each.revenue),
       cost_of_sales: booked.sum(each => each.cost_of_sales),
       margin: booked.sum(each => each.margin),

@@ -1436,8 +1436,7 @@ fn with_typo(scene: fn(Shop)) {
 }
 
 fn Shop.names_in(self, month: Str) -> Text {
-  rows = @list<json.RawJson>("/months/{month}/margins?limit=9")
-  rows.map(each => "{json.parse(each.text()).at("name").text()}").join(", ")
+  @list<Margin>("/months/{month}/margins?limit=9").map(each => each.name).join(", ")
 }
 
 test "a renamed customer keeps their one row of margins" {
@@ -2136,6 +2135,13 @@ fn amend_at_random(shop: Shop, edit expected: Ledger, edit rng: random.Rng) {
     == expected.amend(paper, note)
 }
 
+fn rename_at_random(shop: Shop, edit expected: Ledger, edit rng: random.Rng) {
+  (id, name) = (rng.between(1, 2), ["Deli", "DELI", "Cafe", "cafe", "Bar"][rng.below(5)])
+  expect shop.rename("customer", id, name).status()
+    == if expected.rename(id, name) { 200 } else { 409 }
+  expect shop.rename("product", id, "{name} {id}").status() == 200
+}
+
 fn take_random_step(shop: Shop, edit expected: Ledger, edit rng: random.Rng) {
   date = random_date(edit rng)
   (cents, choice) = (if rng.below(10) == 0 { 0 } else { rng.below(2000) }, rng.below(10))
@@ -2250,10 +2256,12 @@ test "months of entries and amendments give the model's books, and closed months
   seed = each(0..8)
   with_shop(shop => {
     var rng = random.new(u64(seed)), expected = Ledger {}, reported = Map<Text, List<Text>>()
+    var namer = random.new(u64(seed + 8))
     for number, month in all_months {
       for step in 0..40 {
         take_random_step(shop, edit expected, edit rng)
         if step % 2 == 0 { amend_at_random(shop, edit expected, edit rng) }
+        if step % 8 == 0 { rename_at_random(shop, edit expected, edit namer) }
       }
 
       expect_same_books(shop, expected)
@@ -2261,7 +2269,7 @@ test "months of entries and amendments give the model's books, and closed months
       if number == 4 or (seed >> number) & 1 == 1 { continue }
 
       expect shop.close(month).status() == 200
-      expected.first_open = all_months[number + 1]
+      expected.close_before(all_months[number + 1])
       for closed in all_months[reported.size..number + 1] {
         reported[closed] = shop.all_about(closed)
       }
