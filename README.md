@@ -40,6 +40,7 @@ The correction has its figures, the purchases that the sale drew on before and a
 | Admin | `POST /accounts` | `name`, and `role`: clerk, accountant or admin |
 | | `POST /accounts/:id/token` | A new token, which ends the last one. Account 1's is ADMIN_TOKEN, so change that instead |
 | Clerk | `POST /products`, `POST /customers` | `name`, which mustn't be taken (below) |
+| | `POST /products/:id/rename`, `POST /customers/:id/rename` | The same |
 | | `POST /purchases` | `product_id`, `date`, `units`, `amount` |
 | | `POST /sales` | The same, and `customer_id` |
 | | `POST /returns` | `sale_id`, `date`, `units` |
@@ -79,6 +80,17 @@ The rule stops there. These are all different names: "Café" and "Cafe", "Kır" 
 
 Look-alikes from before this rule stay separate and usable, and a further one is refused with the lowest of their ids. Once this version has started on a database, an older one can't add products or customers there, and answers 500 if asked to.
 
+## Renaming
+```sh
+api $CLERK /customers/1/rename --json '{"name": "Harbour Deli"}'
+```
+
+The reply has the `id` and the `name`. The lists, open months' margins and new corrections use the new name from then on, and the old one is free unless an older look-alike has it. Its own name isn't in the way, so "cafe" can become "Cafe".
+
+A closed month never changes, so its margins keep the names that it was closed with. A correction keeps those that it was made with.
+
+Once this version has started on a database, one from before renames won't start there. Stop any older copy that's still running before anyone renames a customer, since it would show the new name in closed months.
+
 ## What's proved, and what isn't
 **Proved,** of `plan`, which works out each new entry, void or amendment for the routes. src/rules.stet states the costing rules, and src/proved.stet applies them to a product's whole books.
 - However late an entry, a void or an amendment comes, every entry of its product ends up costed by the rules for what it now says, counting from an empty warehouse. The lots are what that leaves of each purchase, in units and cents.
@@ -98,11 +110,12 @@ It's also proved that a refund is the units' share of what remains paid, and nev
 - Each product's purchase cost equals its cost of sales plus its value on hand. Its two totals are the sums of its postings, and its purchase cost is also the sum of its purchases that aren't void.
 - No posting is added to a closed month, or ever changed or deleted. No month is reopened, whether by changing, deleting or truncating the row that says which are closed.
 - An entry's kind, product and sale never change. Its date, units, amount, customer and reference only change by an amendment's record, which has who made it, when, why, and what the entry really said before. No such record is changed or deleted, and each amendment has a correction.
-- A void is never undone, and a void entry never changes. No customer is renamed, and no entry or customer is deleted or replaced.
+- A void is never undone, and a void entry never changes. No entry or customer is deleted or replaced.
+- Closing a month keeps a copy of its customers' names, and so does amending a sale's customer. No such copy is changed or deleted.
 - A new return has its sale's product and customer, isn't dated before it, and doesn't take that sale's returns past its units or its amount. The same holds for a sale's returns after an amendment.
-- A new product or customer has a row in `name_key`, by which its look-alikes find it. The database doesn't compare the names.
+- A new or renamed product or customer has a new row in `name_key`, by which its look-alikes find it. The database only refuses a name that's exactly another's.
 
-**Only tested:** loading entries and saving a plan, including each entry's stored cost; which fields an amendment takes, the order of its refusals, and which returns follow it; that a correction goes on describing entries as they were; which names are the same, and that no two such are added; and the reports, wording, roles, locking, queueing, time limits, paging and retries. The tests run months of random entries, voids, amendments and closings for two products, and compare the costs, lots, monthly reports and each correction's figures and words with a plain model. They also try the roles on whatever routes there are, race clerks with each other and with the accountant, hold up the database to time each route, and inject crashes and network faults into a sale, an amendment and a new name.
+**Only tested:** loading entries and saving a plan, including each entry's stored cost; which fields an amendment takes, the order of its refusals, and which returns follow it; that a correction goes on describing entries and customers as they were; which names are the same, and that no two such come of adding or renaming; that a rename moves no figure, and that a closed month shows the names that it kept; and the reports, wording, roles, locking, queueing, time limits, paging and retries. The tests run months of random entries, voids, amendments, renames and closings for two products, and compare the costs, lots, monthly reports and each correction's figures and words with a plain model. They also try the roles on whatever routes there are, race clerks with each other and with the accountant, hold up the database to time each route, and inject crashes and network faults into a sale, an amendment, a new name and a rename.
 
 ## Size
 Changes to the books take turns, at 100 to 170 a second on a four-core machine. An entry only has the later entries of its own product worked out again. A delivery that changed 100,000 sales took 8 seconds and about 120 MB, and one that changed 300,000 took 30. Amending the amount of a delivery that 100,000 sales drew on took 13 seconds. Amending a sale with 10,000 returns took 8, and one with 25,000 took 20 to 65. With 60,000 purchases of a product on hand, a delivery before them took 1 second, and a return to all of them took 7. A change fails, and saves nothing, if it needs more than 30 seconds of the server's CPU time or 5 minutes in all. Every other request has 30 seconds, and then gets 503 or 504.
@@ -110,3 +123,5 @@ Changes to the books take turns, at 100 to 170 a second on a four-core machine. 
 Other clerks wait for that time, and so does the closing of a month. Between them they hold at most three of a copy's connections, so reports are still answered. A report can still be held up for some seconds if it shares a core with a large change. SQL_POOL sets how many connections it has, which is 16 by default and should be at least 6.
 
 Adding a name takes about 3 ms among 500,000. With that many from before names were compared, the first start took 13 seconds, and later ones under a second.
+
+A rename takes about 7 ms among 100,000, and doesn't queue with changes to the books. A product's only waits while a change to that product is committed, which took 3 seconds for one that changed 100,000 sales. Closing a month with 100,000 customers took 0.7 seconds.
