@@ -92,19 +92,33 @@ A closed month never changes, so its margins keep the names that it was closed w
 Once this version has started on a database, one from before renames won't start there. Stop any older copy that's still running before anyone renames a customer, since it would show the new name in closed months.
 
 ## What's proved, and what isn't
-**Proved,** of `plan`, which works out each new entry, void or amendment for the routes. src/rules.stet states the costing rules, and src/proved.stet applies them to a product's whole books.
-- However late an entry, a void or an amendment comes, every entry of its product ends up costed by the rules for what it now says, counting from an empty warehouse. The lots are what that leaves of each purchase, in units and cents.
+Each new entry, void or amendment is worked out by one function, `plan`, from the entries that the server loads for it. It gives the new costs, what's left of each purchase, and the postings. A posting is a line that adds to one month's figures, and the monthly reports are sums of them. src/rules.stet states the costing rules, and src/proved.stet applies them to a product's whole books.
+
+**Proved, of costs:**
+- However late an entry, a void or an amendment comes, every entry of its product ends up costed by these rules, as if from an empty warehouse. What's left of each purchase agrees with that, to the unit and the cent.
 - A sale leaves nothing on hand that's older than something it took, and takes nothing that wasn't there. Part of a purchase costs its share of what's left, with half a cent rounded up.
 - A return brings back what its sale drew last, to the purchases that it came from, at its share of the cost it left with. No more units or cost come back than left, and once all the units are back, so is all the cost.
-- It refuses a change exactly when some sale or return would then run short, and names such an entry.
-- The changed entry gets a posting, and so does each other entry whose cost, refund or customer changes. No others do. A posting has its entry's customer, its change in cost and revenue, the goods before and after, and the entry that caused it. Costing an entry again never posts revenue.
-- An entry that goes to another month or customer gets two postings. One takes all its old figures out of the old, and one puts all its new figures into the new.
-- The postings bring purchase cost to what the purchases were bought for, and each customer's revenue and cost of sales to those of their sales and returns as they now stand. Purchase cost, less the cost of sales, moves by exactly as much as the value on hand.
-- Each posting is in its entry's own month if that's open, and otherwise in the first open month. It's marked as a correction unless it's a new entry's own, in its own month.
+- `plan` refuses a change exactly when a sale would then need more than is in stock, or a return more than the customer has. The routes' other refusals are only tested.
 
-It's also proved that a refund is the units' share of what remains paid, and never more than that. For a new return, finding what remains paid is only tested. When a sale's refunds are worked out again, it's proved that each is its share of what the earlier ones left, that they come to no more than was paid, and to all of it once every unit is back. When that's done, and to which returns in what order, is only tested.
+**Proved, of postings:**
+- The entry that a clerk entered, voided or amended gets a posting. So does each other entry whose cost, refund or customer changes, and no others do.
+- A posting has its entry's customer, the change in cost and revenue, the purchases drawn on before and after, and the entry that caused it. Costing an entry again never changes its revenue.
+- An entry that goes to another month or customer gets two postings. One takes its old figures out, and the other puts its new figures in.
+- A posting is in its entry's own month if that's open, and otherwise in the first open month. It's marked as a correction, unless it just records a new entry in that entry's own month.
+- Over all months together, the postings keep purchase cost equal to what the purchases were bought for, and each customer's revenue and cost of sales equal to those of their sales and returns as they now stand.
+- Purchase cost, less the cost of sales, moves by exactly as much as the value on hand.
 
-**Where the proofs stop.** They see no SQL. They trust that the entries come in the right order, that the earlier ones and the lots were saved as the last plan said, that each return's sale is loaded with it, and that each changed entry comes with what it said before. They cover the calls that return or refuse, so that none panics is only tested. A few things are checked on every call, such as that no sale is costed twice, no entry changes its kind and no amount overflows, and a failure there rolls the change back.
+**Proved, of refunds:**
+- A refund is the returned units' share of what the customer has paid and not yet had back, and is never more than that. For a new return, finding that amount and the units that the customer still has is only tested.
+- When a sale's refunds are worked out again, each is its share of what the earlier ones left. They come to no more than was paid, and to all of it once every unit is back. When that's done, and to which returns in what order, is only tested.
+
+**Where the proofs stop.** They see no SQL, so loading, saving and the reports aren't proved. They take it on trust that:
+- `plan` is given every entry from the changed one on, and the sale and earlier returns behind each return.
+- The entries come in the order that NOTES.md gives, by date and then within a day. So it's only tested that a late delivery takes its place by date, and that no sale draws on a later one.
+- The costs, the stock and the postings were saved as the last plan said.
+- `plan` is told rightly which months are closed, and what each changed entry said before and says now.
+
+The proofs don't rule out a change that stops with an internal error, which saves nothing. That none does is only tested. A few rules are checked on every call in that way, such as that no sale is costed twice, no entry changes its kind and no amount overflows.
 
 **Checked by the database** at each commit, for anyone who leaves its triggers in place:
 - Each product's purchase cost equals its cost of sales plus its value on hand. Its two totals are the sums of its postings, and its purchase cost is also the sum of its purchases that aren't void.
