@@ -1752,6 +1752,47 @@ test "a correction that an older build made still names its customers" {
   )
 }
 
+// ## What a route doesn't take
+
+// It's January 2027. Purchase 1 is 10 of Rice for 100.00 and sale 2 is 4 of those, both in February
+// 2026. Purchase 3 is 5 of Salt for 20.00, in March.
+fn with_last_year(scene: fn(Shop)) {
+  with_shop(shop => {
+    scenarios.move_clock(scenarios.day * -50)
+    _ = shop.buy("2026-02-02", 10, "100")
+    _ = shop.sell("2026-02-10", 4, "80")
+    expect shop.buy("2026-03-03", 5, "20", product: 2).int_at("id") == 3
+    scene(shop)
+  })
+}
+
+fn Shop.closed_through(self) -> Text { @accountant.get("/months").json_at("closed_through") }
+
+test "a void takes no fields" {
+  with_last_year(shop => {
+    expect_bad(shop.clerk.post("/entries/2/void", `{"units": 1}`), "units")
+    for body in ["not json", "[]", "null"] {
+      expect shop.clerk.post("/entries/2/void", body).status() == 400
+    }
+
+    expect shop.cost_of(2) == "40.00" and shop.explanations("").is_empty()
+    expect shop.accountant.post("/entries/2/void", `{"units": 1}`).status() == 403
+
+    voided = shop.clerk.post("/entries/2/void", `{}`)
+    expect voided.status() == 200 and voided.int_at("corrections") == 1
+    expect shop.void(3).status() == 200
+  })
+}
+
+test "a closing takes no fields, and nor does a request for a token" {
+  with_last_year(shop => {
+    expect_bad(shop.accountant.post("/months/2026-02/close", `{"dry_run": true}`), "dry_run")
+    expect shop.closed_through() == "null"
+    expect_bad(admin().post("/accounts/2/token", `{"role": "admin"}`), "role")
+    expect shop.clerk.get("/products").status() == 200
+  })
+}
+
 // ## Waiting for a long change
 
 // Runs the scene while another copy of the server is busy with a change that takes this long.
