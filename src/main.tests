@@ -1793,6 +1793,112 @@ test "a closing takes no fields, and nor does a request for a token" {
   })
 }
 
+// A request that `with_last_year`'s books accept, and someone whose role may not send it.
+type Sample { client: TestClient, method: Text, path: Text, body: Text, outsider: TestClient? }
+
+// A route that's added later is found here, and fails the tests until its sample works.
+fn Shop.sample(self, method: Str, pattern: Str) -> Sample {
+  path = pattern.replace(":id", "2").replace(":month", "2026-02")
+  (client, outsider): (TestClient, TestClient?) = if path.starts_with("/accounts") {
+    (admin(), @clerk)
+  } else if path.starts_with("/months") or path == "/corrections" {
+    (@accountant, @clerk)
+  } else if method == "GET" {
+    (@clerk, none)
+  } else {
+    (@clerk, @accountant)
+  }
+
+  Sample {
+    client,
+    method,
+    path,
+    body: if method == "GET" { "" } else { body_for(pattern) },
+    outsider,
+  }
+}
+
+fn body_for(pattern: Str) -> Str {
+  match pattern {
+    "/accounts" => `{"name":"Bo","role":"clerk"}`
+    "/products" | "/customers" | "/products/:id/rename" | "/customers/:id/rename" =>
+      `{"name":"New"}`
+    "/purchases" => `{"product_id":1,"date":"2026-03-05","units":6,"amount":18}`
+    "/sales" => `{"product_id":1,"customer_id":1,"date":"2026-03-05","units":1,"amount":18}`
+    "/returns" => `{"sale_id":2,"date":"2026-03-05","units":1}`
+    "/entries/:id/amend" => `{"note":"Slip","date":"2026-03-05"}`
+    else => `{}`
+  }
+}
+
+fn Sample.send(self) -> Reply { @client.call(@method, @path, @body) }
+
+// Checks that strangers and the wrong role are told nothing else, and that nothing is saved.
+fn Sample.refusal(self) -> Reply {
+  before = all_rows()
+  expect anonymous().call(@method, @path, @body).status() == 401
+  if @outsider is some(other) { expect other.call(@method, @path, @body).status() == 403 }
+  reply = @client.with_header("idempotency-key", "refused").call(@method, @path, @body)
+  expect all_rows() == before
+  reply
+}
+
+fn all_rows() -> List<List<Text?>> {
+  test_db.rows("""
+    select to_jsonb(account) from account union all select to_jsonb(books) from books
+    union all select to_jsonb(product) from product union all select to_jsonb(customer) from customer
+    union all select to_jsonb(entry) from entry union all select to_jsonb(posting) from posting
+    union all select to_jsonb(key) from acted_once
+    order by 1
+    """)
+}
+
+// Runs the scene on new books for each route but the health check, including any that are added.
+fn for_each_route(scene: fn(Shop, Str, Sample)) {
+  number = each(0..30)
+  with_last_year(shop => {
+    routes = scenarios.served_routes().filter(((_, pattern)) => pattern != "/healthz")
+    expect 24 <= routes.size <= 30
+    (method, pattern) = routes.get(number) else return
+    scene(shop, "{method} {pattern}", shop.sample(method, pattern))
+  })
+}
+
+test "a write takes no fields but its own, and no body that isn't an object" {
+  set_time_limit(5m)
+  for_each_route((_, _, good) => {
+    if good.method == "GET" { return }
+
+    rest = if good.body == `{}` { "}" } else { ",{good.body[1..]}" }
+    for name in ["units", "note", "role", "dry_run", "id", "Name"] {
+      // An amendment takes units, though its sample has none.
+      if good.body.contains(name) or (name == "units" and good.path.ends_with("/amend")) {
+        continue
+      }
+
+      for value in ["1", "null", `{}`] {
+        expect_bad(Sample { ..good, body: "\{\"{name}\":{value}{rest}" }.refusal(), name)
+      }
+    }
+
+    for body in [
+      "units=1",
+      " ",
+      "[]",
+      "null",
+      "0",
+      `""`,
+      "\{",
+      "[{good.body}]",
+      good.body.repeat(2),
+    ] {
+      expect Sample { ..good, body }.refusal().status() == 400
+    }
+
+    expect good.send().status() is 200 | 201
+  })
+}
+
 // ## Waiting for a long change
 
 // Runs the scene while another copy of the server is busy with a change that takes this long.
