@@ -9,6 +9,9 @@ limits src/main.stet
   only src/access may use server/tables
   nobody may use db.unchecked
 
+  // The library's own verbs would ignore what a handler doesn't read.
+  nobody may use verbs.Verbs.change, verbs.Verbs.write
+
   // Costings, lots and postings are only written as a proved plan says.
   only src/books may use src/access.Turn.costings, src/access.Turn.lots, src/access.Turn.postings
 

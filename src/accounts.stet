@@ -6,14 +6,14 @@ import server/auth
 import server/db { Tx }
 import server/http { Created, Staff }
 import server/row
-import server/verbs { Verbs }
 import ./access { Role }
+import ./routes
 
 pub fn add_routes(edit router: http.Router<Text>) {
-  router.change("POST /accounts", add_account)
+  routes.change(edit router, "POST /accounts", add_account)
 
   // A token is never stored, so a retry can't be sent the same one. It gets a new one.
-  router.change("POST /accounts/:id/token", replace_token, key: :ignored)
+  routes.change(edit router, "POST /accounts/:id/token", replace_token, key: :ignored)
 }
 
 type Name = Text where 1 <= it.char_count() <= 100

@@ -10,13 +10,14 @@ import server/row_ids { Id }
 import server/verbs { Verbs }
 import ./access { Clerk, Customers, Products }
 import ./names
+import ./routes
 
 pub fn add_routes(edit router: http.Router<Text>) {
-  router.change("POST /products", add_product)
-  router.change("POST /products/:id/rename", rename_product)
+  routes.change(edit router, "POST /products", add_product)
+  routes.change(edit router, "POST /products/:id/rename", rename_product)
   router.read("GET /products", list_products)
-  router.change("POST /customers", add_customer)
-  router.change("POST /customers/:id/rename", rename_customer)
+  routes.change(edit router, "POST /customers", add_customer)
+  routes.change(edit router, "POST /customers/:id/rename", rename_customer)
   router.read("GET /customers", list_customers)
 }
 

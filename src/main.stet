@@ -8,6 +8,7 @@ import system
 import server/config
 import server/db { Db, Tx }
 import server/http
+import server/kept_replies
 import ./access { Role }
 import ./accounts
 import ./amendments
@@ -26,6 +27,7 @@ fn add_routes(edit router: http.Router<Text>) {
   entries.add_routes(edit router)
   months.add_routes(edit router)
   on_hand.add_routes(edit router)
+  kept_replies.delete_when_expired(edit router)
   router.health("/healthz", () => true)
 }
 

@@ -75,6 +75,7 @@ test "a clerk adds a product, once" {
   with_server(() => {
     (clerk, accountant) = (add_account("cy", "clerk"), add_account("ada", "accountant"))
     expect accountant.post("/products", `{"name":"Rice"}`).status() == 403
+    expect add_name(accountant, "product", "x".repeat(70_000)).status() == 403
     expect clerk.post("/products", `{"name":"Rice"}`).status() == 201
     expect clerk.post("/products", `{"name":"Rice"}`).text_at("code") == "name_taken"
     expect clerk.post("/products", `{"name":" "}`).status() == 400
@@ -2114,7 +2115,7 @@ test "every request but a change to the books has 30 s, counting the check of it
     for (method, pattern) in routes {
       path = pattern.replace(":id", "9").replace(":month", "2027-01")
       (client, body, lock): (TestClient, Str, sql.Statement) = if path.starts_with("/accounts") {
-        (admin(), `{"name":"Bo","role":"clerk"}`, "lock account")
+        (admin(), body_for(pattern), "lock account")
       } else if method == "GET" {
         (shop.accountant, "", "lock books, product, customer, entry, posting")
       } else {

@@ -2,7 +2,6 @@
 // for the reports. So all but the next few wait here, before their transactions begin.
 import error
 import json
-import type_parts
 import server/db { Tx }
 import server/http { Input }
 import server/marks
@@ -10,17 +9,18 @@ import server/repeats
 import server/row_ids
 import server/slots
 import server/verbs { Caller, Outcome }
+import ./routes { Route }
 
 // One late entry can have years of sales worked out again, while other changes wait their turn.
 const time_limit = 5m
 
 const max_connections = 3
 
-// Adds a route as `router.change` does, for a change to the books. It waits inside its route,
+// Adds a route as `routes.change` does, for a change to the books. It waits inside its route,
 // because any wait before that would be under the 30 s that other requests have.
 pub inline fn add_change<W: Caller<Text>, A: record of Input, O: row_ids.Searchable + Outcome of db.Recorded>(
   edit router: http.Router<Text>,
-  route: Route<W, A>,
+  route: Route<http.Writes, W, A>,
   handler: pure fn(W, edit Tx, ..A) -> O fails error.Error | json.Error allowing marks.InTx,
 ) {
   from handler
@@ -29,29 +29,7 @@ pub inline fn add_change<W: Caller<Text>, A: record of Input, O: row_ids.Searcha
     W.enter(call.verified(), call.request)
     key = repeats.key_sent(call)
     slots.run_when_free("books", () => max_connections, time_limit, () => {
-      verbs.change_once<http.Router<Text>, W, A, O>(call, key, :optional, (caller, tx) => {
-        handler(caller, edit tx, ..call.inputs<A>())
-      })
+      routes.run_change(call, key, :optional, handler)
     }) else fail error.unavailable("a change waited too long for its turn")
   }))
-}
-
-// A method and a path, which are checked against the handler's inputs.
-pub type Route<W: Caller<Text>, A> { planned: read http.Planned<http.Writes, W.By> }
-
-pub Route<W: Caller<Text>, A: record of Input> is FromLiteral<()> {
-  fn plan(pieces: [Str], _known: [type_parts.Nothing?]) -> http.Planned<http.Writes, W.By>
-      fails type_parts.Refused {
-    http.plan<http.Writes, Text, W.By>(
-      pieces[0],
-      W.checks,
-      http.taken_by<A>,
-      http.taken_by<W.Given>,
-      W.role,
-    )
-  }
-
-  fn fill(plan: http.Planned<http.Writes, W.By>, .._holes: ()) -> Route<W, A> {
-    Route { planned: plan }
-  }
 }
