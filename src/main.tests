@@ -1900,6 +1900,29 @@ test "a write takes no fields but its own, and no body that isn't an object" {
   })
 }
 
+test "a filter that doesn't exist is refused" {
+  with_last_year(shop => {
+    for (path, field) in [
+      ("/stock?product_id=2", "product_id"),
+      ("/stock?limit=5", "limit"),
+      ("/products/1/stock?date=2026-01-01", "date"),
+      ("/entries?kind=sale&customer=2", "customer"),
+      ("/corrections?product_id=2", "product_id"),
+      ("/months/2026-02/margins?customer_id=1", "customer_id"),
+    ] {
+      expect_bad(shop.accountant.get(path), field)
+    }
+
+    expect_bad(shop.clerk.post("/purchases?dry_run=1", body_for("/purchases")), "dry_run")
+    expect shop.totals() == "120.00 40.00 80.00"
+
+    listed = shop.clerk.get("/entries?kind=sale&customer_id=1&limit=5&after=")
+    expect fields(listed, "size 0.id", under: "items.") == "1 2"
+    expect anonymous().get("/healthz?probe=1").status() == 200
+    expect anonymous().get("/stock?product_id=2").status() == 401
+  })
+}
+
 // ## Waiting for a long change
 
 // Runs the scene while another copy of the server is busy with a change that takes this long.
