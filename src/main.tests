@@ -1923,6 +1923,50 @@ test "a filter that doesn't exist is refused" {
   })
 }
 
+// As README.md gives them.
+fn parameters_of(route: Str) -> Str {
+  match route {
+    "GET /entries" => "limit after kind product_id customer_id from through"
+    "GET /corrections" => "limit after month own_month customer_id entry_id cause_id"
+    "GET /products" | "GET /customers" | "GET /products/:id/lots" => "limit after"
+    "GET /entries/:id/amendments" | "GET /months/:month/margins" => "limit after"
+    else => ""
+  }
+}
+
+test "each route takes its own query parameters, and no others" {
+  set_time_limit(5m)
+  pairs = """
+    limit=5 after= kind=sale product_id=1 customer_id=1 from=2026-01-01 through=2026-12-31
+    month=2026-02 own_month=2026-02 entry_id=1 cause_id=1 id=2 units=1 Limit=5 limits= dry_run
+    """
+  for_each_route((_, route, good) => {
+    (taken, others) = (parameters_of(route).words().list(), pairs.words().list())
+    query = others.filter(pair => taken.has(pair.cut('=').0)).join("&")
+    for at, pair in others.filter(pair => not taken.has(pair.cut('=').0)) {
+      path = if at % 2 == 0 { "{good.path}?{pair}&{query}" } else { "{good.path}?{query}&{pair}" }
+      expect_bad(Sample { ..good, path }.refusal(), pair.cut('=').0)
+    }
+
+    expect Sample { ..good, path: "{good.path}?{query}" }.send().status() is 200 | 201
+  })
+}
+
+test "however a filter is written, it's either applied or refused" {
+  with_last_year(shop => {
+    for query in ["%6Bind=sale", "&&kind=sale&", "kind=%73ale"] {
+      expect shop.clerk.get("/entries?{query}").int_at("items.size") == 1
+    }
+
+    for query in [
+      "kind%3Dsale", "kind+=sale", "kind%5B%5D=sale", "?kind=sale", "=sale", "%FF=sale",
+      "limit=5;kind=sale", "kind=&kind=sale",
+    ] {
+      expect shop.clerk.get("/entries?{query}").status() == 400
+    }
+  })
+}
+
 // ## Waiting for a long change
 
 // Runs the scene while another copy of the server is busy with a change that takes this long.
