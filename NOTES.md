@@ -17,7 +17,7 @@
 11. No amendment changes a figure or a word of a closed month.
 12. No rename leaves a product or a customer with the same name as another of its kind, even when clerks rename and add at once through different copies of the service.
 13. A rename moves no cost, revenue or margin.
-14. No write is carried out with a field ignored.
+14. No write is carried out with a field ignored, and no figure is given with a filter ignored.
 
 ## Other rules
 - There's one business, with one currency of two decimal places. Units are whole numbers. An entry has at most 1,000,000,000 units, and an amount from 0 to 1,000,000,000.00.

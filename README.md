@@ -60,7 +60,7 @@ The correction has its figures, the purchases that the sale drew on before and a
 
 An `amount` is for all of an entry's units together. Any entry can have a `reference`, such as a delivery note's number. A list takes `limit` and `after`, which is the last page's `next`. A page of large corrections may be short, so read on until there's no `next`. Send an `idempotency-key` header with a write, and a retry won't record it twice. A refusal has an `error`, and usually a `code` or a `field`.
 
-A field that a write doesn't take gets 400, and is named as the `field`. A void, a closing and a request for a token take none, so send them no body, or `{}`.
+A field that a write doesn't take gets 400, and is named as the `field`. So does a query parameter that a route doesn't take, except on `GET /healthz`. Only lists take `limit` and `after`, and the only filters are those above. A void, a closing and a request for a token take none, so send them no body, or `{}`.
 
 ## Amending an entry
 An amendment takes a `note` that says why, and any of `date`, `units` and `reference`. It may also have `amount` for a purchase or a sale, and `customer_id` for a sale. The entry keeps its id and its place in the order of entry, and its product is costed as if it had been typed that way. The reply is the entry, with how many `corrections` that took. One that can't stand gets 409, with the code `already_void`, `before_sale`, `not_with_customer` or `out_of_stock`.

@@ -10,7 +10,8 @@ limits src/main.stet
   nobody may use db.unchecked
 
   // The library's own verbs would ignore what a handler doesn't read.
-  nobody may use verbs.Verbs.change, verbs.Verbs.write
+  only src/routes may use http.Call.inputs, http.Router.reads
+  only src/routes, src/queueing may use http.Router.writes
 
   // Costings, lots and postings are only written as a proved plan says.
   only src/books may use src/access.Turn.costings, src/access.Turn.lots, src/access.Turn.postings

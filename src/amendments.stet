@@ -4,7 +4,6 @@ import json { Json }
 import sql { Row }
 import server/db { Page, Tx }
 import server/http { SignedIn }
-import server/verbs { Verbs }
 import ./access { Clerk, Turn }
 import ./books { Change }
 import ./catalog { Paging }
@@ -13,6 +12,7 @@ import ./entries { Amount, Day, EntryReply, Reference, Units }
 import ./postings { Cause }
 import ./queueing
 import ./refunds
+import ./routes
 import ./stock { Entry, Kind }
 
 pub fn add_routes(edit router: http.Router<Text>) {
@@ -20,7 +20,7 @@ pub fn add_routes(edit router: http.Router<Text>) {
     queueing.add_change(edit group, "POST /entries/:id/amend", amend_entry)
   })
 
-  router.query("GET /entries/:id/amendments", list_amendments)
+  routes.query(edit router, "GET /entries/:id/amendments", list_amendments)
 }
 
 type Note = Text where it.char_count() <= 200 and not it.is_blank()

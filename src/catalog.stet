@@ -7,7 +7,6 @@ import server/http { Created, SignedIn }
 import server/owned
 import server/row
 import server/row_ids { Id }
-import server/verbs { Verbs }
 import ./access { Clerk, Customers, Products }
 import ./names
 import ./routes
@@ -15,10 +14,10 @@ import ./routes
 pub fn add_routes(edit router: http.Router<Text>) {
   routes.change(edit router, "POST /products", add_product)
   routes.change(edit router, "POST /products/:id/rename", rename_product)
-  router.read("GET /products", list_products)
+  routes.read(edit router, "GET /products", list_products)
   routes.change(edit router, "POST /customers", add_customer)
   routes.change(edit router, "POST /customers/:id/rename", rename_customer)
-  router.read("GET /customers", list_customers)
+  routes.read(edit router, "GET /customers", list_customers)
 }
 
 // Reads a list's `after` and `limit` from the query string.

@@ -5,16 +5,19 @@ import time { Date, YearMonth }
 import server/db { Page, Tx }
 import server/http
 import server/owned
-import server/verbs { Verbs }
 import ./access { Accountant }
 import ./books
 import ./details { Details }
 import ./portions { Money, Portion, total_cost }
 import ./postings { Posting, Reason }
+import ./routes
 import ./stock { Kind }
 
 pub fn add_routes(edit router: http.Router<Text>) {
-  router.with(books.route_limits(), group => group.query("GET /corrections", list_corrections))
+  router.with(
+    books.route_limits(),
+    group => routes.query(edit group, "GET /corrections", list_corrections),
+  )
 }
 
 // `month` is where a correction is booked, and `own_month` is the one that it corrects.

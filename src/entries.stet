@@ -8,7 +8,6 @@ import server/db { Page, Tx }
 import server/http { Created, SignedIn }
 import server/row
 import server/row_ids { Id }
-import server/verbs { Verbs }
 import ./access { Clerk, Entries, Turn }
 import ./books { Change }
 import ./catalog { Paging }
@@ -16,6 +15,7 @@ import ./portions { Money, Portion }
 import ./postings { Cause }
 import ./queueing
 import ./refunds { Kept }
+import ./routes
 import ./stock { Entry, Kind }
 
 pub fn add_routes(edit router: http.Router<Text>) {
@@ -24,10 +24,10 @@ pub fn add_routes(edit router: http.Router<Text>) {
     queueing.add_change(edit group, "POST /sales", record_sale)
     queueing.add_change(edit group, "POST /returns", record_return)
     queueing.add_change(edit group, "POST /entries/:id/void", void_entry)
-    group.query("GET /entries/:id", show_entry)
+    routes.query(edit group, "GET /entries/:id", show_entry)
   })
 
-  router.read("GET /entries", list_entries)
+  routes.read(edit router, "GET /entries", list_entries)
 }
 
 pub type Units = Int where 1 <= it <= 1_000_000_000

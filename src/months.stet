@@ -8,16 +8,16 @@ import time { YearMonth }
 import server/db { Page, Tx }
 import server/http
 import server/row
-import server/verbs { Verbs }
 import ./access { Accountant }
 import ./catalog { Paging }
 import ./portions { Money }
 import ./queueing
+import ./routes
 
 pub fn add_routes(edit router: http.Router<Text>) {
-  router.query("GET /months", show_closing)
-  router.query("GET /months/:month", show_month)
-  router.query("GET /months/:month/margins", list_margins)
+  routes.query(edit router, "GET /months", show_closing)
+  routes.query(edit router, "GET /months/:month", show_month)
+  routes.query(edit router, "GET /months/:month/margins", list_margins)
   queueing.add_change(edit router, "POST /months/:month/close", close)
 }
 

@@ -6,15 +6,15 @@ import sql { Row }
 import server/db { Page, Tx }
 import server/http { SignedIn }
 import server/row
-import server/verbs { Verbs }
 import ./access
 import ./catalog { Paging }
 import ./portions { Money, Portion }
+import ./routes
 
 pub fn add_routes(edit router: http.Router<Text>) {
-  router.read("GET /stock", show_totals)
-  router.read("GET /products/:id/stock", show_product)
-  router.query("GET /products/:id/lots", list_lots)
+  routes.read(edit router, "GET /stock", show_totals)
+  routes.read(edit router, "GET /products/:id/stock", show_product)
+  routes.query(edit router, "GET /products/:id/lots", list_lots)
 }
 
 data Totals is Json, Row { purchased: Money, cost_of_sales: Money, value_on_hand: Money }

@@ -9,7 +9,7 @@ import server/repeats
 import server/row_ids
 import server/slots
 import server/verbs { Caller, Outcome }
-import ./routes { Route }
+import ./routes { Declared, Route }
 
 // One late entry can have years of sales worked out again, while other changes wait their turn.
 const time_limit = 5m
@@ -18,7 +18,7 @@ const max_connections = 3
 
 // Adds a route as `routes.change` does, for a change to the books. It waits inside its route,
 // because any wait before that would be under the 30 s that other requests have.
-pub inline fn add_change<W: Caller<Text>, A: record of Input, O: row_ids.Searchable + Outcome of db.Recorded>(
+pub inline fn add_change<W: Caller<Text>, A: record of Input + Declared, O: row_ids.Searchable + Outcome of db.Recorded>(
   edit router: http.Router<Text>,
   route: Route<http.Writes, W, A>,
   handler: pure fn(W, edit Tx, ..A) -> O fails error.Error | json.Error allowing marks.InTx,
