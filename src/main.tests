@@ -1967,6 +1967,62 @@ test "however a filter is written, it's either applied or refused" {
   })
 }
 
+// ## Closing in order
+
+fn expect_to_close_first(reply: Reply, month: Str) {
+  expect_conflict(reply, "earlier_month_open")
+  expect reply.text_at("error") == "close {month} first"
+}
+
+test "a month that has entries is only closed by name, even if they're void" {
+  with_last_year(shop => {
+    expect_to_close_first(shop.close("2026-12"), "2026-02")
+    expect shop.closed_through() == "null"
+    expect_conflict(shop.close("2027-01"), "not_ended")
+    expect shop.close("2026-02").status() == 200
+    expect_conflict(shop.close("2026-01"), "already_closed")
+
+    expect_to_close_first(shop.close("2026-12"), "2026-03")
+    expect shop.void(3).status() == 200
+    expect_to_close_first(shop.close("2026-12"), "2026-03")
+    for month in ["2026-03", "2026-12"] { expect shop.close(month).status() == 200 }
+  })
+}
+
+test "so is one that has only a correction" {
+  with_last_year(shop => {
+    for month in ["2026-02", "2026-03"] { expect shop.close(month).status() == 200 }
+    expect shop.amend(1, `"amount":110.00`).status() == 200
+    expect shop.margin("2026-04", 1) == "-4.00"
+    expect_to_close_first(shop.close("2026-05"), "2026-04")
+    expect shop.close("2026-04").status() == 200
+  })
+}
+
+test "so is one whose only entry was free, and has moved out" {
+  with_shop(shop => {
+    _ = shop.buy("2026-10-05", 1, "0")
+    expect shop.amend(1, `"date":"2026-12-05"`).status() == 200
+    expect_to_close_first(shop.close("2026-12"), "2026-10")
+  })
+}
+
+test "so is one whose first entry is being saved at that moment" {
+  with_shop(shop => {
+    // This holds up the purchase after it has taken its turn.
+    while_held("lock lot in share mode", 10s, () => tasks.each_index(2, task => {
+      if task == 0 {
+        expect shop.buy("2026-10-05", 1, "1").int_at("corrections") == 0
+      } else {
+        _ = tasks.sleep(1s)
+        expect_to_close_first(shop.close("2026-12"), "2026-10")
+      }
+    }))
+
+    expect shop.closed_through() == "null"
+  })
+}
+
 // ## Waiting for a long change
 
 // Runs the scene while another copy of the server is busy with a change that takes this long.
