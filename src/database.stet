@@ -502,5 +502,15 @@ pub Migrations is db.Schema {
         create unique index customer_name_key on customer (name) where name is not null
         """,
     ).ignorable(),
+    // A closing may only pass over empty months. This holds for an older build too.
+    db_rules.on_update(
+      "booked_month_is_closed_by_name",
+      "books",
+      """
+        not exists (
+          select 1 from posting
+          where month > coalesce(old.closed_through, '') and month < new.closed_through)
+        """,
+    ).ignorable(),
   ]
 }

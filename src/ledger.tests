@@ -64,12 +64,17 @@ pub data Ledger {
   closed_with: Map<Text, List<Text>> = Map(),  // what those were as each month was closed
 }
 
-pub fn Ledger.close_before(edit self, month: Str) {
-  for closed in all_months.filter(each => @first_open <= each < month) {
-    @closed_with[closed] = @names
+// Returns the error if it's refused. The month can't be the last of `all_months`.
+pub fn Ledger.close(edit self, month: Str) -> Text? {
+  if month < @first_open { return "that month is closed already" }
+  closing = all_months.filter(each => @first_open <= each <= month)
+  for earlier in closing.filter(each => each != month) {
+    if @bookings.any(booking => booking.month == earlier) { return "close {earlier} first" }
   }
 
-  @first_open = month
+  for closed in closing { @closed_with[closed] = @names }
+  @first_open = all_months.first_where(each => each > month) else panic("it isn't the last")
+  none
 }
 
 // Returns false if the other customer has that name. It only knows ASCII, without spaces.

@@ -2023,6 +2023,17 @@ test "so is one whose first entry is being saved at that moment" {
   })
 }
 
+test "the database refuses a closing that passes over a month with anything booked" {
+  with_last_year(_ => {
+    rule = "booked_month_is_closed_by_name"
+    expect refusal_of(["update books set closed_through = '2026-03'"]) == rule
+    expect refusal_of(["update books set closed_through = '2026-02'"]) == "accepted"
+    expect refusal_of(["update books set closed_through = '2026-04'"]) == rule
+    expect refusal_of(["update books set closed_through = '2026-03'"]) == "accepted"
+    expect refusal_of(["update books set closed_through = '2026-12'"]) == "accepted"
+  })
+}
+
 // ## Waiting for a long change
 
 // Runs the scene while another copy of the server is busy with a change that takes this long.
@@ -2447,6 +2458,15 @@ fn take_random_step(shop: Shop, edit expected: Ledger, edit rng: random.Rng) {
   expect_outcome(reply, 201, expected.change(paper, is_void: false))
 }
 
+fn close_as_expected(shop: Shop, edit expected: Ledger, month: Str) {
+  reply = shop.close(month)
+  if expected.close(month) is some(refusal) {
+    expect reply.status() == 409 and reply.text_at("error") == refusal
+  } else {
+    expect reply.status() == 200
+  }
+}
+
 // Reads every page of a list. The path has to have a query.
 fn Shop.list<T: Json + Owned>(self, path: Str) -> List<T> {
   var items = List<T>(), after = ""
@@ -2523,7 +2543,7 @@ fn expect_same_books(shop: Shop, expected: Ledger) {
 test "months of entries and amendments give the model's books, and closed months never change" {
   set_time_limit(5m)
 
-  // Each bit leaves a month to be closed along with the next, so up to four are closed at once.
+  // Each bit leaves a month open until the next has ended, so up to four are closed in a row.
   seed = each(0..8)
   with_shop(shop => {
     var rng = random.new(u64(seed)), expected = Ledger {}, reported = Map<Text, List<Text>>()
@@ -2539,9 +2559,9 @@ test "months of entries and amendments give the model's books, and closed months
       for closed, reports in reported { expect shop.all_about(closed) == reports }
       if number == 4 or (seed >> number) & 1 == 1 { continue }
 
-      expect shop.close(month).status() == 200
-      expected.close_before(all_months[number + 1])
+      close_as_expected(shop, edit expected, month)
       for closed in all_months[reported.size..number + 1] {
+        close_as_expected(shop, edit expected, closed)
         reported[closed] = shop.all_about(closed)
       }
     }
@@ -2551,5 +2571,21 @@ test "months of entries and amendments give the model's books, and closed months
     expect_same_books(shop, expected)
     expect expected.corrections().size > 20
     expect expected.corrections().count(each => each.reason == "recosted_by_amendment") > 20
+  })
+}
+
+// These books are thin, so that some months are empty, or have only what was voided or moved.
+test "closings in any order give the model's refusals and books" {
+  set_time_limit(5m)
+  seed = each(0..24)
+  with_shop(shop => {
+    var rng = random.new(u64(seed)), expected = Ledger {}
+    for _ in 0..6 {
+      for _ in 0..3 { take_random_step(shop, edit expected, edit rng) }
+      amend_at_random(shop, edit expected, edit rng)
+      close_as_expected(shop, edit expected, all_months[rng.below(4)])
+    }
+
+    expect_same_books(shop, expected)
   })
 }
