@@ -18,6 +18,7 @@
 12. No rename leaves a product or a customer with the same name as another of its kind, even when clerks rename and add at once through different copies of the service.
 13. A rename moves no cost, revenue or margin.
 14. No write is carried out with a field ignored, and no figure is given with a filter ignored.
+15. A month that has anything booked in it is only closed when the accountant names that month, even if a clerk is entering goods through another copy at that moment.
 
 ## Other rules
 - There's one business, with one currency of two decimal places. Units are whole numbers. An entry has at most 1,000,000,000 units, and an amount from 0 to 1,000,000,000.00.
@@ -30,6 +31,7 @@
 - A return can't be dated before its sale, and counts in the month of its own date.
 - An entry can't be dated in the future, meaning a day that hasn't begun in any time zone. Explanations give the day of entry in UTC.
 - A month can be closed once it has ended in UTC. Nothing reopens it.
+- An entry or a correction counts as booked in its month for good, even if the entry is later voided or moved, or has no amount. A closing is refused by the first that applies of `not_ended`, `already_closed` and `earlier_month_open`.
 - An entry that's dated in a closed month is accepted, and is itself a correction. A correction to an open month stays in that month, and is explained too.
 - A sale that moves to other purchases at the same total cost gets no correction.
 - An entry shows its cost as things stand. A month's reports show what was booked in that month.

@@ -46,7 +46,7 @@ The correction has its figures, the purchases that the sale drew on before and a
 | | `POST /returns` | `sale_id`, `date`, `units` |
 | | `POST /entries/:id/void` | Takes a mistaken purchase, sale or return out of the books |
 | | `POST /entries/:id/amend` | `note`, and the fields to put right (below) |
-| Accountant | `POST /months/:month/close` | Closes a month, such as 2026-11, and any before it |
+| Accountant | `POST /months/:month/close` | Closes a month, such as 2026-11, and any empty ones before it. If an earlier open month has anything booked, it gets 409, `earlier_month_open` and "close 2026-10 first" |
 | | `GET /months` | The last month that's closed |
 | | `GET /months/:month` | Opening value, purchases, cost of sales, closing value, revenue and margin |
 | | `GET /months/:month/margins` | Margins by customer, and how much of each corrects a closed month |
@@ -125,6 +125,7 @@ The proofs don't rule out a change that stops with an internal error, which save
 **Checked by the database** at each commit, for anyone who leaves its triggers in place:
 - Each product's purchase cost equals its cost of sales plus its value on hand. Its two totals are the sums of its postings, and its purchase cost is also the sum of its purchases that aren't void.
 - No posting is added to a closed month, or ever changed or deleted. No month is reopened, whether by changing, deleting or truncating the row that says which are closed.
+- A closing passes over no open month that has a posting.
 - An entry's kind, product and sale never change. Its date, units, amount, customer and reference only change by an amendment's record, which has who made it, when, why, and what the entry really said before. No such record is changed or deleted, and each amendment has a correction.
 - A void is never undone, and a void entry never changes. No entry or customer is deleted or replaced.
 - Closing a month keeps a copy of its customers' names, and so does amending a sale's customer. No such copy is changed or deleted.

@@ -127,11 +127,23 @@ pub fn closed_through(edit tx: Tx) -> YearMonth? {
   row.required(tx.find<BooksRow>(Books.rows(), 1)).closed_through
 }
 
-// Returns false if the month was closed already.
-pub fn close_through(edit tx: Tx, _: Accountant, month: YearMonth) -> Bool {
-  if lock_books(edit tx) is some(closed) and month <= closed { return false }
+pub type NotClosed = already_closed | earlier_month_open(YearMonth)
+
+// Closes the month, and any empty ones before it, or says why not. It reads the postings under the
+// lock, so it sees those of a change that it had to wait for.
+pub fn close_through(edit tx: Tx, accountant: Accountant, month: YearMonth) -> NotClosed? {
+  var earlier = accountant.postings().where("month < {month}")
+  if lock_books(edit tx) is some(closed) {
+    if month <= closed { return :already_closed }
+    earlier = earlier.where("month > {closed}")
+  }
+
+  if tx.one<YearMonth>("select month from {earlier} order by month limit 1") is some(booked) {
+    return :earlier_month_open(booked)
+  }
+
   tx.must_change("update {Books.rows()} set closed_through = {month} where id = 1")
-  true
+  none
 }
 
 // Shows that a clerk holds the lock. It's the only way to write to the tables below.

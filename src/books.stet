@@ -3,7 +3,7 @@
 import error
 import json
 import sql { Row }
-import time { Date }
+import time { Date, YearMonth }
 import server/db { Tx }
 import server/http
 import server/row
@@ -68,8 +68,11 @@ fn refused(refusal: Refusal) -> error.Error {
 
 // A Sentence can hold numbers, but not a Date.
 fn spelled(date: Date) -> error.Sentence {
-  year: error.Sentence = "{two_digits(date.year / 100)}{two_digits(date.year % 100)}"
-  "{year}-{two_digits(date.month)}-{two_digits(date.day)}"
+  "{spelled_month(date.year_month())}-{two_digits(date.day)}"
+}
+
+pub fn spelled_month(month: YearMonth) -> error.Sentence {
+  "{two_digits(month.year / 100)}{two_digits(month.year % 100)}-{two_digits(month.month)}"
 }
 
 fn two_digits(number: Int) -> error.Sentence { "{number / 10}{number % 10}" }

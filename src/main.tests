@@ -551,7 +551,7 @@ test "a correction to a closed month lands in the first open one" {
     _ = shop.buy("2026-12-05", 20, "40")
     _ = shop.sell("2026-12-10", 5, "25")
     _ = shop.sell("2027-03-01", 5, "25")
-    _ = shop.close("2027-01")
+    for month in ["2026-12", "2027-01"] { expect shop.close(month).status() == 200 }
     expect shop.figures("2026-12") == "0.00 40.00 10.00 30.00 25.00 15.00"
 
     _ = shop.buy("2026-12-01", 7, "7")
@@ -1694,7 +1694,7 @@ test "each month that's closed keeps its own customers' names, for good" {
       for _ in 0..2 { _ = shop.sell("{month}-10", 1, "20", customer) }
     }
 
-    for month in ["2026-11", "2026-12"] { expect shop.close(month).status() == 200 }
+    for month in all_months[..3] { expect shop.close(month).status() == 200 }
     expect closed_names() == "2026-10 1 Deli, 2026-11 2 Cafe, 2026-12 1 Deli"
     expect refusal_of(["update closed_name set name = 'Bar'"]) == "closed_name_is_never_changed"
     expect refusal_of([

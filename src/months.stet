@@ -9,6 +9,7 @@ import server/db { Page, Tx }
 import server/http
 import server/row
 import ./access { Accountant }
+import ./books
 import ./catalog { Paging }
 import ./portions { Money }
 import ./queueing
@@ -28,17 +29,19 @@ fn show_closing(_: Accountant, edit tx: Tx) -> Closing {
   Closing { closed_through: access.closed_through(edit tx) }
 }
 
-// Any earlier month that's still open is closed with it.
+// Earlier months that have nothing booked are closed with it.
 fn close(accountant: Accountant, edit tx: Tx, month: YearMonth) -> Closing {
   if month >= time.date(Clock.now()).year_month() {
     fail error.conflict("that month hasn't ended", code: "not_ended")
   }
 
-  if not access.close_through(edit tx, accountant, month) {
-    fail error.conflict("that month is closed already", code: "already_closed")
+  refusal = access.close_through(edit tx, accountant, month)
+    else return Closing { closed_through: month }
+  fail match refusal {
+    :already_closed => error.conflict("that month is closed already", code: "already_closed")
+    :earlier_month_open(earlier) =>
+      error.conflict("close {books.spelled_month(earlier)} first", code: "earlier_month_open")
   }
-
-  Closing { closed_through: month }
 }
 
 data Figures is Json, Row {
