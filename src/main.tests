@@ -2034,6 +2034,29 @@ test "the database refuses a closing that passes over a month with anything book
   })
 }
 
+// ## Early dates
+
+fn expect_early(reply: Reply) {
+  expect_bad(reply, "date")
+  expect reply.text_at("code") == "early_date"
+}
+
+test "a date before 2000 is refused, but not in a filter or a report" {
+  with_last_year(shop => {
+    for date in ["0026-12-20", "1999-12-31"] { expect_early(shop.buy(date, 4, "200")) }
+    expect_early(shop.sell("1999-12-31", 1, "20"))
+    expect_early(shop.take_back(2, "1999-12-31", 1))
+    expect_early(shop.amend(1, `"date":"1999-12-31"`))
+    expect shop.cost_of(2) == "40.00"
+
+    oldest = shop.buy("2000-01-01", 4, "200")
+    expect oldest.status() == 201 and oldest.int_at("corrections") == 1
+    expect shop.cost_of(2) == "200.00"
+    expect shop.clerk.get("/entries?from=0001-01-01").int_at("items.size") == 4
+    expect shop.figures("0026-12") == "0.00 0.00 0.00 0.00 0.00 0.00"
+  })
+}
+
 // ## Waiting for a long change
 
 // Runs the scene while another copy of the server is busy with a change that takes this long.
