@@ -2057,6 +2057,84 @@ test "a date before 2000 is refused, but not in a filter or a report" {
   })
 }
 
+test "every write that takes a date refuses one that's early, whatever else it would do" {
+  set_time_limit(5m)
+  for_each_route((_, _, good) => {
+    if not good.body.contains("2026-03-05") { return }
+
+    var rng = random.new(u64(good.body.size))
+    years = [0, 1, 26, 202, 1026, 1999] + List.filled_by(6, _ => rng.below(2000))
+    for at, year in years {
+      date = "{year.zero_pad(4)}-{["01-01", "12-31"][at % 2]}"
+      expect_early(Sample { ..good, body: good.body.replace("2026-03-05", date) }.refusal())
+    }
+
+    // These books can't have a sale or a return so long ago, but its date is no slip.
+    first = Sample { ..good, body: good.body.replace("2026-03-05", "2000-01-01") }
+    expect first.send().status() == if good.path == "/purchases" { 201 } else { 409 }
+  })
+}
+
+// What the build before early dates were refused saved for `with_last_year`'s entries, and then for
+// purchase 4, which is 4 of Rice for 200.00 on 0026-12-20.
+const books_with_an_early_date: Sql = """
+  insert into name_key values ('product', 1, 'rice'), ('product', 2, 'salt'), ('customer', 1, 'deli');
+  insert into product (name) values ('Rice'), ('Salt');
+  insert into customer (name) values ('Deli');
+  with entered as (
+      insert into entry (kind, product_id, date, units, amount, customer_id, recorded_by)
+      values ('purchase', 1, '2026-02-02', 10, 100, null, 1), ('sale', 1, '2026-02-10', 4, 80, 1, 1),
+        ('purchase', 2, '2026-03-03', 5, 20, null, 1), ('purchase', 1, '0026-12-20', 4, 200, null, 1)
+      returning *),
+    goods as (
+      select number, cost, jsonb_build_array(jsonb_build_object(
+        'purchase_id', id, 'bought_on', date, 'units', drawn.units, 'cost', cost)) as list
+      from (values (0, 1, 4, 40), (1, 1, 10, 100), (2, 4, 4, 200), (3, 3, 5, 20), (4, 4, 4, 200))
+        drawn (number, id, units, cost) join entered using (id)),
+    left_over as (insert into lot values (1, 1, '2026-02-02', 10, 100), (3, 2, '2026-03-03', 5, 20)),
+    costed as (insert into costing select number, cost, list from goods where number > 0),
+    posted as (
+      insert into posting (month, own_month, reason, entry_id, cause_id, customer_id,
+        purchased, revenue, cost_of_sales, before, after)
+      select month, month, reason, entry_id, cause_id, customer_id, purchased, revenue, sold,
+        coalesce((select list from goods where number = had), '[]'),
+        (select list from goods where number = has)
+      from (values ('2026-02', 'entered', 1, 1, null, 100, 0, 0, null, 1),
+          ('2026-02', 'entered', 2, 2, 1, 0, 80, 40, null, 0),
+          ('2026-03', 'entered', 3, 3, null, 20, 0, 0, null, 3),
+          ('0026-12', 'entered', 4, 4, null, 200, 0, 0, null, 4),
+          ('2026-02', 'recosted_by_entry', 2, 4, 1, 0, 0, 160, 0, 2))
+        figures (month, reason, entry_id, cause_id, customer_id, purchased, revenue, sold, had, has))
+  update product set purchased = case id when 1 then 300 else 20 end,
+    cost_of_sales = case id when 1 then 200 else 0 end
+  """
+
+const steps_before_early_dates = 50
+
+fn with_an_early_date(scene: fn(Shop)) {
+  steps = database.Migrations.steps[..steps_before_early_dates]
+  test_db.run(main, steps, inserts: [books_with_an_early_date], () => scene(new_shop()))
+}
+
+test "an early date that's saved already can be amended, and its month closed" {
+  with_an_early_date(shop => {
+    expect shop.cost_of(2) == "200.00"
+    kept = shop.amend(4, `"amount":120.00`)
+    expect kept.text_at("date") == "0026-12-20" and shop.cost_of(2) == "120.00"
+    expect_early(shop.amend(4, `"date":"0026-12-20"`))
+    expect shop.amend(4, `"date":"2026-12-20"`).status() == 200 and shop.cost_of(2) == "40.00"
+
+    expect_to_close_first(shop.close("2026-02"), "0026-12")
+    for month in ["0026-12", "2026-02"] { expect shop.close(month).status() == 200 }
+  })
+}
+
+test "or it can be voided" {
+  with_an_early_date(shop => {
+    expect shop.void(4).status() == 200 and shop.cost_of(2) == "40.00"
+  })
+}
+
 // ## Waiting for a long change
 
 // Runs the scene while another copy of the server is busy with a change that takes this long.
