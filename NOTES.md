@@ -30,6 +30,7 @@
 - When a sale's amount or units are amended, or a return's units, that sale's returns that aren't void have their refunds worked out again, in the order they were entered. Nothing else changes a refund.
 - A return can't be dated before its sale, and counts in the month of its own date.
 - An entry can't be dated in the future, meaning a day that hasn't begun in any time zone. Explanations give the day of entry in UTC.
+- A date before 2000-01-01 is refused whenever an entry or an amendment sends it, even if the entry has that date already. That comes before any refusal with 409.
 - A month can be closed once it has ended in UTC. Nothing reopens it.
 - An entry or a correction counts as booked in its month for good, even if the entry is later voided or moved, or has no amount. A closing is refused by the first that applies of `not_ended`, `already_closed` and `earlier_month_open`.
 - An entry that's dated in a closed month is accepted, and is itself a correction. A correction to an open month stays in that month, and is explained too.

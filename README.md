@@ -60,6 +60,8 @@ The correction has its figures, the purchases that the sale drew on before and a
 
 An `amount` is for all of an entry's units together. Any entry can have a `reference`, such as a delivery note's number. A list takes `limit` and `after`, which is the last page's `next`. A page of large corrections may be short, so read on until there's no `next`. Send an `idempotency-key` header with a write, and a retry won't record it twice. A refusal has an `error`, and usually a `code` or a `field`.
 
+A `date` runs from 2000-01-01 to today. A purchase, sale, return or amendment that sends an earlier one gets 400, the code `early_date` and the `field` "date". A plausible wrong year, such as 2016 for 2026, isn't caught. An entry that was saved with an earlier date can still be voided, or amended with a good date or none. Filters, reports and closings take earlier dates and months.
+
 A field that a write doesn't take gets 400, and is named as the `field`. So does a query parameter that a route doesn't take, except on `GET /healthz`. Only lists take `limit` and `after`, and the only filters are those above. A void, a closing and a request for a token take none, so send them no body, or `{}`.
 
 ## Amending an entry

@@ -2,13 +2,14 @@
 import error
 import json { Json }
 import sql { Row }
+import time { Date }
 import server/db { Page, Tx }
 import server/http { SignedIn }
 import ./access { Clerk, Turn }
 import ./books { Change }
 import ./catalog { Paging }
 import ./details { Details, Fields }
-import ./entries { Amount, Day, EntryReply, Reference, Units }
+import ./entries { Amount, EntryReply, Reference, Units }
 import ./postings { Cause }
 import ./queueing
 import ./refunds
@@ -27,7 +28,7 @@ type Note = Text where it.char_count() <= 200 and not it.is_blank()
 
 data Amendment is Json {
   note: Note,
-  date: Day?,
+  date: Date?,
   units: Units?,
   amount: Amount?,
   customer_id: Int?,

@@ -32,7 +32,7 @@ pub fn add_routes(edit router: http.Router<Text>) {
 
 pub type Units = Int where 1 <= it <= 1_000_000_000
 pub type Amount = Money where 0 <= it <= 1_000_000_000
-pub type Day = Date where it.year >= 1  // Postgres has no year 0.
+type Day = Date where it.year >= 1  // Postgres has no year 0.
 pub type Reference = Text where it.char_count() <= 200
 
 // An entry, and its cost as things stand.
@@ -102,7 +102,16 @@ data NewEntry {
   sale_id: Int? = none,
 }
 
+// This catches a year that's mistyped, such as 0026, though not a plausible one.
+fn check_not_early(date: Date) {
+  if date.year < 2000 {
+    fail error.with_field(error.bad_request("that's before 2000-01-01", code: "early_date"), "date")
+  }
+}
+
 pub fn check_date(date: Date) {
+  check_not_early(date)
+
   // No clerk's calendar is more than 14 hours ahead of UTC.
   if date > time.date(Clock.now() + 14h) {
     fail error.with_field(
@@ -137,7 +146,7 @@ fn record(edit tx: Tx, turn: Turn, new: NewEntry) -> Created<EntryReply> {
 
 data NewPurchase is Json {
   product_id: Int,
-  date: Day,
+  date: Date,
   units: Units,
   amount: Amount,
   reference: Reference?,
@@ -152,7 +161,7 @@ fn record_purchase(clerk: Clerk, edit tx: Tx, new: NewPurchase) -> Created<Entry
 data NewSale is Json {
   product_id: Int,
   customer_id: Int,
-  date: Day,
+  date: Date,
   units: Units,
   amount: Amount,
   reference: Reference?,
@@ -166,12 +175,13 @@ fn record_sale(clerk: Clerk, edit tx: Tx, new: NewSale) -> Created<EntryReply> {
   record(edit tx, turn, sale)
 }
 
-data NewReturn is Json { sale_id: Int, date: Day, units: Units, reference: Reference? }
+data NewReturn is Json { sale_id: Int, date: Date, units: Units, reference: Reference? }
 data Sale is Row { product_id: Int, customer_id: Int?, date: Date, kept: Kept }
 
 fn record_return(clerk: Clerk, edit tx: Tx, new: NewReturn) -> Created<EntryReply> {
   turn = access.take_turn(edit tx, clerk)
   NewReturn { sale_id, date, units, reference } = new
+  check_not_early(date)  // It would otherwise be refused as before its sale.
   found = tx.one<Sale>("""
     select sale.product_id, sale.customer_id, sale.date,
       (sale.units - coalesce(sum(back.units), 0))::bigint as units,
