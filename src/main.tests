@@ -2135,6 +2135,25 @@ test "or it can be voided" {
   })
 }
 
+// ## Late retries
+
+test "a purchase that's retried 3 or 29 days later is recorded once" {
+  with_last_year(shop => {
+    keyed = Shop { ..shop, clerk: shop.clerk.with_header("idempotency-key", "k") }
+    expect keyed.buy("2026-03-05", 6, "18").int_at("id") == 4
+    for days in [3, 26] {
+      scenarios.wait(scenarios.day * days)
+      again = keyed.buy("2026-03-05", 6, "18")
+      expect again.status() == 201 and again.int_at("id") == 4
+      kill()
+      start([])
+    }
+
+    expect_conflict(keyed.buy("2026-03-05", 7, "18"), "key_reused")
+    expect shop.clerk.get("/products/1/stock").json_at("purchased") == "118.00"
+  })
+}
+
 // ## Waiting for a long change
 
 // Runs the scene while another copy of the server is busy with a change that takes this long.
