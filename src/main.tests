@@ -2154,6 +2154,44 @@ test "a purchase that's retried 3 or 29 days later is recorded once" {
   })
 }
 
+// A request for a token ignores its key, since no token is stored.
+test "every write's key is answered for 30 days as on its first, and is then free" {
+  set_time_limit(5m)
+  for_each_route((_, route, good) => {
+    if good.method == "GET" or route == "POST /accounts/:id/token" { return }
+
+    keyed = Sample { ..good, client: good.client.with_header("idempotency-key", "k") }
+    first = keyed.send()
+    expect first.status() is 200 | 201
+    saved = all_rows()
+
+    // Expired keys are swept each hour.
+    for gap in [0s, 23h, scenarios.day * 10, scenarios.day * 18 + 20h - 1m] {
+      scenarios.move_clock(gap)
+      scenarios.wait(75m)
+      again = keyed.send()
+      expect again.status() == first.status() and again.body == first.body
+      expect_conflict(Sample { ..keyed, body: "{good.body} " }.send(), "key_reused")
+      expect all_rows() == saved
+    }
+
+    scenarios.move_clock(2m)
+    expect Sample { ..keyed, body: "[]" }.send().status() == 400
+  })
+}
+
+test "a key that's used again once it has expired has another 30 days" {
+  with_shop(shop => {
+    keyed = Shop { ..shop, clerk: shop.clerk.with_header("idempotency-key", "k") }
+    for id in 1..=2 {
+      expect keyed.buy("2027-01-05", 1, "1").int_at("id") == id
+      scenarios.move_clock(scenarios.day * 30 - 1m)
+      expect keyed.buy("2027-01-05", 1, "1").int_at("id") == id
+      scenarios.move_clock(2m)
+    }
+  })
+}
+
 // ## Waiting for a long change
 
 // Runs the scene while another copy of the server is busy with a change that takes this long.
