@@ -19,6 +19,7 @@
 13. A rename moves no cost, revenue or margin.
 14. No write is carried out with a field ignored, and no figure is given with a filter ignored.
 15. A month that has anything booked in it is only closed when the accountant names that month, even if a clerk is entering goods through another copy at that moment.
+16. A change to the books that's retried under its key within 30 days is recorded once.
 
 ## Other rules
 - There's one business, with one currency of two decimal places. Units are whole numbers. An entry has at most 1,000,000,000 units, and an amount from 0 to 1,000,000,000.00.
@@ -52,4 +53,5 @@
 - Purchases, sales, returns, voids, amendments and closings wait their turn, and have 5 minutes in all. Every other request, including a rename, has 30 seconds, and then fails with 503 or 504.
 - A token's check has 30 seconds, even for a change to the books. If the accounts can't be read for that long, the change gets 503 and saves nothing.
 - A change that was sent with a valid token is saved, even if the token is replaced while it waits.
+- A retry is answered before its fields, date or query are judged. A refused request doesn't use up its key.
 - Roles don't include each other. Everyone who's signed in can see entries and their costs.

@@ -58,7 +58,9 @@ The correction has its figures, the purchases that the sale drew on before and a
 | | `GET /stock`, `GET /products/:id/stock` | Purchase cost, cost of sales and value on hand |
 | | `GET /products/:id/lots` | What's left of each purchase, in the order it will be sold |
 
-An `amount` is for all of an entry's units together. Any entry can have a `reference`, such as a delivery note's number. A list takes `limit` and `after`, which is the last page's `next`. A page of large corrections may be short, so read on until there's no `next`. Send an `idempotency-key` header with a write, and a retry won't record it twice. A refusal has an `error`, and usually a `code` or a `field`.
+An `amount` is for all of an entry's units together. Any entry can have a `reference`, such as a delivery note's number. A list takes `limit` and `after`, which is the last page's `next`. A page of large corrections may be short, so read on until there's no `next`. A refusal has an `error`, and usually a `code` or a `field`.
+
+Send an `idempotency-key` header with a write, and a retry from the same account won't record it twice, through any copy, for 30 days from the first request. It gets the first reply, or 409 `already_done` if that was too large to keep, and another request under that key gets 409 `key_reused`. After 30 days the key counts as new. One that was saved before this version first started lasts 24 hours. A request for a token ignores its key.
 
 A `date` runs from 2000-01-01 to today. A purchase, sale, return or amendment that sends an earlier one gets 400, the code `early_date` and the `field` "date". A plausible wrong year, such as 2016 for 2026, isn't caught. An entry that was saved with an earlier date can still be voided, or amended with a good date or none. Filters, reports and closings take earlier dates and months.
 

@@ -512,5 +512,20 @@ pub Migrations is db.Schema {
           where month > coalesce(old.closed_through, '') and month < new.closed_through)
         """,
     ).ignorable(),
+    // The library gives an idempotency key a day, and this makes that 30. A key from `repeats.key`
+    // can last longer, but doesn't match those that an older build saves, so a retry that went from
+    // one build to the other would be recorded twice.
+    db.step(
+      "keys_last_30_days",
+      """
+        create function lengthen_key() returns trigger language plpgsql as $$ begin
+          new.until_ms = greatest(new.until_ms,
+            ceil(extract(epoch from now() + interval '720 hours') * 1000));
+          return new;
+        end $$;
+        create trigger key_lasts_30_days before insert on acted_once
+          for each row when (new.until_ms >= 0) execute function lengthen_key()
+        """,
+    ).ignorable(),
   ]
 }

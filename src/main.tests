@@ -2192,6 +2192,40 @@ test "a key that's used again once it has expired has another 30 days" {
   })
 }
 
+// The row that the build before 30-day keys saved for purchase 4 of `books_with_an_early_date`,
+// which account 2 sent under the key "k".
+const older_key: Sql = """
+  insert into acted_once (who, key, sum, status, rank, response)
+  values ('2', repeat(chr(10), 2) || '5cc9ea7d9d58c026ab3ccd865299e3dba4aebecd44a5e2844426fe9b1281464e',
+    decode('36c7e14b99b672f4274d3c01c072e404d520c08781ed51195c039ab4dcaa4677', 'hex'), 201, 0, decode('
+    6b657074316dac2e62b454a18f9491af71eeff2477fc2e4deb46ddd88838b9b65359c1c6f8f71781c01f08cf
+    64201337d30983f4186dc5e406878fee1beb44d6044349227d84a9090ba90b6e99010dcef25cda0dd8b82e0b
+    8a2808a1f368ce81dba060b5cd9c98a098b5594b6be07fc590a185d94f6de8be756ce4e5918f70151c71fa46
+    ca0e638bb76cbc8f5d2f1404fbe574e738c7963488ef6f3a27cd47758a13da04de31ec26231754b39a67cb88
+    f81136ef35cac29deca55ff4b0aab84c0dd278d42e11ddd1a9b1c1a7fb515e4683e09d86b19e6b469e2efce9
+    e10c936a8652e27043cb14d9554f4591d0b29819395e2664ae3155baf4b34c7cb10a5731646f9aee035b7d95
+    61d42007b7448f289762dbc22a54dc1e2fcc68f5032ba921e6560dfbc5b1a9854a7afd58e2c926af36e93e6d
+    260db88262baad800cfbd36b959143e2f4bcad6d7223842e3be222def4d204a738287a5f12c2ec64082907d7
+    aa78dc9abe7e0beeb1d7ee904c27940adbead99f0da399da295819fd09d3
+    ', 'hex'))
+  """
+
+test "a key that an older build saved gets its first reply, even to what's now refused" {
+  steps = database.Migrations.steps[..steps_before_early_dates]
+  test_db.run(main, steps, inserts: [books_with_an_early_date, older_key], () => {
+    shop = new_shop()
+    keyed = Shop { ..shop, clerk: shop.clerk.with_header("idempotency-key", "k") }
+    for gap in [0s, 22h] {
+      scenarios.wait(gap)
+      again = keyed.buy("0026-12-20", 4, "200")
+      expect again.status() == 201 and again.int_at("id") == 4
+    }
+
+    expect_conflict(keyed.buy("2026-12-20", 4, "200"), "key_reused")
+    expect shop.totals() == "320.00 200.00 120.00"
+  })
+}
+
 // ## Waiting for a long change
 
 // Runs the scene while another copy of the server is busy with a change that takes this long.
