@@ -1,7 +1,7 @@
 # Notes
 
 ## Open questions
-- **Should a closed month's margins show a customer's new name?** We say no. The ticket has the margin reports use the new name, but rule 4 says that a closed month never changes. So it keeps the names that it was closed with, typos included, and only open months follow a rename. The customer's id is the same in both.
+- **Is a blank filter, or a GET's body, a filter that's ignored?** We say no. `/entries?customer_id=` asks for no filter, as `after=` asks for the first page, and only the query string has filters. So both get 200, with nothing left out.
 
 ## What must always hold
 1. What I paid for goods equals the cost of what I sold plus the value of what I have, to the cent.
@@ -49,6 +49,7 @@
 - A name that's taken is refused with the lowest id that has it. One that's accepted is kept exactly as typed. A product and a customer may share a name, and accounts' names aren't compared.
 - Look-alike names that were saved before that rule stay separate and usable. Products and customers can't be merged or deleted.
 - A clerk can rename a product or a customer, any number of times. It keeps its id and its entries, and no correction is made. The lists, open months' margins and new corrections use the new name.
+- A closed month keeps the names that it was closed with, typos included. The customer's id is the same in closed and open months.
 - A rename has a new name's limits, and only another's name is in its way. Sending exactly the name that it has changes nothing, even if it has an older look-alike. The old name is free at once, unless such a look-alike has it.
 - Purchases, sales, returns, voids, amendments and closings wait their turn, and have 5 minutes in all. Every other request, including a rename, has 30 seconds, and then fails with 503 or 504.
 - A token's check has 30 seconds, even for a change to the books. If the accounts can't be read for that long, the change gets 503 and saves nothing.

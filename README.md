@@ -66,6 +66,8 @@ A `date` runs from 2000-01-01 to today. A purchase, sale, return or amendment th
 
 A field that a write doesn't take gets 400, and is named as the `field`. So does a query parameter that a route doesn't take, except on `GET /healthz`. Only lists take `limit` and `after`, and the only filters are those above. A void, a closing and a request for a token take none, so send them no body, or `{}`.
 
+A copy from before these refusals that's still running makes none of them, so stop it. It can't close a month in passing that has anything booked, and answers 500 if asked to.
+
 ## Amending an entry
 An amendment takes a `note` that says why, and any of `date`, `units` and `reference`. It may also have `amount` for a purchase or a sale, and `customer_id` for a sale. The entry keeps its id and its place in the order of entry, and its product is costed as if it had been typed that way. The reply is the entry, with how many `corrections` that took. One that can't stand gets 409, with the code `already_void`, `before_sale`, `not_with_customer` or `out_of_stock`.
 
@@ -136,7 +138,7 @@ The proofs don't rule out a change that stops with an internal error, which save
 - A new return has its sale's product and customer, isn't dated before it, and doesn't take that sale's returns past its units or its amount. The same holds for a sale's returns after an amendment.
 - A new or renamed product or customer has a new row in `name_key`, by which its look-alikes find it. The database only refuses a name that's exactly another's.
 
-**Only tested:** loading entries and saving a plan, including each entry's stored cost; which fields an amendment takes, the order of its refusals, and which returns follow it; that a correction goes on describing entries and customers as they were; which names are the same, and that no two such come of adding or renaming; that a rename moves no figure, and that a closed month shows the names that it kept; and the reports, wording, roles, locking, queueing, time limits, paging and retries. The tests run months of random entries, voids, amendments, renames and closings for two products, and compare the costs, lots, monthly reports and each correction's figures and words with a plain model. They also try the roles on whatever routes there are, race clerks with each other and with the accountant, hold up the database to time each route, and inject crashes and network faults into a sale, an amendment, a new name and a rename.
+**Only tested:** loading entries and saving a plan, including each entry's stored cost; which fields an amendment takes, the order of its refusals, and which returns follow it; that a correction goes on describing entries and customers as they were; which names are the same, and that no two such come of adding or renaming; that a rename moves no figure, and that a closed month shows the names that it kept; that a field or a query parameter is read or else refused; the limits on dates, and how long a key lasts; and the reports, wording, roles, locking, queueing, time limits, paging and retries. The tests run months of random entries, voids, amendments, renames and closings for two products, and compare the costs, lots, monthly reports and each correction's figures and words with a plain model. They also try the roles, unknown fields and parameters, early dates and late retries on whatever routes there are, race clerks with each other and with the accountant, hold up the database to time each route, and inject crashes and network faults into a sale, an amendment, a new name and a rename.
 
 ## Size
 Changes to the books take turns, at 100 to 170 a second on a four-core machine. An entry only has the later entries of its own product worked out again. A delivery that changed 100,000 sales took 8 seconds and about 120 MB, and one that changed 300,000 took 30. Amending the amount of a delivery that 100,000 sales drew on took 13 seconds. Amending a sale with 10,000 returns took 8, and one with 25,000 took 20 to 65. With 60,000 purchases of a product on hand, a delivery before them took 1 second, and a return to all of them took 7. A change fails, and saves nothing, if it needs more than 30 seconds of the server's CPU time or 5 minutes in all. Every other request has 30 seconds, and then gets 503 or 504.
