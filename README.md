@@ -64,9 +64,9 @@ Send an `idempotency-key` header with a write, and a retry from the same account
 
 A `date` runs from 2000-01-01 to today. A purchase, sale, return or amendment that sends an earlier one gets 400, the code `early_date` and the `field` "date". A plausible wrong year, such as 2016 for 2026, isn't caught. An entry that was saved with an earlier date can still be voided, or amended with a good date or none. Filters, reports and closings take earlier dates and months.
 
-A field that a write doesn't take gets 400, and is named as the `field`. So does a query parameter that a route doesn't take, except on `GET /healthz`. Only lists take `limit` and `after`, and the only filters are those above. A void, a closing and a request for a token take none, so send them no body, or `{}`.
+A field that a write doesn't take gets 400, and is named as the `field`. A void, a closing and a request for a token take none, so send them no body, or `{}`. A query parameter that a route doesn't take is refused in the same way, except on `GET /healthz`. Only lists take `limit` and `after`, and the only filters are those above.
 
-A copy from before these refusals that's still running makes none of them, so stop it. It can't close a month in passing that has anything booked, and answers 500 if asked to.
+Stop any older copy that's still running, since it takes early dates and ignores unknown parameters and those three requests' bodies. If its closing would pass over a month that has anything booked, it answers 500.
 
 ## Amending an entry
 An amendment takes a `note` that says why, and any of `date`, `units` and `reference`. It may also have `amount` for a purchase or a sale, and `customer_id` for a sale. The entry keeps its id and its place in the order of entry, and its product is costed as if it had been typed that way. The reply is the entry, with how many `corrections` that took. One that can't stand gets 409, with the code `already_void`, `before_sale`, `not_with_customer` or `out_of_stock`.

@@ -73,7 +73,8 @@ pub inline fn run_change<W: Caller<Text>, A: record of Input + Declared, O: row_
   })
 }
 
-// This also runs ahead of a body that's too large, so that the wrong role gets 403 and not 413.
+// Checks the caller outside the handler's transaction, since none of ours reads the database. It
+// also runs ahead of a body that's too large, so that the wrong role gets 403 and not 413.
 fn admit<W: Caller<Text>>(call: http.Call<W.By>) -> W {
   W.Tx.by_itself(tx => W.admit(call.verified(), call.inputs<W.Given>(), edit tx))
 }
