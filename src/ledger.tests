@@ -1,5 +1,6 @@
 // What the whole service should report, for the tests to compare with. Like the model that it's
-// built on, it's written from SPEC.md and NOTES.md, and calls none of the program's code.
+// built on, it's written from SPEC.md, README.md and NOTES.md, and calls none of the program's
+// code.
 import json { Json }
 import ./model { Event, Outcome, Part }
 

@@ -1,5 +1,6 @@
-// A slow, plain model of the costing, for the tests to compare with. It's written from SPEC.md and
-// NOTES.md, works everything out from the start each time, and calls none of the program's code.
+// A slow, plain model of the costing, for the tests to compare with. It's written from SPEC.md,
+// README.md and NOTES.md, works everything out from the start each time, and calls none of the
+// program's code.
 import time { Date }
 
 pub type Action = buy(cents: Int) | sell | bring_back(sale_id: Int)

@@ -1,4 +1,4 @@
-// When two names are the same. NOTES.md has the rule.
+// When two names are the same. README.md has the rule.
 import unicode
 
 pub fn are_same(a: Str, b: Str) -> Bool {

@@ -1,5 +1,6 @@
-// Rules 2 and 3 of NOTES.md, for claims to use. They say which goods an entry must move, given what
-// the entries before it moved. They only add things up, and call none of the code that they judge.
+// NOTES.md's rules on what a sale draws and what a return brings back, for claims to use. They say
+// which goods an entry must move, given what the entries before it moved. They only add things up,
+// and call none of the code that they judge.
 import ./portions {
   Measure, Portion, Purchase, amount_in, is_newest_first, is_oldest_first, is_share, units_in,
 }
