@@ -1,38 +1,24 @@
 // These tests run the real server beside an empty database, on a simulated network and clock.
 import json { Json }
-import keys { FakeKeys }
 import random
 import sql
 import tasks
 import time { Date }
 import server/access_test
 import server/db { Schema }
-import server/scenarios { Reply, TestClient, anonymous, as_user, kill, start }
+import server/scenarios { Reply, TestClient, anonymous, kill, start }
 import server/test_db
 import ./ledger { Booking, Goods, Ledger, Margin, Paper, all_months }
 import ./model { Event }
+import ./scenes/helpers {
+  Shop, add_account, add_name, admin, expect_bad, expect_conflict, expect_early, expect_taken,
+  expect_to_close_first, fields, new_shop, test_keys, with_closed_january, with_last_year,
+  with_server, with_shop, with_token, with_typo,
+}
 
 with scenarios
 
-const admin_token: Str = "the admin's token for tests"
-
-// The test database accepts any client, so its password is empty.
-with Keys, KeyChecks =
-  FakeKeys.with_keys([("DATABASE_URL", "".bytes), ("ADMIN_TOKEN", admin_token.bytes)])
-
-fn with_server(scene: fn()) { test_db.run(main, database.Migrations.steps, scene) }
-
-fn with_token(name: Str, token: Str) -> TestClient {
-  as_user(name).with_header("authorization", "Bearer {token}")
-}
-
-fn admin() -> TestClient { with_token("admin", admin_token) }
-
-fn add_account(name: Str, role: Str) -> TestClient {
-  body = json.object().text("name", name).text("role", role).finish()
-  id = admin().post("/accounts", body).int_at("id")
-  with_token(name, admin().post("/accounts/{id}/token", "").text_at("token"))
-}
+with Keys, KeyChecks = test_keys()
 
 test "only an admin hands out tokens, and a new token ends the last one" {
   with_server(() => {
@@ -97,15 +83,6 @@ test "customers are listed a page at a time" {
 }
 
 // ## Names that look alike
-
-fn add_name(clerk: TestClient, kind: Str, name: Str) -> Reply {
-  clerk.post("/{kind}s", json.object().put("name", name).finish())
-}
-
-fn expect_taken(reply: Reply, by: Str) {
-  expect reply.status() == 409 and reply.text_at("code") == "name_taken"
-  expect reply.text_at("error") == "{by} has that name"
-}
 
 test "a product's look-alikes are refused, but a customer or an account may have its name" {
   with_server(() => {
@@ -267,34 +244,6 @@ test "the database refuses a name from an older build, which wouldn't look for i
 
 // ## Entries
 
-// The clock starts on 2027-03-01. The shop has products 1 and 2, and customers 1 and 2.
-type Shop { clerk: TestClient, accountant: TestClient }
-
-fn new_shop() -> Shop {
-  Shop { clerk: add_account("cy", "clerk"), accountant: add_account("ada", "accountant") }
-}
-
-fn with_shop(scene: fn(Shop)) {
-  with_server(() => {
-    shop = new_shop()
-    for name in ["Rice", "Salt"] { _ = shop.clerk.post("/products", `{"name":"` + name + `"}`) }
-    for name in ["Deli", "Cafe"] { _ = shop.clerk.post("/customers", `{"name":"` + name + `"}`) }
-    scene(shop)
-  })
-}
-
-// `amount` is sent just as it's written.
-fn with_goods(take body: json.Writer, date: Str, units: Int, amount: Str) -> Text {
-  body.put("date", date).put("units", units).finish().trim_suffix("}") + `,"amount":` + amount + "}"
-}
-
-fn Shop.buy(self, date: Str, units: Int, amount: Str, product: Int = 1) -> Reply {
-  @clerk.post(
-    "/purchases",
-    with_goods(json.object().put("product_id", product), date, units, amount),
-  )
-}
-
 test "a purchase is recorded with who entered it" {
   with_shop(shop => {
     body = `{"product_id":1,"date":"2027-01-05","units":3,"amount":10,"reference":"DN 7"}`
@@ -326,30 +275,6 @@ test "a purchase that makes no sense is refused" {
     expect shop.buy("2000-01-01", 1, "1").text_at("date") == "2000-01-01"
   })
 }
-
-fn Shop.sell(
-  self,
-  date: Str,
-  units: Int,
-  amount: Str,
-  customer: Int = 1,
-  product: Int = 1,
-) -> Reply {
-  body = json.object().put("product_id", product).put("customer_id", customer)
-  @clerk.post("/sales", with_goods(body, date, units, amount))
-}
-
-// Returns the JSON of some of a reply's fields, with spaces between.
-fn fields(reply: Reply, names: Str, under: Str = "") -> Text {
-  names.words().map(name => reply.json_at("{under}{name}")).join(" ")
-}
-
-// Returns the purchase cost, the cost of sales and the value on hand.
-fn Shop.totals(self) -> Text {
-  fields(@accountant.get("/stock"), "purchased cost_of_sales value_on_hand")
-}
-
-fn Shop.cost_of(self, id: Int) -> Text { @clerk.get("/entries/{id}").json_at("cost") }
 
 test "a sale is drawn from the oldest purchases of its own product" {
   with_shop(shop => {
@@ -465,11 +390,6 @@ test "entries are found by kind, product, customer and date" {
 
 // ## Returns
 
-fn Shop.take_back(self, sale_id: Int, date: Str, units: Int) -> Reply {
-  body = json.object().put("sale_id", sale_id).put("date", date).put("units", units)
-  @clerk.post("/returns", body.finish())
-}
-
 test "a return comes back at the cost it left with, though prices have risen" {
   with_shop(shop => {
     _ = shop.buy("2027-01-05", 3, "1")
@@ -521,13 +441,6 @@ test "when a sale is worked out again, so is the return from it" {
 }
 
 // ## Closing months
-
-fn Shop.close(self, month: Str) -> Reply { @accountant.post("/months/{month}/close", "") }
-
-fn Shop.figures(self, month: Str) -> Text {
-  report = @accountant.get("/months/{month}")
-  fields(report, "opening_value purchased cost_of_sales closing_value revenue margin")
-}
 
 test "the accountant closes a month once it has ended, with those before it" {
   with_shop(shop => {
@@ -604,18 +517,6 @@ test "the database itself refuses to change a closed month, or to lose a cent" {
       expect db.execute("update product set cost_of_sales = 0.01") fails _
       expect post_nothing("2027-02") == 1
     }
-  })
-}
-
-// For statements that no route would send. Entry 1 buys 20 units for 40.00, entry 2 sells 5 of them
-// for 25.00, and entry 3 is a return of one. They're all in January, which is closed.
-fn with_closed_january(scene: fn()) {
-  with_shop(shop => {
-    _ = shop.buy("2027-01-05", 20, "40")
-    _ = shop.sell("2027-01-10", 5, "25")
-    _ = shop.take_back(2, "2027-01-11", 1)
-    expect shop.close("2027-01").status() == 200
-    scene()
   })
 }
 
@@ -795,17 +696,6 @@ test "the tally starts from the books that are there already" {
 
 // ## Margins
 
-fn Shop.margins(self, month: Str) -> Text {
-  report = @accountant.get("/months/{month}/margins")
-  var lines = List<Text>()
-  for i in 0..report.int_at("items.size") {
-    names = "customer_id revenue cost_of_sales margin margin_from_closed_months corrections"
-    lines.push(fields(report, names, under: "items.{i}."))
-  }
-
-  lines.join(", ")
-}
-
 test "margins are by customer, net of returns, and set closed months' corrections apart" {
   with_shop(shop => {
     _ = shop.buy("2027-01-05", 20, "40")
@@ -827,11 +717,6 @@ test "margins are by customer, net of returns, and set closed months' correction
 }
 
 // ## Corrections
-
-fn Shop.explanations(self, query: Str) -> List<Text> {
-  report = @accountant.get("/corrections?{query}")
-  List.filled_by(report.int_at("items.size"), i => report.text_at("items.{i}.explanation"))
-}
 
 test "a late delivery's corrections say what changed, and why" {
   with_shop(shop => {
@@ -914,8 +799,6 @@ test "corrections of any size are all listed, and a page is only large if one co
 
 // ## Mistakes
 
-fn Shop.void(self, id: Int) -> Reply { @clerk.post("/entries/{id}/void", "") }
-
 test "a mistyped purchase is entered again and voided, and its closed month stays as it was" {
   with_shop(shop => {
     _ = shop.buy("2027-01-05", 10, "200")
@@ -953,29 +836,6 @@ test "a sale can be voided once its returns are, and then has no more of them" {
 }
 
 // ## Amendments
-
-// `changes` is JSON, without its braces.
-fn Shop.amend(self, id: Int, changes: Str, note: Str = "Slip") -> Reply {
-  separator = if changes.is_empty() { "" } else { "," }
-  @clerk.post("/entries/{id}/amend", "\{\"note\":{json.quote(note)}{separator}{changes}}")
-}
-
-fn Shop.margin(self, month: Str, customer: Int) -> Text {
-  margins = @list<Margin>("/months/{month}/margins?limit=9")
-  found = margins.first_where(each => each.customer_id == customer) else return "none"
-  "{found.margin}"
-}
-
-// Returns each amendment's `before` and `after`.
-fn Shop.record_of(self, id: Int) -> List<Text> {
-  listed =
-    @list<json.RawJson>("/entries/{id}/amendments?limit=2").map(each => json.parse(each.text()))
-  listed.map(each => "{each.at("before").json()} {each.at("after").json()}")
-}
-
-fn expect_conflict(reply: Reply, code: Str) {
-  expect reply.status() == 409 and reply.text_at("code") == code
-}
 
 test "an amended price leaves each sale in its place" {
   with_shop(shop => {
@@ -1294,10 +1154,6 @@ test "an amendment is saved whole, with its record, or not at all, whatever fail
   })
 }
 
-fn expect_bad(reply: Reply, field: Str) {
-  expect reply.status() == 400 and reply.text_at("field") == field
-}
-
 // ## Amendments in the database
 
 fn amendment_of(id: Int) -> sql.Statement {
@@ -1413,32 +1269,6 @@ test "a correction goes on describing entries as they were when it was made" {
 }
 
 // ## Renames
-
-fn Shop.rename(self, kind: Str, id: Int, name: Str) -> Reply {
-  @clerk.post("/{kind}s/{id}/rename", json.object().put("name", name).finish())
-}
-
-data Listed is Json { id: Int, name: Text }
-
-fn Shop.names_of(self, kind: Str) -> Text {
-  @list<Listed>("/{kind}s?limit=9").map(each => "{each.id} {each.name}").join(", ")
-}
-
-// Purchase 1 is 10 of Rice for 100.00, and sale 2 is 4 of those to "Conrer Deli" for 80.00.
-fn with_typo(scene: fn(Shop)) {
-  with_server(() => {
-    shop = new_shop()
-    for name in ["Rice", "Salt"] { _ = add_name(shop.clerk, "product", name) }
-    for name in ["Conrer Deli", "Cafe"] { _ = add_name(shop.clerk, "customer", name) }
-    _ = shop.buy("2026-12-02", 10, "100")
-    expect shop.sell("2026-12-10", 4, "80").int_at("id") == 2
-    scene(shop)
-  })
-}
-
-fn Shop.names_in(self, month: Str) -> Text {
-  @list<Margin>("/months/{month}/margins?limit=9").map(each => each.name).join(", ")
-}
 
 test "a renamed customer keeps their one row of margins" {
   with_typo(shop => {
@@ -1755,20 +1585,6 @@ test "a correction that an older build made still names its customers" {
 
 // ## What a route doesn't take
 
-// It's January 2027. Purchase 1 is 10 of Rice for 100.00 and sale 2 is 4 of those, both in February
-// 2026. Purchase 3 is 5 of Salt for 20.00, in March.
-fn with_last_year(scene: fn(Shop)) {
-  with_shop(shop => {
-    scenarios.move_clock(scenarios.day * -50)
-    _ = shop.buy("2026-02-02", 10, "100")
-    _ = shop.sell("2026-02-10", 4, "80")
-    expect shop.buy("2026-03-03", 5, "20", product: 2).int_at("id") == 3
-    scene(shop)
-  })
-}
-
-fn Shop.closed_through(self) -> Text { @accountant.get("/months").json_at("closed_through") }
-
 test "a void takes no fields" {
   with_last_year(shop => {
     expect_bad(shop.clerk.post("/entries/2/void", `{"units": 1}`), "units")
@@ -1969,11 +1785,6 @@ test "however a filter is written, it's either applied or refused" {
 
 // ## Closing in order
 
-fn expect_to_close_first(reply: Reply, month: Str) {
-  expect_conflict(reply, "earlier_month_open")
-  expect reply.text_at("error") == "close {month} first"
-}
-
 test "a month that has entries is only closed by name, even if they're void" {
   with_last_year(shop => {
     expect_to_close_first(shop.close("2026-12"), "2026-02")
@@ -2035,11 +1846,6 @@ test "the database refuses a closing that passes over a month with anything book
 }
 
 // ## Early dates
-
-fn expect_early(reply: Reply) {
-  expect_bad(reply, "date")
-  expect reply.text_at("code") == "early_date"
-}
 
 test "a date before 2000 is refused, but not in a filter or a report" {
   with_last_year(shop => {
@@ -2657,22 +2463,6 @@ fn close_as_expected(shop: Shop, edit expected: Ledger, month: Str) {
   } else {
     expect reply.status() == 200
   }
-}
-
-// Reads every page of a list. The path has to have a query.
-fn Shop.list<T: Json + Owned>(self, path: Str) -> List<T> {
-  var items = List<T>(), after = ""
-  loop {
-    page = json.parse(@accountant.get("{path}{after}").body)
-    items.append(page.at("items").decode<List<T>>())
-    after = "&after={page.at("next").opt_text() else return items}"
-  }
-}
-
-fn Shop.all_about(self, month: Str) -> List<Text> {
-  ["/months/{month}", "/months/{month}/margins", "/corrections?month={month}"].map(
-    path => "{@accountant.get(path).body}"
-  )
 }
 
 // Returns the purchase cost and the value on hand.

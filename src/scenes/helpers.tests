@@ -1,0 +1,234 @@
+// What the scenes share. A scene is a test that runs the real server beside a database of its own,
+// on a simulated network and clock. Each other file here has the scenes of one subject.
+import json { Json }
+import keys { FakeKeys }
+import server/db { Schema }
+import server/scenarios { Reply, TestClient, as_user }
+import server/test_db
+import ../database
+import ../ledger { Margin }
+import ../main
+
+// ## The server and its accounts
+
+const admin_token: Str = "the admin's token for tests"
+
+// The test database accepts any client, so its password is empty.
+pub fn test_keys() -> FakeKeys {
+  FakeKeys.with_keys([("DATABASE_URL", "".bytes), ("ADMIN_TOKEN", admin_token.bytes)])
+}
+
+pub fn with_server(scene: fn()) { test_db.run(main.main, database.Migrations.steps, scene) }
+
+pub fn with_token(name: Str, token: Str) -> TestClient {
+  as_user(name).with_header("authorization", "Bearer {token}")
+}
+
+pub fn admin() -> TestClient { with_token("admin", admin_token) }
+
+pub fn add_account(name: Str, role: Str) -> TestClient {
+  body = json.object().text("name", name).text("role", role).finish()
+  id = admin().post("/accounts", body).int_at("id")
+  with_token(name, admin().post("/accounts/{id}/token", "").text_at("token"))
+}
+
+// ## Books to start from
+
+pub data Shop { clerk: TestClient, accountant: TestClient }
+
+pub fn new_shop() -> Shop {
+  Shop { clerk: add_account("cy", "clerk"), accountant: add_account("ada", "accountant") }
+}
+
+// The clock starts on 2027-03-01. The shop has products 1 and 2, and customers 1 and 2.
+pub fn with_shop(first_customer: Str = "Deli", scene: fn(Shop)) {
+  with_server(() => {
+    shop = new_shop()
+    for name in ["Rice", "Salt"] { _ = add_name(shop.clerk, "product", name) }
+    for name in [first_customer, "Cafe"] { _ = add_name(shop.clerk, "customer", name) }
+    scene(shop)
+  })
+}
+
+// Purchase 1 is 10 of Rice for 100.00, and sale 2 is 4 of those to "Conrer Deli" for 80.00.
+pub fn with_typo(scene: fn(Shop)) {
+  with_shop("Conrer Deli", shop => {
+    _ = shop.buy("2026-12-02", 10, "100")
+    expect shop.sell("2026-12-10", 4, "80").int_at("id") == 2
+    scene(shop)
+  })
+}
+
+// For statements that no route would send. Entry 1 buys 20 units for 40.00, entry 2 sells 5 of them
+// for 25.00, and entry 3 is a return of one. They're all in January, which is closed.
+pub fn with_closed_january(scene: fn()) {
+  with_shop(shop => {
+    _ = shop.buy("2027-01-05", 20, "40")
+    _ = shop.sell("2027-01-10", 5, "25")
+    _ = shop.take_back(2, "2027-01-11", 1)
+    expect shop.close("2027-01").status() == 200
+    scene()
+  })
+}
+
+// It's January 2027. Purchase 1 is 10 of Rice for 100.00 and sale 2 is 4 of those, both in February
+// 2026. Purchase 3 is 5 of Salt for 20.00, in March.
+pub fn with_last_year(scene: fn(Shop)) {
+  with_shop(shop => {
+    scenarios.move_clock(scenarios.day * -50)
+    _ = shop.buy("2026-02-02", 10, "100")
+    _ = shop.sell("2026-02-10", 4, "80")
+    expect shop.buy("2026-03-03", 5, "20", product: 2).int_at("id") == 3
+    scene(shop)
+  })
+}
+
+// ## Sending changes
+
+pub fn add_name(clerk: TestClient, kind: Str, name: Str) -> Reply {
+  clerk.post("/{kind}s", json.object().put("name", name).finish())
+}
+
+pub fn Shop.rename(self, kind: Str, id: Int, name: Str) -> Reply {
+  @clerk.post("/{kind}s/{id}/rename", json.object().put("name", name).finish())
+}
+
+// `amount` is sent just as it's written.
+fn with_goods(take body: json.Writer, date: Str, units: Int, amount: Str) -> Text {
+  body.put("date", date).put("units", units).finish().trim_suffix("}") + `,"amount":` + amount + "}"
+}
+
+pub fn Shop.buy(self, date: Str, units: Int, amount: Str, product: Int = 1) -> Reply {
+  @clerk.post(
+    "/purchases",
+    with_goods(json.object().put("product_id", product), date, units, amount),
+  )
+}
+
+pub fn Shop.sell(
+  self,
+  date: Str,
+  units: Int,
+  amount: Str,
+  customer: Int = 1,
+  product: Int = 1,
+) -> Reply {
+  body = json.object().put("product_id", product).put("customer_id", customer)
+  @clerk.post("/sales", with_goods(body, date, units, amount))
+}
+
+pub fn Shop.take_back(self, sale_id: Int, date: Str, units: Int) -> Reply {
+  body = json.object().put("sale_id", sale_id).put("date", date).put("units", units)
+  @clerk.post("/returns", body.finish())
+}
+
+pub fn Shop.void(self, id: Int) -> Reply { @clerk.post("/entries/{id}/void", "") }
+
+// `changes` is JSON, without its braces.
+pub fn Shop.amend(self, id: Int, changes: Str, note: Str = "Slip") -> Reply {
+  separator = if changes.is_empty() { "" } else { "," }
+  @clerk.post("/entries/{id}/amend", "\{\"note\":{json.quote(note)}{separator}{changes}}")
+}
+
+pub fn Shop.close(self, month: Str) -> Reply { @accountant.post("/months/{month}/close", "") }
+
+// ## Reading the books
+
+// Returns the JSON of some of a reply's fields, with spaces between.
+pub fn fields(reply: Reply, names: Str, under: Str = "") -> Text {
+  names.words().map(name => reply.json_at("{under}{name}")).join(" ")
+}
+
+// Reads every page of a list. The path has to have a query.
+pub fn Shop.list<T: Json + Owned>(self, path: Str) -> List<T> {
+  var items = List<T>(), after = ""
+  loop {
+    page = json.parse(@accountant.get("{path}{after}").body)
+    items.append(page.at("items").decode<List<T>>())
+    after = "&after={page.at("next").opt_text() else return items}"
+  }
+}
+
+data Listed is Json { id: Int, name: Text }
+
+pub fn Shop.names_of(self, kind: Str) -> Text {
+  @list<Listed>("/{kind}s?limit=9").map(each => "{each.id} {each.name}").join(", ")
+}
+
+pub fn Shop.cost_of(self, id: Int) -> Text { @clerk.get("/entries/{id}").json_at("cost") }
+
+// Returns each amendment's `before` and `after`.
+pub fn Shop.record_of(self, id: Int) -> List<Text> {
+  listed =
+    @list<json.RawJson>("/entries/{id}/amendments?limit=2").map(each => json.parse(each.text()))
+  listed.map(each => "{each.at("before").json()} {each.at("after").json()}")
+}
+
+// Returns the purchase cost, the cost of sales and the value on hand.
+pub fn Shop.totals(self) -> Text {
+  fields(@accountant.get("/stock"), "purchased cost_of_sales value_on_hand")
+}
+
+pub fn Shop.closed_through(self) -> Text { @accountant.get("/months").json_at("closed_through") }
+
+pub fn Shop.figures(self, month: Str) -> Text {
+  report = @accountant.get("/months/{month}")
+  fields(report, "opening_value purchased cost_of_sales closing_value revenue margin")
+}
+
+pub fn Shop.margins(self, month: Str) -> Text {
+  report = @accountant.get("/months/{month}/margins")
+  var lines = List<Text>()
+  for i in 0..report.int_at("items.size") {
+    names = "customer_id revenue cost_of_sales margin margin_from_closed_months corrections"
+    lines.push(fields(report, names, under: "items.{i}."))
+  }
+
+  lines.join(", ")
+}
+
+pub fn Shop.margin(self, month: Str, customer: Int) -> Text {
+  margins = @list<Margin>("/months/{month}/margins?limit=9")
+  found = margins.first_where(each => each.customer_id == customer) else return "none"
+  "{found.margin}"
+}
+
+pub fn Shop.names_in(self, month: Str) -> Text {
+  @list<Margin>("/months/{month}/margins?limit=9").map(each => each.name).join(", ")
+}
+
+pub fn Shop.explanations(self, query: Str) -> List<Text> {
+  report = @accountant.get("/corrections?{query}")
+  List.filled_by(report.int_at("items.size"), i => report.text_at("items.{i}.explanation"))
+}
+
+pub fn Shop.all_about(self, month: Str) -> List<Text> {
+  ["/months/{month}", "/months/{month}/margins", "/corrections?month={month}"].map(
+    path => "{@accountant.get(path).body}"
+  )
+}
+
+// ## Expecting a refusal
+
+pub fn expect_bad(reply: Reply, field: Str) {
+  expect reply.status() == 400 and reply.text_at("field") == field
+}
+
+pub fn expect_early(reply: Reply) {
+  expect_bad(reply, "date")
+  expect reply.text_at("code") == "early_date"
+}
+
+pub fn expect_conflict(reply: Reply, code: Str) {
+  expect reply.status() == 409 and reply.text_at("code") == code
+}
+
+pub fn expect_taken(reply: Reply, by: Str) {
+  expect reply.status() == 409 and reply.text_at("code") == "name_taken"
+  expect reply.text_at("error") == "{by} has that name"
+}
+
+pub fn expect_to_close_first(reply: Reply, month: Str) {
+  expect_conflict(reply, "earlier_month_open")
+  expect reply.text_at("error") == "close {month} first"
+}
