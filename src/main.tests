@@ -11,8 +11,10 @@ import server/test_db
 import ./ledger { Booking, Goods, Ledger, Margin, Paper, all_months }
 import ./model { Event }
 import ./scenes/helpers {
-  Shop, add_account, add_name, admin, expect_bad, expect_conflict, expect_early, expect_taken,
-  expect_to_close_first, fields, new_shop, test_keys, with_closed_january, with_last_year,
+  Sample, Shop, add_account, add_name, admin, all_rows, amended_posting_of, amendment_of, body_for,
+  correction_with, expect_bad, expect_conflict, expect_early, expect_taken, expect_to_close_first,
+  fields, for_each_route, new_shop, no_truncating, posting_of, refusal_of, refusal_to_amend,
+  restatement_of, test_keys, while_books_are_held, while_held, with_closed_january, with_last_year,
   with_server, with_shop, with_token, with_typo,
 }
 
@@ -520,19 +522,6 @@ test "the database itself refuses to change a closed month, or to lose a cent" {
   })
 }
 
-const no_truncating: Str = "code 55000"
-
-// Sends the statements in one transaction. Returns the rule that it broke, or Postgres's code.
-fn refusal_of(statements: [sql.Statement]) -> Text {
-  with db.Pool = db.new_pool(), db.Db = test_db.of_scene() {
-    db.transaction(tx => for statement in statements { tx.execute(statement) }) catch e {
-      return "{e}".strip_prefix("it broke the rule ") else "code {e.code}"
-    }
-  }
-
-  "accepted"
-}
-
 test "the database refuses each other way to reopen or rewrite a closed month" {
   with_closed_january(() => {
     expect refusal_of(["delete from books", "insert into books (id) values (1)"])
@@ -599,15 +588,6 @@ test "no row that a closed month's reports show can give its place to another" {
     refusal = refusal_of([replacement])
     expect refusal != "accepted" and not refusal.starts_with("code 42")
   })
-}
-
-// A posting for sale 2, in February.
-fn posting_of(purchased: Int, cost_of_sales: Int) -> sql.Statement {
-  """
-    insert into posting
-      (month, own_month, reason, entry_id, cause_id, purchased, revenue, cost_of_sales, before, after)
-    values ('2027-02', '2027-01', 'entered', 2, 2, {purchased}, 0, {cost_of_sales}, '[]', '[]')
-    """
 }
 
 test "the database ties a product's totals to its postings, and to what its purchases cost" {
@@ -761,18 +741,6 @@ test "a sale that's entered after its month has closed is a correction" {
         + "The margin rose by 3.00. 2027-01 was closed, so this is booked in 2027-02."
     expect shop.margins("2027-02") == "1 5.00 2.00 3.00 3.00 1"
   })
-}
-
-// A correction to sale 2, with this many purchases in its goods before, and as many after.
-fn correction_with(purchases: Int) -> sql.Statement {
-  """
-    insert into posting
-      (month, own_month, reason, entry_id, cause_id, purchased, revenue, cost_of_sales, before, after)
-    select '2027-02', '2027-01', 'recosted_by_entry', 2, 1, 0, 0, 0, jsonb_agg(goods), jsonb_agg(goods)
-    from (
-      select generate_series(1, {purchases}) as purchase_id, '2027-01-05' as bought_on,
-        1 as units, 2 as cost) goods
-    """
 }
 
 test "corrections of any size are all listed, and a page is only large if one correction is" {
@@ -1155,39 +1123,6 @@ test "an amendment is saved whole, with its record, or not at all, whatever fail
 }
 
 // ## Amendments in the database
-
-fn amendment_of(id: Int) -> sql.Statement {
-  """
-    insert into amendment (after_posting_id, entry_id, note, amended_by)
-    select max(id), {id}, 'Slip', 2 from posting
-    """
-}
-
-// It's part of the latest amendment. `lie` is merged into what the entry said before.
-fn restatement_of(id: Int, changes: Str, lie: Str = `{}`) -> sql.Statement {
-  """
-    insert into restatement
-    select id, (select max(after_posting_id) from amendment),
-      details || {lie}::text::jsonb, details || {changes}::text::jsonb
-    from entry, jsonb_build_object('date', date, 'units', units, 'amount', amount,
-      'customer_id', customer_id, 'reference', reference) details
-    where id = {id}
-    """
-}
-
-fn amended_posting_of(id: Int) -> sql.Statement {
-  """
-    insert into posting
-      (month, own_month, reason, entry_id, cause_id, purchased, revenue, cost_of_sales, before, after)
-    values ('2027-02', '2027-01', 'amended', {id}, {id}, 0, 0, 0, '[]', '[]')
-    """
-}
-
-fn refusal_to_amend(id: Int, changes: Str, also: sql.Statement? = none) -> Text {
-  var statements: List<sql.Statement> = [amendment_of(id), restatement_of(id, changes)]
-  if also is some(statement) { statements.push(statement) }
-  refusal_of(statements + [amended_posting_of(id)])
-}
 
 const not_restated: Str = "code P0001"
 
@@ -1610,77 +1545,6 @@ test "a closing takes no fields, and nor does a request for a token" {
   })
 }
 
-// A request that `with_last_year`'s books accept, and someone whose role may not send it.
-type Sample { client: TestClient, method: Text, path: Text, body: Text, outsider: TestClient? }
-
-// A route that's added later is found here, and fails the tests until its sample works.
-fn Shop.sample(self, method: Str, pattern: Str) -> Sample {
-  path = pattern.replace(":id", "2").replace(":month", "2026-02")
-  (client, outsider): (TestClient, TestClient?) = if path.starts_with("/accounts") {
-    (admin(), @clerk)
-  } else if path.starts_with("/months") or path == "/corrections" {
-    (@accountant, @clerk)
-  } else if method == "GET" {
-    (@clerk, none)
-  } else {
-    (@clerk, @accountant)
-  }
-
-  Sample {
-    client,
-    method,
-    path,
-    body: if method == "GET" { "" } else { body_for(pattern) },
-    outsider,
-  }
-}
-
-fn body_for(pattern: Str) -> Str {
-  match pattern {
-    "/accounts" => `{"name":"Bo","role":"clerk"}`
-    "/products" | "/customers" | "/products/:id/rename" | "/customers/:id/rename" =>
-      `{"name":"New"}`
-    "/purchases" => `{"product_id":1,"date":"2026-03-05","units":6,"amount":18}`
-    "/sales" => `{"product_id":1,"customer_id":1,"date":"2026-03-05","units":1,"amount":18}`
-    "/returns" => `{"sale_id":2,"date":"2026-03-05","units":1}`
-    "/entries/:id/amend" => `{"note":"Slip","date":"2026-03-05"}`
-    else => `{}`
-  }
-}
-
-fn Sample.send(self) -> Reply { @client.call(@method, @path, @body) }
-
-// Checks that strangers and the wrong role are told nothing else, and that nothing is saved.
-fn Sample.refusal(self) -> Reply {
-  before = all_rows()
-  expect anonymous().call(@method, @path, @body).status() == 401
-  if @outsider is some(other) { expect other.call(@method, @path, @body).status() == 403 }
-  reply = @client.with_header("idempotency-key", "refused").call(@method, @path, @body)
-  expect all_rows() == before
-  reply
-}
-
-fn all_rows() -> List<List<Text?>> {
-  test_db.rows("""
-    select to_jsonb(account) from account union all select to_jsonb(books) from books
-    union all select to_jsonb(product) from product union all select to_jsonb(customer) from customer
-    union all select to_jsonb(entry) from entry union all select to_jsonb(posting) from posting
-    union all select to_jsonb(key) from acted_once
-    order by 1
-    """)
-}
-
-// Runs the scene on new books for each route but the health check, including any that are added.
-fn for_each_route(scene: fn(Shop, Str, Sample)) {
-  number = each(0..30)
-  with_last_year(shop => {
-    routes = scenarios.served_routes().filter(((_, pattern)) => pattern != "/healthz")
-    expect 24 <= routes.size <= 30
-    (method, pattern) = routes.get(number) else return
-    scene(shop, "{method} {pattern}", shop.sample(method, pattern))
-  })
-}
-
 test "a write takes no fields but its own, and no body that isn't an object" {
   set_time_limit(5m)
   for_each_route((_, _, good) => {
@@ -2033,30 +1897,6 @@ test "a key that an older build saved gets its first reply, even to what's now r
 }
 
 // ## Waiting for a long change
-
-// Runs the scene while another copy of the server is busy with a change that takes this long.
-fn while_books_are_held(length: Duration, scene: fn()) {
-  while_held("select id from books for update", length, scene)
-}
-
-fn while_held(lock: sql.Statement, length: Duration, scene: fn()) {
-  _ = tasks.map_index(2, task => {
-    if task == 0 { return hold(lock, length) }
-    _ = tasks.sleep(1s)
-    scene()
-  })
-}
-
-fn hold(lock: sql.Statement, length: Duration) {
-  var patient = test_db.of_scene()
-  patient.idle_transaction_timeout = none
-  with db.Pool = db.new_pool(), db.Db = patient {
-    db.transaction_no_retry(tx => {
-      _ = tx.execute_and_count(lock)
-      _ = tasks.sleep(length)
-    })
-  }
-}
 
 test "closing a month waits for a change that takes 40 s" {
   with_shop(shop => while_books_are_held(40s, () => {

@@ -2,8 +2,10 @@
 // on a simulated network and clock. Each other file here has the scenes of one subject.
 import json { Json }
 import keys { FakeKeys }
+import sql
+import tasks
 import server/db { Schema }
-import server/scenarios { Reply, TestClient, as_user }
+import server/scenarios { Reply, TestClient, anonymous, as_user }
 import server/test_db
 import ../database
 import ../ledger { Margin }
@@ -231,4 +233,172 @@ pub fn expect_taken(reply: Reply, by: Str) {
 pub fn expect_to_close_first(reply: Reply, month: Str) {
   expect_conflict(reply, "earlier_month_open")
   expect reply.text_at("error") == "close {month} first"
+}
+
+// ## Every route
+
+// A request that `with_last_year`'s books accept, and someone whose role may not send it.
+pub data Sample { client: TestClient, method: Text, path: Text, body: Text, outsider: TestClient? }
+
+// A route that's added later is found here, and fails the tests until its sample works.
+fn Shop.sample(self, method: Str, pattern: Str) -> Sample {
+  path = pattern.replace(":id", "2").replace(":month", "2026-02")
+  (client, outsider): (TestClient, TestClient?) = if path.starts_with("/accounts") {
+    (admin(), @clerk)
+  } else if path.starts_with("/months") or path == "/corrections" {
+    (@accountant, @clerk)
+  } else if method == "GET" {
+    (@clerk, none)
+  } else {
+    (@clerk, @accountant)
+  }
+
+  Sample {
+    client,
+    method,
+    path,
+    body: if method == "GET" { "" } else { body_for(pattern) },
+    outsider,
+  }
+}
+
+pub fn body_for(pattern: Str) -> Str {
+  match pattern {
+    "/accounts" => `{"name":"Bo","role":"clerk"}`
+    "/products" | "/customers" | "/products/:id/rename" | "/customers/:id/rename" =>
+      `{"name":"New"}`
+    "/purchases" => `{"product_id":1,"date":"2026-03-05","units":6,"amount":18}`
+    "/sales" => `{"product_id":1,"customer_id":1,"date":"2026-03-05","units":1,"amount":18}`
+    "/returns" => `{"sale_id":2,"date":"2026-03-05","units":1}`
+    "/entries/:id/amend" => `{"note":"Slip","date":"2026-03-05"}`
+    else => `{}`
+  }
+}
+
+pub fn Sample.send(self) -> Reply { @client.call(@method, @path, @body) }
+
+// Checks that strangers and the wrong role are told nothing else, and that nothing is saved.
+pub fn Sample.refusal(self) -> Reply {
+  before = all_rows()
+  expect anonymous().call(@method, @path, @body).status() == 401
+  if @outsider is some(other) { expect other.call(@method, @path, @body).status() == 403 }
+  reply = @client.with_header("idempotency-key", "refused").call(@method, @path, @body)
+  expect all_rows() == before
+  reply
+}
+
+pub fn all_rows() -> List<List<Text?>> {
+  test_db.rows("""
+    select to_jsonb(account) from account union all select to_jsonb(books) from books
+    union all select to_jsonb(product) from product union all select to_jsonb(customer) from customer
+    union all select to_jsonb(entry) from entry union all select to_jsonb(posting) from posting
+    union all select to_jsonb(key) from acted_once
+    order by 1
+    """)
+}
+
+// Runs the scene on new books for each route but the health check, including any that are added.
+pub fn for_each_route(scene: fn(Shop, Str, Sample)) {
+  number = each(0..30)
+  with_last_year(shop => {
+    routes = scenarios.served_routes().filter(((_, pattern)) => pattern != "/healthz")
+    expect 24 <= routes.size <= 30
+    (method, pattern) = routes.get(number) else return
+    scene(shop, "{method} {pattern}", shop.sample(method, pattern))
+  })
+}
+
+// ## Holding up the database
+
+// Runs the scene while another copy of the server is busy with a change that takes this long.
+pub fn while_books_are_held(length: Duration, scene: fn()) {
+  while_held("select id from books for update", length, scene)
+}
+
+pub fn while_held(lock: sql.Statement, length: Duration, scene: fn()) {
+  _ = tasks.map_index(2, task => {
+    if task == 0 { return hold(lock, length) }
+    _ = tasks.sleep(1s)
+    scene()
+  })
+}
+
+fn hold(lock: sql.Statement, length: Duration) {
+  var patient = test_db.of_scene()
+  patient.idle_transaction_timeout = none
+  with db.Pool = db.new_pool(), db.Db = patient {
+    db.transaction_no_retry(tx => {
+      _ = tx.execute_and_count(lock)
+      _ = tasks.sleep(length)
+    })
+  }
+}
+
+// ## Statements that no route would send
+
+// Sends the statements in one transaction. Returns the rule that it broke, or Postgres's code.
+pub fn refusal_of(statements: [sql.Statement]) -> Text {
+  with db.Pool = db.new_pool(), db.Db = test_db.of_scene() {
+    db.transaction(tx => for statement in statements { tx.execute(statement) }) catch e {
+      return "{e}".strip_prefix("it broke the rule ") else "code {e.code}"
+    }
+  }
+
+  "accepted"
+}
+
+pub const no_truncating: Str = "code 55000"
+
+// A posting for sale 2, in February.
+pub fn posting_of(purchased: Int, cost_of_sales: Int) -> sql.Statement {
+  """
+    insert into posting
+      (month, own_month, reason, entry_id, cause_id, purchased, revenue, cost_of_sales, before, after)
+    values ('2027-02', '2027-01', 'entered', 2, 2, {purchased}, 0, {cost_of_sales}, '[]', '[]')
+    """
+}
+
+// A correction to sale 2, with this many purchases in its goods before, and as many after.
+pub fn correction_with(purchases: Int) -> sql.Statement {
+  """
+    insert into posting
+      (month, own_month, reason, entry_id, cause_id, purchased, revenue, cost_of_sales, before, after)
+    select '2027-02', '2027-01', 'recosted_by_entry', 2, 1, 0, 0, 0, jsonb_agg(goods), jsonb_agg(goods)
+    from (
+      select generate_series(1, {purchases}) as purchase_id, '2027-01-05' as bought_on,
+        1 as units, 2 as cost) goods
+    """
+}
+
+pub fn amendment_of(id: Int) -> sql.Statement {
+  """
+    insert into amendment (after_posting_id, entry_id, note, amended_by)
+    select max(id), {id}, 'Slip', 2 from posting
+    """
+}
+
+// It's part of the latest amendment. `lie` is merged into what the entry said before.
+pub fn restatement_of(id: Int, changes: Str, lie: Str = `{}`) -> sql.Statement {
+  """
+    insert into restatement
+    select id, (select max(after_posting_id) from amendment),
+      details || {lie}::text::jsonb, details || {changes}::text::jsonb
+    from entry, jsonb_build_object('date', date, 'units', units, 'amount', amount,
+      'customer_id', customer_id, 'reference', reference) details
+    where id = {id}
+    """
+}
+
+pub fn amended_posting_of(id: Int) -> sql.Statement {
+  """
+    insert into posting
+      (month, own_month, reason, entry_id, cause_id, purchased, revenue, cost_of_sales, before, after)
+    values ('2027-02', '2027-01', 'amended', {id}, {id}, 0, 0, 0, '[]', '[]')
+    """
+}
+
+pub fn refusal_to_amend(id: Int, changes: Str, also: sql.Statement? = none) -> Text {
+  var statements: List<sql.Statement> = [amendment_of(id), restatement_of(id, changes)]
+  if also is some(statement) { statements.push(statement) }
+  refusal_of(statements + [amended_posting_of(id)])
 }
