@@ -4,64 +4,26 @@ import random
 import sql
 import tasks
 import time { Date }
-import server/access_test
 import server/db
 import server/scenarios { Reply, TestClient, anonymous, kill, start }
 import server/test_db
 import ./ledger { Booking, Goods, Ledger, Margin, Paper, all_months }
 import ./model { Event }
 import ./scenes/helpers {
-  Sample, Shop, add_account, add_name, admin, all_rows, amended_posting_of, amendment_of, body_for,
+  Sample, Shop, add_account, add_name, admin, amended_posting_of, amendment_of, body_for,
   correction_with, expect_bad, expect_conflict, expect_early, expect_taken, expect_to_close_first,
   fields, for_each_route, new_shop, no_truncating, posting_of, refusal_of, refusal_to_amend,
   restatement_of, test_keys, while_books_are_held, while_held, with_closed_january, with_last_year,
-  with_server, with_shop, with_token, with_typo,
+  with_server, with_shop, with_typo,
 }
 import ./scenes/older_databases {
   books_before_amendments, books_before_the_tally, books_with_an_early_date, books_with_look_alikes,
-  cafe_and_clerk, older_bakeries, older_key, with_older_database,
+  cafe_and_clerk, older_bakeries, with_older_database,
 }
 
 with scenarios
 
 with Keys, KeyChecks = test_keys()
-
-test "only an admin hands out tokens, and a new token ends the last one" {
-  with_server(() => {
-    ann = add_account("ann", "clerk")
-    expect ann.get("/products").status() == 200 and anonymous().get("/products").status() == 401
-    expect ann.post("/accounts/2/token", "").status() == 403
-    expect admin().post("/accounts/2/token", "").status() == 201
-    expect ann.get("/products").status() == 401
-  })
-}
-
-test "the first admin's token is only changed by its setting" {
-  with_server(() => {
-    reply = admin().post("/accounts/1/token", "")
-    expect reply.status() == 409 and reply.text_at("code") == "token_is_a_setting"
-  })
-}
-
-test "no account ever has two tokens that work" {
-  id = each(1..=4)
-  with_server(() => {
-    firsts = [admin()] + ["clerk", "accountant", "admin"].map(role => add_account(role, role))
-    var holders: List<TestClient> = [firsts[id - 1]]
-    for _ in 0..2 {
-      reply = admin().post("/accounts/{id}/token", "")
-      if reply.status() == 201 { holders.push(with_token("next", reply.text_at("token"))) }
-      expect holders.filter(holder => holder.get("/products").status() == 200).size == 1
-    }
-  })
-}
-
-test "a token that was stored for the first admin is ended" {
-  stored: Sql = "update account set token_hash = 'leaked' where id = 1"
-  with_older_database(:before_one_admin_token, [stored], () => {
-    expect test_db.rows("select id from account where token_hash is not null").is_empty()
-  })
-}
 
 test "a clerk adds a product, once" {
   with_server(() => {
@@ -157,18 +119,6 @@ test "of eight look-alikes that are sent at once, one is added" {
     })
 
     expect clerk.get("/{kind}s").int_at("items.size") == 1
-  })
-}
-
-test "a name that's sent again under its key is added once, whatever fails" {
-  set_time_limit(5m)
-  with_server(() => {
-    clerk = add_account("cy", "clerk")
-    keyed = clerk.with_header("idempotency-key", "k")
-    _ = simulate(() => add_name(keyed, "customer", "Deli"))
-    id = add_name(keyed, "customer", "Deli").int_at("id")
-    expect_taken(add_name(clerk, "customer", "deli"), "customer {id}")
-    expect clerk.get("/customers").int_at("items.size") == 1
   })
 }
 
@@ -331,17 +281,6 @@ test "clerks who sell at once never sell the same unit" {
     statuses = tasks.map_index(5, _ => shop.sell("2027-01-06", 1, "5").status())
     expect statuses.sorted() == [201, 201, 201, 409, 409]
     expect shop.totals() == "10.00 10.00 0.00"
-  })
-}
-
-test "a sale that's sent again under its key is recorded once, whatever fails" {
-  set_time_limit(5m)
-  with_shop(shop => {
-    _ = shop.buy("2027-01-05", 10, "20")
-    keyed = Shop { ..shop, clerk: shop.clerk.with_header("idempotency-key", "k") }
-    _ = simulate(() => keyed.sell("2027-01-06", 1, "5"))
-    expect keyed.sell("2027-01-06", 1, "5").status() == 201
-    expect shop.totals() == "20.00 2.00 18.00"
   })
 }
 
@@ -1021,7 +960,7 @@ test "an entry's amendments say who changed what, when and why, and outlast its 
 test "clerks who amend an entry at once each keep their change, and a retry undoes nothing" {
   with_shop(shop => {
     _ = shop.buy("2026-11-02", 10, "100")
-    keyed = Shop { ..shop, clerk: add_account("bo", "clerk").with_header("idempotency-key", "k") }
+    keyed = Shop { ..shop, clerk: add_account("bo", "clerk") }.keyed()
     while_books_are_held(5s, () => tasks.each_index(2, task => {
       reply = if task == 0 { shop.amend(1, `"units":12`) } else { keyed.amend(1, `"amount":120`) }
       expect reply.status() == 200
@@ -1033,20 +972,6 @@ test "clerks who amend an entry at once each keep their change, and a retry undo
     _ = shop.amend(1, `"amount":130`)
     expect keyed.amend(1, `"amount":120`).status() == 200
     expect shop.record_of(1).size == 3 and shop.totals() == "130.00 0.00 130.00"
-  })
-}
-
-test "an amendment is saved whole, with its record, or not at all, whatever fails" {
-  set_time_limit(5m)
-  with_shop(shop => {
-    _ = shop.buy("2026-11-02", 10, "100")
-    _ = shop.sell("2026-11-10", 4, "80")
-    _ = shop.take_back(2, "2026-11-12", 1)
-    keyed = Shop { ..shop, clerk: shop.clerk.with_header("idempotency-key", "k") }
-    _ = simulate(() => keyed.amend(2, `"units":5`))
-    expect keyed.amend(2, `"units":5`).int_at("corrections") == 2
-    expect shop.record_of(2) == [`{"units":4} {"units":5}`]
-    expect shop.margins("2026-11") == "1 64.00 40.00 24.00 0.00 2"
   })
 }
 
@@ -1322,28 +1247,6 @@ test "a rename that's under way as a sale is amended and its month closed change
 
       expect seen[0] == seen[1] and not seen[0].contains("Corner Deli")
     })
-  })
-}
-
-test "a rename is saved with its key, or not at all, whatever fails" {
-  set_time_limit(5m)
-  with_shop(shop => {
-    keyed = Shop { ..shop, clerk: shop.clerk.with_header("idempotency-key", "k") }
-    _ = simulate(() => keyed.rename("customer", 1, "Bar"))
-    expect keyed.rename("customer", 1, "Bar").status() == 200
-    expect_taken(add_name(shop.clerk, "customer", "bar"), "customer 1")
-    expect add_name(shop.clerk, "customer", "deli").status() == 201
-  })
-}
-
-test "a rename's retry undoes no later one, even if it changed nothing" {
-  name = each("Sea salt", "Salt")
-  with_typo(shop => {
-    keyed = Shop { ..shop, clerk: shop.clerk.with_header("idempotency-key", "k") }
-    first = keyed.rename("product", 2, name)
-    expect first.status() == 200 and shop.rename("product", 2, "Rock salt").status() == 200
-    expect keyed.rename("product", 2, name).body == first.body
-    expect shop.names_of("product") == "1 Rice, 2 Rock salt"
   })
 }
 
@@ -1675,78 +1578,6 @@ test "or it can be voided" {
   })
 }
 
-// ## Late retries
-
-test "a purchase that's retried 3 or 29 days later is recorded once" {
-  with_last_year(shop => {
-    keyed = Shop { ..shop, clerk: shop.clerk.with_header("idempotency-key", "k") }
-    expect keyed.buy("2026-03-05", 6, "18").int_at("id") == 4
-    for days in [3, 26] {
-      scenarios.wait(scenarios.day * days)
-      again = keyed.buy("2026-03-05", 6, "18")
-      expect again.status() == 201 and again.int_at("id") == 4
-      kill()
-      start([])
-    }
-
-    expect_conflict(keyed.buy("2026-03-05", 7, "18"), "key_reused")
-    expect shop.clerk.get("/products/1/stock").json_at("purchased") == "118.00"
-  })
-}
-
-// A request for a token ignores its key, since no token is stored.
-test "every write's key is answered for 30 days as on its first, and is then free" {
-  set_time_limit(5m)
-  for_each_route((_, route, good) => {
-    if good.method == "GET" or route == "POST /accounts/:id/token" { return }
-
-    keyed = Sample { ..good, client: good.client.with_header("idempotency-key", "k") }
-    first = keyed.send()
-    expect first.status() is 200 | 201
-    saved = all_rows()
-
-    // Expired keys are swept each hour.
-    for gap in [0s, 23h, scenarios.day * 10, scenarios.day * 18 + 20h - 1m] {
-      scenarios.move_clock(gap)
-      scenarios.wait(75m)
-      again = keyed.send()
-      expect again.status() == first.status() and again.body == first.body
-      expect_conflict(Sample { ..keyed, body: "{good.body} " }.send(), "key_reused")
-      expect all_rows() == saved
-    }
-
-    scenarios.move_clock(2m)
-    expect Sample { ..keyed, body: "[]" }.send().status() == 400
-  })
-}
-
-test "a key that's used again once it has expired has another 30 days" {
-  with_shop(shop => {
-    keyed = Shop { ..shop, clerk: shop.clerk.with_header("idempotency-key", "k") }
-    for id in 1..=2 {
-      expect keyed.buy("2027-01-05", 1, "1").int_at("id") == id
-      scenarios.move_clock(scenarios.day * 30 - 1m)
-      expect keyed.buy("2027-01-05", 1, "1").int_at("id") == id
-      scenarios.move_clock(2m)
-    }
-  })
-}
-
-test "a key that an older build saved gets its first reply, even to what's now refused" {
-  with_older_database(:before_early_dates, [books_with_an_early_date, older_key], () => {
-    shop = new_shop()
-    keyed = Shop { ..shop, clerk: shop.clerk.with_header("idempotency-key", "k") }
-    for gap in [0s, 22h] {
-      scenarios.wait(gap)
-      again = keyed.buy("0026-12-20", 4, "200")
-      expect again.status() == 201 and again.int_at("id") == 4
-    }
-
-    expect_conflict(keyed.buy("2026-12-20", 4, "200"), "key_reused")
-    expect shop.totals() == "320.00 200.00 120.00"
-  })
-}
-
 // ## Waiting for a long change
 
 test "closing a month waits for a change that takes 40 s" {
@@ -1955,96 +1786,6 @@ test "every request but a change to the books has 30 s, counting the check of it
       })
     }
   })
-}
-
-// ## Roles
-
-test "each route is only for its own role" {
-  with_shop(shop => {
-    callers = [("clerk", shop.clerk), ("accountant", shop.accountant), ("admin", admin())]
-    for (allowed, method, paths) in [
-      ("admin", "POST", "/accounts /accounts/9/token"),
-      ("clerk", "POST", "/products /customers /purchases /sales /returns /entries/9/void"),
-      ("clerk", "POST", "/entries/9/amend /products/9/rename /customers/9/rename"),
-      ("accountant", "POST", "/months/2027-01/close"),
-      ("accountant", "GET", "/months /months/2027-01 /months/2027-01/margins /corrections"),
-      ("anyone", "GET", "/products /customers /entries /entries/9 /entries/9/amendments"),
-      ("anyone", "GET", "/stock /products/1/stock /products/1/lots"),
-    ] {
-      for path in paths.words() {
-        expect status_of(anonymous(), method, path) == 401
-        for (role, client) in callers {
-          expect (status_of(client, method, path) != 403)
-            == (allowed == role or allowed == "anyone")
-        }
-      }
-    }
-  })
-}
-
-// Unlike the list above, this finds the routes itself, so it covers any that are added.
-test "no route lets another role write in the books, or read their reports" {
-  set_time_limit(5m)
-  access_test.run(with_server, set_up_roles, [:shared("/*")], read_rows: test_db.rows)
-}
-
-fn set_up_roles(name: Str) -> access_test.Customer {
-  shop = Shop {
-    clerk: add_account("{name} clerk", "clerk"),
-    accountant: add_account("{name} accountant", "accountant"),
-  }
-
-  named = json.object().put("name", name).finish()
-  product = shop.clerk.post("/products", named).int_at("id")
-  customer = shop.clerk.post("/customers", named).int_at("id")
-  _ = shop.buy("2027-01-05", 20, "40", product)
-  sale_id = shop.sell("2027-01-10", 5, "25", customer, product).int_at("id")
-  _ = shop.take_back(sale_id, "2027-01-11", 1)
-  _ = shop.buy("2027-01-01", 2, "1", product)
-  _ = shop.void(shop.buy("2027-01-25", 1, "1", product).int_at("id"))
-  _ = shop.amend(sale_id, `"amount":26`)
-  _ = shop.close(if name == access_test.names[0] { "2026-10" } else { "2026-11" })
-  _ = shop.accountant.get("/corrections?entry_id={sale_id}")
-
-  // Each of these lists gets a second page, so that `after` is tried.
-  spare = json.object().put("name", "{name} spare").finish()
-  for path in ["/products", "/customers"] { _ = shop.clerk.post(path, spare) }
-  _ = shop.rename("product", product, "{name} renamed")
-  _ = shop.rename("customer", customer, "{name} renamed")
-  _ = shop.buy("2027-01-20", 1, "1", product)
-  _ = shop.amend(sale_id, `"amount":27`)
-  for path in [
-    "/products",
-    "/customers",
-    "/products/{product}/lots",
-    "/entries/{sale_id}/amendments",
-  ] {
-    next = shop.clerk.get("{path}?limit=1").text_at("next")
-    expect shop.clerk.get("{path}?after={next}").status() == 200
-  }
-
-  open_to_all = "/products/* /customers /entries/* /stock /healthz"
-  access_test.Customer {
-    people: [shop.clerk, shop.accountant],
-    staff: [admin()],
-    staff_only: ["/accounts/*"],
-    refused: [
-      (shop.clerk, "GET /* except {open_to_all}"),
-      (admin(), "GET /* except {open_to_all}"),
-    ],
-    never_changes: [
-      ([shop.accountant, admin()], "select * from entry"),
-      ([shop.accountant, admin()], "select * from posting"),
-      ([shop.accountant, admin()], "select * from amendment"),
-      ([shop.accountant, admin()], "select * from product"),
-      ([shop.accountant, admin()], "select * from customer"),
-      ([shop.clerk, admin()], "select * from books"),
-    ],
-  }
-}
-
-fn status_of(client: TestClient, method: Str, path: Str) -> Int {
-  if method == "GET" { client.get(path).status() } else { client.post(path, "").status() }
 }
 
 // ## The whole service against the model

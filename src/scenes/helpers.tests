@@ -87,6 +87,11 @@ pub fn with_last_year(scene: fn(Shop)) {
 
 // ## Sending changes
 
+// Returns the same shop, with a clerk who sends every request under the key "k".
+pub fn Shop.keyed(self) -> Shop {
+  Shop { ..self, clerk: @clerk.with_header("idempotency-key", "k") }
+}
+
 pub fn add_name(clerk: TestClient, kind: Str, name: Str) -> Reply {
   clerk.post("/{kind}s", json.object().put("name", name).finish())
 }
