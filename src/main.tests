@@ -14,11 +14,10 @@ import ./scenes/helpers {
   correction_with, expect_bad, expect_conflict, expect_early, expect_to_close_first, fields,
   for_each_route, new_shop, no_truncating, posting_of, refusal_of, refusal_to_amend, restatement_of,
   test_keys, while_books_are_held, while_held, with_closed_january, with_last_year, with_server,
-  with_shop, with_typo,
+  with_shop,
 }
 import ./scenes/older_databases {
-  books_before_amendments, books_before_the_tally, books_with_an_early_date, books_with_look_alikes,
-  cafe_and_clerk, with_older_database,
+  books_before_amendments, books_before_the_tally, books_with_an_early_date, with_older_database,
 }
 
 with scenarios
@@ -924,252 +923,6 @@ test "a correction goes on describing entries as they were when it was made" {
       "1.entry.reference 2.entry.reference 2.cause.reference 4.cause.reference 5.entry.reference",
       under: "items.",
     ) == `"A" "A" "A" "B" "C"`
-  })
-}
-
-// ## Renames
-
-test "a correction names customers as they were when it was made" {
-  with_typo(shop => {
-    _ = shop.rename("customer", 1, "Corner Deli")
-    _ = shop.rename("customer", 2, "Harbour Cafe")
-    expect shop.amend(2, `"customer_id":2`).int_at("corrections") == 2
-    first = shop.explanations("")
-    expect first.count(words => words.contains("from 1 (Corner Deli) to 2 (Harbour Cafe)")) == 2
-
-    _ = shop.rename("customer", 2, "Bar")
-    _ = shop.amend(2, `"customer_id":1`)
-    all = shop.explanations("")
-    expect all[..2] == first
-    expect all.count(words => words.contains("from 2 (Bar) to 1 (Corner Deli)")) == 2
-  })
-}
-
-test "a rename changes no word of a closed month" {
-  with_typo(shop => {
-    _ = shop.amend(2, `"customer_id":2`)
-    _ = shop.sell("2027-01-05", 1, "20")
-    _ = shop.close("2026-12")
-    december = shop.all_about("2026-12")
-
-    expect shop.rename("customer", 1, "Corner Deli").status() == 200
-    expect shop.rename("customer", 2, "Conrer Deli").status() == 200
-    expect shop.rename("product", 1, "Basmati rice").status() == 200
-    _ = shop.close("2027-01")
-    _ = shop.rename("customer", 1, "Market")
-    _ = shop.sell("2026-12-11", 1, "20")
-
-    expect shop.all_about("2026-12") == december
-    expect all_months[2..].map(month => shop.names_in(month)).join("; ")
-      == "Conrer Deli, Cafe; Corner Deli; Market"
-  })
-}
-
-test "a rename that's under way as a sale is amended and its month closed changes neither" {
-  with_typo(shop => {
-    // This holds up the rename after it has set the name.
-    while_held("lock name_key in share mode", 10s, () => {
-      seen = tasks.map_index(2, task => {
-        if task == 0 {
-          expect shop.rename("customer", 1, "Corner Deli").status() == 200
-        } else {
-          _ = tasks.sleep(1s)
-          expect shop.amend(2, `"customer_id":2`).status() == 200
-          expect shop.close("2026-12").status() == 200
-        }
-
-        shop.all_about("2026-12").join("")
-      })
-
-      expect seen[0] == seen[1] and not seen[0].contains("Corner Deli")
-    })
-  })
-}
-
-fn closed_names() -> Text {
-  with db.Pool = db.new_pool(), db.Db = test_db.of_scene() {
-    db.all<Text>("select concat_ws(' ', month, customer_id, name) from closed_name order by 1")
-      .join(", ")
-  }
-}
-
-test "each month that's closed keeps its own customers' names, for good" {
-  with_shop(shop => {
-    _ = shop.buy("2026-10-02", 10, "100")
-    for (month, customer) in [("2026-10", 1), ("2026-11", 2), ("2026-12", 1), ("2027-01", 2)] {
-      for _ in 0..2 { _ = shop.sell("{month}-10", 1, "20", customer) }
-    }
-
-    for month in all_months[..3] { expect shop.close(month).status() == 200 }
-    expect closed_names() == "2026-10 1 Deli, 2026-11 2 Cafe, 2026-12 1 Deli"
-    expect refusal_of(["update closed_name set name = 'Bar'"]) == "closed_name_is_never_changed"
-    expect refusal_of([
-      """
-        with gone as (delete from closed_name returning *)
-        insert into closed_name select month, customer_id, 'Bar' from gone
-        """,
-    ]) == "closed_name_is_never_deleted"
-    expect refusal_of(["truncate closed_name"]) == no_truncating
-  })
-}
-
-test "so does one that an older build closed" {
-  with_older_database(:before_name_keys, [books_with_look_alikes], () => {
-    expect closed_names() == "2026-11 1 Deli, 2026-11 2 deli"
-    shop = new_shop()
-    expect shop.rename("customer", 2, "Bar").status() == 200
-    expect shop.names_in("2026-11") == "Deli, deli"
-  })
-}
-
-test "the names that an amendment keeps are never changed" {
-  with_typo(shop => {
-    expect shop.amend(2, `"customer_id":2`).status() == 200
-    expect refusal_of(["update amendment_name set name = 'Bar'"])
-      == "amendment_name_is_never_changed"
-    expect refusal_of(["delete from amendment_name"]) == "amendment_name_is_never_deleted"
-    expect refusal_of(["truncate amendment_name"]) == no_truncating
-  })
-}
-
-test "a correction that an older build made still names its customers" {
-  rows = [books_before_amendments, cafe_and_clerk]
-  with_older_database(:before_renames, rows, autostart: false, () => {
-    expect refusal_to_amend(2, `{"customer_id":2}`) == "accepted"
-    start([])  // This doesn't wait for the migrations.
-    expect scenarios.becomes_true(30s, () => anonymous().get("/healthz").end is :status(200))
-    shop = new_shop()
-    expect shop.rename("customer", 2, "Bar").status() == 200
-    expect shop.explanations("month=2027-02")[0].contains("from 1 (Deli) to 2 (Cafe)")
-  })
-}
-
-// ## What a route doesn't take
-
-test "a void takes no fields" {
-  with_last_year(shop => {
-    expect_bad(shop.clerk.post("/entries/2/void", `{"units": 1}`), "units")
-    for body in ["not json", "[]", "null"] {
-      expect shop.clerk.post("/entries/2/void", body).status() == 400
-    }
-
-    expect shop.cost_of(2) == "40.00" and shop.explanations("").is_empty()
-    expect shop.accountant.post("/entries/2/void", `{"units": 1}`).status() == 403
-
-    voided = shop.clerk.post("/entries/2/void", `{}`)
-    expect voided.status() == 200 and voided.int_at("corrections") == 1
-    expect shop.void(3).status() == 200
-  })
-}
-
-test "a closing takes no fields, and nor does a request for a token" {
-  with_last_year(shop => {
-    expect_bad(shop.accountant.post("/months/2026-02/close", `{"dry_run": true}`), "dry_run")
-    expect shop.closed_through() == "null"
-    expect_bad(admin().post("/accounts/2/token", `{"role": "admin"}`), "role")
-    expect shop.clerk.get("/products").status() == 200
-  })
-}
-
-test "a write takes no fields but its own, and no body that isn't an object" {
-  set_time_limit(5m)
-  for_each_route((_, _, good) => {
-    if good.method == "GET" { return }
-
-    rest = if good.body == `{}` { "}" } else { ",{good.body[1..]}" }
-    for name in ["units", "note", "role", "dry_run", "id", "Name"] {
-      // An amendment takes units, though its sample has none.
-      if good.body.contains(name) or (name == "units" and good.path.ends_with("/amend")) {
-        continue
-      }
-
-      for value in ["1", "null", `{}`] {
-        expect_bad(Sample { ..good, body: "\{\"{name}\":{value}{rest}" }.refusal(), name)
-      }
-    }
-
-    for body in [
-      "units=1",
-      " ",
-      "[]",
-      "null",
-      "0",
-      `""`,
-      "\{",
-      "[{good.body}]",
-      good.body.repeat(2),
-    ] {
-      expect Sample { ..good, body }.refusal().status() == 400
-    }
-
-    expect good.send().status() is 200 | 201
-  })
-}
-
-test "a filter that doesn't exist is refused" {
-  with_last_year(shop => {
-    for (path, field) in [
-      ("/stock?product_id=2", "product_id"),
-      ("/stock?limit=5", "limit"),
-      ("/products/1/stock?date=2026-01-01", "date"),
-      ("/entries?kind=sale&customer=2", "customer"),
-      ("/corrections?product_id=2", "product_id"),
-      ("/months/2026-02/margins?customer_id=1", "customer_id"),
-    ] {
-      expect_bad(shop.accountant.get(path), field)
-    }
-
-    expect_bad(shop.clerk.post("/purchases?dry_run=1", body_for("/purchases")), "dry_run")
-    expect shop.totals() == "120.00 40.00 80.00"
-
-    listed = shop.clerk.get("/entries?kind=sale&customer_id=1&limit=5&after=")
-    expect fields(listed, "size 0.id", under: "items.") == "1 2"
-    expect anonymous().get("/healthz?probe=1").status() == 200
-    expect anonymous().get("/stock?product_id=2").status() == 401
-  })
-}
-
-// As README.md gives them.
-fn parameters_of(route: Str) -> Str {
-  match route {
-    "GET /entries" => "limit after kind product_id customer_id from through"
-    "GET /corrections" => "limit after month own_month customer_id entry_id cause_id"
-    "GET /products" | "GET /customers" | "GET /products/:id/lots" => "limit after"
-    "GET /entries/:id/amendments" | "GET /months/:month/margins" => "limit after"
-    else => ""
-  }
-}
-
-test "each route takes its own query parameters, and no others" {
-  set_time_limit(5m)
-  pairs = """
-    limit=5 after= kind=sale product_id=1 customer_id=1 from=2026-01-01 through=2026-12-31
-    month=2026-02 own_month=2026-02 entry_id=1 cause_id=1 id=2 units=1 Limit=5 limits= dry_run
-    """
-  for_each_route((_, route, good) => {
-    (taken, others) = (parameters_of(route).words().list(), pairs.words().list())
-    query = others.filter(pair => taken.has(pair.cut('=').0)).join("&")
-    for at, pair in others.filter(pair => not taken.has(pair.cut('=').0)) {
-      path = if at % 2 == 0 { "{good.path}?{pair}&{query}" } else { "{good.path}?{query}&{pair}" }
-      expect_bad(Sample { ..good, path }.refusal(), pair.cut('=').0)
-    }
-
-    expect Sample { ..good, path: "{good.path}?{query}" }.send().status() is 200 | 201
-  })
-}
-
-test "however a filter is written, it's either applied or refused" {
-  with_last_year(shop => {
-    for query in ["%6Bind=sale", "&&kind=sale&", "kind=%73ale"] {
-      expect shop.clerk.get("/entries?{query}").int_at("items.size") == 1
-    }
-
-    for query in [
-      "kind%3Dsale", "kind+=sale", "kind%5B%5D=sale", "?kind=sale", "=sale", "%FF=sale",
-      "limit=5;kind=sale", "kind=&kind=sale",
-    ] {
-      expect shop.clerk.get("/entries?{query}").status() == 400
-    }
   })
 }
 

@@ -2,12 +2,18 @@
 import keys
 import sql
 import tasks
-import server/scenarios { kill, start }
+import server/db
+import server/scenarios { anonymous, kill, start }
+import server/test_db
+import ../ledger { all_months }
 import ./helpers {
-  Shop, add_account, add_name, admin, expect_bad, expect_taken, fields, new_shop, refusal_of,
-  test_keys, while_held, with_server, with_shop, with_typo,
+  Shop, add_account, add_name, admin, expect_bad, expect_taken, fields, new_shop, no_truncating,
+  refusal_of, refusal_to_amend, test_keys, while_held, with_server, with_shop, with_typo,
 }
-import ./older_databases { books_with_look_alikes, older_bakeries, with_older_database }
+import ./older_databases {
+  books_before_amendments, books_with_look_alikes, cafe_and_clerk, older_bakeries,
+  with_older_database,
+}
 
 with scenarios
 with Keys, keys.KeyChecks = test_keys()
@@ -297,5 +303,122 @@ test "the database refuses a rename that its look-alikes couldn't find" {
     bar: sql.Statement = "update customer set name = 'Bar' where id = 1"
     expect refusal_of([bar]) == rule
     expect refusal_of([bar, "insert into name_key values ('customer', 1, 'bar')"]) == "accepted"
+  })
+}
+
+// ## The names that closed months and corrections keep
+
+test "a rename changes no word of a closed month" {
+  with_typo(shop => {
+    _ = shop.amend(2, `"customer_id":2`)
+    _ = shop.sell("2027-01-05", 1, "20")
+    _ = shop.close("2026-12")
+    december = shop.all_about("2026-12")
+
+    expect shop.rename("customer", 1, "Corner Deli").status() == 200
+    expect shop.rename("customer", 2, "Conrer Deli").status() == 200
+    expect shop.rename("product", 1, "Basmati rice").status() == 200
+    _ = shop.close("2027-01")
+    _ = shop.rename("customer", 1, "Market")
+    _ = shop.sell("2026-12-11", 1, "20")
+
+    expect shop.all_about("2026-12") == december
+    expect all_months[2..].map(month => shop.names_in(month)).join("; ")
+      == "Conrer Deli, Cafe; Corner Deli; Market"
+  })
+}
+
+test "a rename that's under way as a sale is amended and its month closed changes neither" {
+  with_typo(shop => {
+    // This holds up the rename after it has set the name.
+    while_held("lock name_key in share mode", 10s, () => {
+      seen = tasks.map_index(2, task => {
+        if task == 0 {
+          expect shop.rename("customer", 1, "Corner Deli").status() == 200
+        } else {
+          _ = tasks.sleep(1s)
+          expect shop.amend(2, `"customer_id":2`).status() == 200
+          expect shop.close("2026-12").status() == 200
+        }
+
+        shop.all_about("2026-12").join("")
+      })
+
+      expect seen[0] == seen[1] and not seen[0].contains("Corner Deli")
+    })
+  })
+}
+
+fn closed_names() -> Text {
+  with db.Pool = db.new_pool(), db.Db = test_db.of_scene() {
+    db.all<Text>("select concat_ws(' ', month, customer_id, name) from closed_name order by 1")
+      .join(", ")
+  }
+}
+
+test "each month that's closed keeps its own customers' names, for good" {
+  with_shop(shop => {
+    _ = shop.buy("2026-10-02", 10, "100")
+    for (month, customer) in [("2026-10", 1), ("2026-11", 2), ("2026-12", 1), ("2027-01", 2)] {
+      for _ in 0..2 { _ = shop.sell("{month}-10", 1, "20", customer) }
+    }
+
+    for month in all_months[..3] { expect shop.close(month).status() == 200 }
+    expect closed_names() == "2026-10 1 Deli, 2026-11 2 Cafe, 2026-12 1 Deli"
+    expect refusal_of(["update closed_name set name = 'Bar'"]) == "closed_name_is_never_changed"
+    expect refusal_of([
+      """
+        with gone as (delete from closed_name returning *)
+        insert into closed_name select month, customer_id, 'Bar' from gone
+        """,
+    ]) == "closed_name_is_never_deleted"
+    expect refusal_of(["truncate closed_name"]) == no_truncating
+  })
+}
+
+test "a month that an older build closed keeps its customers' names" {
+  with_older_database(:before_name_keys, [books_with_look_alikes], () => {
+    expect closed_names() == "2026-11 1 Deli, 2026-11 2 deli"
+    shop = new_shop()
+    expect shop.rename("customer", 2, "Bar").status() == 200
+    expect shop.names_in("2026-11") == "Deli, deli"
+  })
+}
+
+test "a correction names customers as they were when it was made" {
+  with_typo(shop => {
+    _ = shop.rename("customer", 1, "Corner Deli")
+    _ = shop.rename("customer", 2, "Harbour Cafe")
+    expect shop.amend(2, `"customer_id":2`).int_at("corrections") == 2
+    first = shop.explanations("")
+    expect first.count(words => words.contains("from 1 (Corner Deli) to 2 (Harbour Cafe)")) == 2
+
+    _ = shop.rename("customer", 2, "Bar")
+    _ = shop.amend(2, `"customer_id":1`)
+    all = shop.explanations("")
+    expect all[..2] == first
+    expect all.count(words => words.contains("from 2 (Bar) to 1 (Corner Deli)")) == 2
+  })
+}
+
+test "the names that an amendment keeps are never changed" {
+  with_typo(shop => {
+    expect shop.amend(2, `"customer_id":2`).status() == 200
+    expect refusal_of(["update amendment_name set name = 'Bar'"])
+      == "amendment_name_is_never_changed"
+    expect refusal_of(["delete from amendment_name"]) == "amendment_name_is_never_deleted"
+    expect refusal_of(["truncate amendment_name"]) == no_truncating
+  })
+}
+
+test "a correction that an older build made still names its customers" {
+  rows = [books_before_amendments, cafe_and_clerk]
+  with_older_database(:before_renames, rows, autostart: false, () => {
+    expect refusal_to_amend(2, `{"customer_id":2}`) == "accepted"
+    start([])  // This doesn't wait for the migrations.
+    expect scenarios.becomes_true(30s, () => anonymous().get("/healthz").end is :status(200))
+    shop = new_shop()
+    expect shop.rename("customer", 2, "Bar").status() == 200
+    expect shop.explanations("month=2027-02")[0].contains("from 1 (Deli) to 2 (Cafe)")
   })
 }
