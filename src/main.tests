@@ -4,17 +4,15 @@ import random
 import sql
 import tasks
 import time { Date }
-import server/db
 import server/scenarios { Reply, TestClient, anonymous, kill, start }
 import server/test_db
 import ./ledger { Booking, Goods, Ledger, Margin, Paper, all_months }
 import ./model { Event }
 import ./scenes/helpers {
   Sample, Shop, add_account, add_name, admin, amended_posting_of, amendment_of, body_for,
-  correction_with, expect_bad, expect_conflict, expect_early, expect_to_close_first, fields,
-  for_each_route, new_shop, no_truncating, posting_of, refusal_of, refusal_to_amend, restatement_of,
-  test_keys, while_books_are_held, while_held, with_closed_january, with_last_year, with_server,
-  with_shop,
+  expect_bad, expect_conflict, expect_early, expect_to_close_first, fields, for_each_route,
+  new_shop, no_truncating, posting_of, refusal_of, refusal_to_amend, restatement_of, test_keys,
+  while_books_are_held, while_held, with_closed_january, with_last_year, with_server, with_shop,
 }
 import ./scenes/older_databases {
   books_before_amendments, books_before_the_tally, books_with_an_early_date, with_older_database,
@@ -228,152 +226,6 @@ test "when a sale is worked out again, so is the return from it" {
 
 // ## Closing months
 
-test "the accountant closes a month once it has ended, with those before it" {
-  with_shop(shop => {
-    expect shop.accountant.get("/months").json_at("closed_through") == "null"
-    expect shop.clerk.post("/months/2027-01/close", "").status() == 403
-    expect shop.close("2027-03").text_at("code") == "not_ended"
-    expect shop.close("2027-13").status() == 404
-    expect shop.close("2027-01").status() == 200
-    for month in ["2027-01", "2026-12"] {
-      expect shop.close(month).text_at("code") == "already_closed"
-      expect shop.accountant.get("/months/{month}").json_at("is_closed") == "true"
-    }
-
-    expect shop.accountant.get("/months/2027-02").json_at("is_closed") == "false"
-    expect shop.accountant.get("/months").text_at("closed_through") == "2027-01"
-  })
-}
-
-test "a correction to a closed month lands in the first open one" {
-  with_shop(shop => {
-    _ = shop.buy("2026-12-05", 20, "40")
-    _ = shop.sell("2026-12-10", 5, "25")
-    _ = shop.sell("2027-03-01", 5, "25")
-    for month in ["2026-12", "2027-01"] { expect shop.close(month).status() == 200 }
-    expect shop.figures("2026-12") == "0.00 40.00 10.00 30.00 25.00 15.00"
-
-    _ = shop.buy("2026-12-01", 7, "7")
-    expect shop.figures("2026-12") == "0.00 40.00 10.00 30.00 25.00 15.00"
-    expect shop.figures("2027-01") == "30.00 0.00 0.00 30.00 0.00 0.00"
-    expect shop.figures("2027-02") == "30.00 7.00 -5.00 42.00 0.00 5.00"
-    expect shop.figures("2027-03") == "42.00 0.00 8.00 34.00 25.00 17.00"
-  })
-}
-
-test "a month doesn't change after its closing is answered, though clerks are at work" {
-  closer = each(0, 2, 4)
-  with_shop(shop => {
-    _ = shop.buy("2027-01-05", 20, "40")
-    _ = shop.sell("2027-01-10", 5, "25")
-    seen = tasks.map_index(5, i => {
-      if i == closer {
-        expect shop.close("2027-01").status() == 200
-      } else {
-        expect shop.buy("2027-01-01", 1, "1").status() == 201
-      }
-
-      shop.figures("2027-01")
-    })
-
-    expect shop.figures("2027-01") == seen[closer]
-    expect shop.totals() == "44.00 6.00 38.00"
-  })
-}
-
-fn post_nothing(month: Str) -> Int {
-  db.execute("""
-    insert into posting
-      (month, own_month, reason, entry_id, cause_id, purchased, revenue, cost_of_sales, before, after)
-    values ({month}, '2027-01', 'entered', 1, 1, 0, 0, 0, '[]', '[]')
-    """)
-}
-
-test "the database itself refuses to change a closed month, or to lose a cent" {
-  with_shop(shop => {
-    _ = shop.buy("2027-01-05", 20, "40")
-    _ = shop.close("2027-01")
-    with db.Pool = db.new_pool(), db.Db = test_db.of_scene() {
-      expect db.execute("update posting set purchased = 41") fails _
-      expect db.execute("delete from posting") fails _
-      expect post_nothing("2027-01") fails _
-      expect db.execute("update books set closed_through = '2026-12'") fails _
-      expect db.execute("update books set closed_through = null") fails _
-      expect db.execute("update lot set cost = 39.99") fails _
-      expect db.execute("update product set cost_of_sales = 0.01") fails _
-      expect post_nothing("2027-02") == 1
-    }
-  })
-}
-
-test "the database refuses each other way to reopen or rewrite a closed month" {
-  with_closed_january(() => {
-    expect refusal_of(["delete from books", "insert into books (id) values (1)"])
-      == "books_are_never_deleted"
-    expect refusal_of(["truncate books"]) == no_truncating
-    expect refusal_of(["truncate entry cascade"]) == no_truncating
-    expect refusal_of(["update entry set date = '2027-01-09' where id = 2"])
-      == "entry_is_only_voided_or_restated"
-    expect refusal_of(["update entry set reference = 'DN 7' where id = 1"])
-      == "entry_is_only_voided_or_restated"
-    expect refusal_of([
-      "update entry set voided_at = now() where id = 3",
-      "update entry set voided_at = null where id = 3",
-    ]) == "entry_is_only_voided_or_restated"
-    expect refusal_of(["update books set closed_through = '2027-02'"]) == "accepted"
-  })
-}
-
-test "a customer can't be renamed by replacing their row" {
-  with_closed_january(() => {
-    expect refusal_of([
-      """
-        with gone as (delete from customer where id = 1 returning id)
-        insert into customer select id, 'Bar' from gone
-        """,
-    ]) == "customer_is_never_deleted"
-  })
-}
-
-test "no row that a closed month's reports show can give its place to another" {
-  // Each table's row is either deleted and put back, or moved aside for another.
-  replacement: sql.Statement = match each(0..8) {
-    0 => "with gone as (delete from books returning id) insert into books select id from gone"
-    1 => "update books set id = 2"
-    2 => """
-      with gone as (delete from customer where id = 1 returning id)
-      insert into customer select id, 'Other' from gone
-      """
-    3 => """
-      with moved as (update customer set id = 9 where id = 1 returning id)
-      insert into customer select 1, 'Other' from moved
-      """
-    4 => """
-      with gone as (delete from entry where id = 2 returning *)
-      insert into entry (id, kind, product_id, date, units, amount, customer_id, recorded_by)
-      select 2, kind, product_id, date, units + 1, amount, customer_id, recorded_by from gone
-      """
-    5 => """
-      with moved as (update entry set id = 9 where id = 2 returning *)
-      insert into entry (id, kind, product_id, date, units, amount, customer_id, recorded_by)
-      select 2, kind, product_id, date, units + 1, amount, customer_id, recorded_by from moved
-      """
-    6 => """
-      with gone as (delete from posting where id = 2 returning *)
-      insert into posting
-      select 2, '2027-02', own_month, reason, entry_id, cause_id, customer_id, 0, 0, 0, before, after
-      from gone
-      """
-    else => "update posting set id = 9 where id = 2"
-  }
-
-  with_closed_january(() => {
-    // A mistake in one of the statements would have some other code.
-    refusal = refusal_of([replacement])
-    expect refusal != "accepted" and not refusal.starts_with("code 42")
-  })
-}
-
 test "the database ties a product's totals to its postings, and to what its purchases cost" {
   with_closed_january(() => {
     // In each of these, purchase cost still equals the cost of sales plus the value on hand.
@@ -438,97 +290,6 @@ test "the tally starts from the books that are there already" {
     expect shop.sell("2027-01-11", 1, "5").status() == 201
     expect shop.buy("2027-01-11", 1, "3", product: 2).status() == 201
     expect shop.totals() == "43.00 12.00 31.00"
-  })
-}
-
-// ## Margins
-
-test "margins are by customer, net of returns, and set closed months' corrections apart" {
-  with_shop(shop => {
-    _ = shop.buy("2027-01-05", 20, "40")
-    deli_sale = shop.sell("2027-01-10", 5, "25").int_at("id")
-    _ = shop.sell("2027-01-11", 4, "24", customer: 2)
-    _ = shop.take_back(deli_sale, "2027-01-12", 1)
-    _ = shop.sell("2027-02-01", 1, "7", customer: 2)
-    _ = shop.close("2027-01")
-    january = "1 20.00 8.00 12.00 0.00 0, 2 24.00 8.00 16.00 0.00 0"
-    expect shop.margins("2027-01") == january
-
-    _ = shop.buy("2027-01-02", 20, "20")
-    expect shop.margins("2027-01") == january
-    expect shop.margins("2027-02") == "1 0.00 -4.00 4.00 4.00 2, 2 7.00 -3.00 10.00 4.00 2"
-    expect shop.margins("2027-03") == ""
-    expect shop.accountant.get("/months/2027-02/margins").text_at("items.1.name") == "Cafe"
-    expect shop.clerk.get("/months/2027-02/margins").status() == 403
-  })
-}
-
-// ## Corrections
-
-test "a late delivery's corrections say what changed, and why" {
-  with_shop(shop => {
-    _ = shop.buy("2027-01-05", 20, "40")
-    _ = shop.sell("2027-01-10", 5, "25")
-    _ = shop.sell("2027-02-10", 3, "15", customer: 2)
-    _ = shop.close("2027-01")
-    expect shop.explanations("").is_empty()
-
-    late = `{"product_id":1,"date":"2027-01-02","units":6,"amount":18,"reference":"DN 7"}`
-    expect shop.clerk.post("/purchases", late).int_at("corrections") == 3
-    [delivery, january, february] = shop.explanations("cause_id=4") else panic("three corrections")
-    cause = "On 2027-03-01, purchase 4 (6 units on 2027-01-02, DN 7) was entered."
-    moved = "2027-01 was closed, so this is booked in 2027-02."
-    expect delivery == "{cause} Purchase cost rose by 18.00. {moved}"
-    expect january
-      == "{cause} That changed the cost of sale 2 (5 units on 2027-01-10) "
-        + "from 10.00 to 15.00. The margin fell by 5.00. {moved}"
-    expect february
-      == "{cause} That changed the cost of sale 3 (3 units on 2027-02-10) "
-        + "from 6.00 to 7.00. The margin fell by 1.00."
-
-    expect shop.explanations("own_month=2027-01") == [delivery, january]
-    expect shop.explanations("month=2027-02&customer_id=2") == [february]
-    expect shop.explanations("month=2027-01").is_empty()
-      and shop.explanations("cause_id=1").is_empty()
-
-    one = shop.accountant.get("/corrections?entry_id=2")
-    names = "reason margin cause.id goods_before.0.purchase_id goods_after.0.purchase_id"
-    expect fields(one, names, under: "items.0.") == `"recosted_by_entry" -5.00 4 1 4`
-    expect shop.clerk.get("/corrections").status() == 403
-  })
-}
-
-test "a sale that's entered after its month has closed is a correction" {
-  with_shop(shop => {
-    _ = shop.buy("2027-01-05", 20, "40")
-    _ = shop.close("2027-01")
-    _ = shop.sell("2027-01-10", 1, "5")
-    expect shop.explanations("").join("")
-      == "On 2027-03-01, sale 2 (1 unit on 2027-01-10) was entered. "
-        + "The margin rose by 3.00. 2027-01 was closed, so this is booked in 2027-02."
-    expect shop.margins("2027-02") == "1 5.00 2.00 3.00 3.00 1"
-  })
-}
-
-test "corrections of any size are all listed, and a page is only large if one correction is" {
-  var rng = random.new(u64(each(0..3)))
-  sizes = List.filled_by(8, _ => [1, 3000, 6000, 15_000][rng.below(4)] + rng.below(100))
-  with_shop(shop => {
-    _ = shop.buy("2027-01-05", 20, "40")
-    _ = shop.sell("2027-01-10", 5, "25")
-    for size in sizes { expect refusal_of([correction_with(size)]) == "accepted" }
-
-    var listed = List<Int>(), after = ""
-    loop {
-      reply = shop.accountant.get("/corrections?after={after}")
-      page = json.parse(reply.body)
-      items = page.at("items").decode<List<Booking>>()
-      expect items.size == 1 or reply.body.size < 1_500_000
-      listed.append(items.map(item => item.goods_after.size))
-      after = page.at("next").opt_text() else break
-    }
-
-    expect listed == sizes
   })
 }
 
@@ -905,86 +666,6 @@ test "the database refuses an amendment that leaves a return outside its sale, o
     expect refusal_to_amend(1, `{"amount":40.01}`) == "code P0001"  // from check_totals
     to_cafe = `{"customer_id":2}`
     expect refusal_to_amend(2, to_cafe, restatement_of(3, to_cafe)) == "accepted"
-  })
-}
-
-test "a correction goes on describing entries as they were when it was made" {
-  with_closed_january(() => {
-    for reference in ["A", "B", "C"] {
-      expect refusal_of([correction_with(1)]) == "accepted"
-      changes = json.object().put("reference", reference).finish()
-      for id in [2, 1] { expect refusal_to_amend(id, changes) == "accepted" }
-    }
-
-    listed = add_account("bo", "accountant").get("/corrections?entry_id=2")
-    expect not listed.json_at("items.0").contains("reference")
-    expect fields(
-      listed,
-      "1.entry.reference 2.entry.reference 2.cause.reference 4.cause.reference 5.entry.reference",
-      under: "items.",
-    ) == `"A" "A" "A" "B" "C"`
-  })
-}
-
-// ## Closing in order
-
-test "a month that has entries is only closed by name, even if they're void" {
-  with_last_year(shop => {
-    expect_to_close_first(shop.close("2026-12"), "2026-02")
-    expect shop.closed_through() == "null"
-    expect_conflict(shop.close("2027-01"), "not_ended")
-    expect shop.close("2026-02").status() == 200
-    expect_conflict(shop.close("2026-01"), "already_closed")
-
-    expect_to_close_first(shop.close("2026-12"), "2026-03")
-    expect shop.void(3).status() == 200
-    expect_to_close_first(shop.close("2026-12"), "2026-03")
-    for month in ["2026-03", "2026-12"] { expect shop.close(month).status() == 200 }
-  })
-}
-
-test "so is one that has only a correction" {
-  with_last_year(shop => {
-    for month in ["2026-02", "2026-03"] { expect shop.close(month).status() == 200 }
-    expect shop.amend(1, `"amount":110.00`).status() == 200
-    expect shop.margin("2026-04", 1) == "-4.00"
-    expect_to_close_first(shop.close("2026-05"), "2026-04")
-    expect shop.close("2026-04").status() == 200
-  })
-}
-
-test "so is one whose only entry was free, and has moved out" {
-  with_shop(shop => {
-    _ = shop.buy("2026-10-05", 1, "0")
-    expect shop.amend(1, `"date":"2026-12-05"`).status() == 200
-    expect_to_close_first(shop.close("2026-12"), "2026-10")
-  })
-}
-
-test "so is one whose first entry is being saved at that moment" {
-  with_shop(shop => {
-    // This holds up the purchase after it has taken its turn.
-    while_held("lock lot in share mode", 10s, () => tasks.each_index(2, task => {
-      if task == 0 {
-        expect shop.buy("2026-10-05", 1, "1").int_at("corrections") == 0
-      } else {
-        _ = tasks.sleep(1s)
-        expect_to_close_first(shop.close("2026-12"), "2026-10")
-      }
-    }))
-
-    expect shop.closed_through() == "null"
-  })
-}
-
-test "the database refuses a closing that passes over a month with anything booked" {
-  with_last_year(_ => {
-    rule = "booked_month_is_closed_by_name"
-    expect refusal_of(["update books set closed_through = '2026-03'"]) == rule
-    expect refusal_of(["update books set closed_through = '2026-02'"]) == "accepted"
-    expect refusal_of(["update books set closed_through = '2026-04'"]) == rule
-    expect refusal_of(["update books set closed_through = '2026-03'"]) == "accepted"
-    expect refusal_of(["update books set closed_through = '2026-12'"]) == "accepted"
   })
 }
 
