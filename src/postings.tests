@@ -70,7 +70,7 @@ test "an amended entry gets one posting for the difference, even if that's nothi
   expect postings_of_amended(Entry { ..sold, date: sold.date.with_day(9) }) == "2027-01 7 0.00 0.00"
 }
 
-test "one that goes to another customer or month is taken out, and put in again" {
+test "an entry that goes to another customer or month is taken out, and put in again" {
   expect postings_of_amended(Entry { ..sold, customer_id: 8, amount: 51.00 })
     == "2027-01 7 -50.00 -20.00, 2027-01 8 51.00 20.00"
   expect postings_of_amended(Entry { ..sold, date: Date { year: 2028, month: 1, day: 5 } })
