@@ -1,17 +1,17 @@
-// These tests run the real server beside an empty database, on a simulated network and clock.
+// Random use of the whole service, compared with the plain model in src/ledger.tests.
 import json { Json }
+import keys
 import random
 import time { Date }
 import server/scenarios { Reply, kill, start }
-import ./ledger { Booking, Goods, Ledger, Margin, Paper, all_months }
-import ./model { Event }
-import ./scenes/helpers { Shop, fields, test_keys, with_shop }
+import ../ledger { Booking, Goods, Ledger, Margin, Paper, all_months }
+import ../model { Event }
+import ./helpers { Shop, fields, test_keys, with_shop }
 
 with scenarios
+with Keys, keys.KeyChecks = test_keys()
 
-with Keys, KeyChecks = test_keys()
-
-// ## The whole service against the model
+// ## Taking a step in both
 
 fn dollars(cents: Int) -> Text {
   "{if cents < 0 { "-" } else { "" }}{cents.abs() / 100}.{(cents.abs() % 100).zero_pad(2)}"
@@ -119,6 +119,8 @@ fn close_as_expected(shop: Shop, edit expected: Ledger, month: Str) {
     expect reply.status() == 200
   }
 }
+
+// ## Comparing them
 
 // Returns the purchase cost and the value on hand.
 fn expect_same_stock(shop: Shop, expected: Ledger, product_id: Int) -> (Int, Int) {
