@@ -6,8 +6,8 @@ import server/scenarios
 import server/test_db
 import ../ledger { all_months }
 import ./helpers {
-  Shop, add_account, admin, amended_posting_of, amendment_of, expect_bad, expect_conflict, fields,
-  new_shop, no_truncating, refusal_of, refusal_to_amend, restatement_of, test_keys,
+  Shop, add_account, admin, amendment_of, expect_bad, expect_conflict, fields, new_shop,
+  no_truncating, posting_of, refusal_of, refusal_to_amend, restatement_of, test_keys,
   while_books_are_held, with_closed_january, with_shop,
 }
 import ./older_databases { books_before_amendments, with_older_database }
@@ -306,7 +306,7 @@ test "the database only changes an entry's details by a true and lasting record"
     changes = `{"reference":"A"}`
     expect refusal_of([amendment_of(2), restatement_of(2, changes)])
       == "amendment_is_restated_and_posted"
-    expect refusal_of([amendment_of(2), amended_posting_of(2)])
+    expect refusal_of([amendment_of(2), posting_of(2, "amended")])
       == "amendment_is_restated_and_posted"
     expect refusal_of([amendment_of(2), restatement_of(2, `{}`, lie: `{"units":6}`)])
       == not_restated

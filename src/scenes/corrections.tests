@@ -2,11 +2,12 @@
 import json
 import keys
 import random
+import sql
 import server/scenarios
 import ../ledger { Booking }
 import ./helpers {
-  add_account, correction_with, fields, refusal_of, refusal_to_amend, test_keys,
-  with_closed_january, with_shop,
+  add_account, fields, posting_of, refusal_of, refusal_to_amend, test_keys, with_closed_january,
+  with_shop,
 }
 
 with scenarios
@@ -55,6 +56,11 @@ test "a sale that's entered after its month has closed is a correction" {
         + "The margin rose by 3.00. 2027-01 was closed, so this is booked in 2027-02."
     expect shop.margins("2027-02") == "1 5.00 2.00 3.00 3.00 1"
   })
+}
+
+// A correction to sale 2, with this many purchases in its goods before, and as many after.
+fn correction_with(purchases: Int) -> sql.Statement {
+  posting_of(2, "recosted_by_entry", cause_id: 1, purchases: purchases)
 }
 
 test "a correction goes on describing entries as they were when it was made" {

@@ -248,8 +248,9 @@ test "the database ties a product's totals to its postings, and to what its purc
     sold_less: sql.Statement = "update product set cost_of_sales = cost_of_sales - 1 where id = 1"
     expect refusal_of([dearer_lot, sold_less]) == rule
     expect refusal_of([dearer_lot, bought_more]) == rule
-    expect refusal_of([posting_of(1, 0)]) == rule and refusal_of([posting_of(0, 1)]) == rule
-    expect refusal_of([dearer_lot, bought_more, posting_of(1, 0)]) == rule
+    expect refusal_of([posting_of(2, purchased: 1)]) == rule
+    expect refusal_of([posting_of(2, cost_of_sales: 1)]) == rule
+    expect refusal_of([dearer_lot, bought_more, posting_of(2, purchased: 1)]) == rule
     expect refusal_of(["update entry set voided_at = now() where id = 1"]) == rule
     expect refusal_of([
       """
@@ -260,7 +261,7 @@ test "the database ties a product's totals to its postings, and to what its purc
 
     expect refusal_of([dearer_lot, sold_less, "update tally set posted_cost_of_sales = 7"])
       == "code 42501"
-    expect refusal_of([dearer_lot, sold_less, posting_of(0, -1)]) == "accepted"
+    expect refusal_of([dearer_lot, sold_less, posting_of(2, cost_of_sales: -1)]) == "accepted"
   })
 }
 

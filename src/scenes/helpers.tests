@@ -354,21 +354,22 @@ pub fn refusal_of(statements: [sql.Statement]) -> Text {
 
 pub const no_truncating: Str = "code 55000"
 
-// A posting for sale 2, in February.
-pub fn posting_of(purchased: Int, cost_of_sales: Int) -> sql.Statement {
+// A posting for an entry of January 2027. Its goods before and after are each from `purchases`
+// purchases, and its cause is its own entry unless another is given.
+pub fn posting_of(
+  entry_id: Int,
+  reason: Str = "entered",
+  cause_id: Int? = none,
+  month: Str = "2027-02",
+  purchased: Int = 0,
+  cost_of_sales: Int = 0,
+  purchases: Int = 0,
+) -> sql.Statement {
   """
     insert into posting
       (month, own_month, reason, entry_id, cause_id, purchased, revenue, cost_of_sales, before, after)
-    values ('2027-02', '2027-01', 'entered', 2, 2, {purchased}, 0, {cost_of_sales}, '[]', '[]')
-    """
-}
-
-// A correction to sale 2, with this many purchases in its goods before, and as many after.
-pub fn correction_with(purchases: Int) -> sql.Statement {
-  """
-    insert into posting
-      (month, own_month, reason, entry_id, cause_id, purchased, revenue, cost_of_sales, before, after)
-    select '2027-02', '2027-01', 'recosted_by_entry', 2, 1, 0, 0, 0, jsonb_agg(goods), jsonb_agg(goods)
+    select {month}, '2027-01', {reason}, {entry_id}, {cause_id else entry_id},
+      {purchased}, 0, {cost_of_sales}, coalesce(jsonb_agg(goods), '[]'), coalesce(jsonb_agg(goods), '[]')
     from (
       select generate_series(1, {purchases}) as purchase_id, '2027-01-05' as bought_on,
         1 as units, 2 as cost) goods
@@ -394,16 +395,8 @@ pub fn restatement_of(id: Int, changes: Str, lie: Str = `{}`) -> sql.Statement {
     """
 }
 
-pub fn amended_posting_of(id: Int) -> sql.Statement {
-  """
-    insert into posting
-      (month, own_month, reason, entry_id, cause_id, purchased, revenue, cost_of_sales, before, after)
-    values ('2027-02', '2027-01', 'amended', {id}, {id}, 0, 0, 0, '[]', '[]')
-    """
-}
-
 pub fn refusal_to_amend(id: Int, changes: Str, also: sql.Statement? = none) -> Text {
   var statements: List<sql.Statement> = [amendment_of(id), restatement_of(id, changes)]
   if also is some(statement) { statements.push(statement) }
-  refusal_of(statements + [amended_posting_of(id)])
+  refusal_of(statements + [posting_of(id, "amended")])
 }

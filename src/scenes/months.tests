@@ -6,8 +6,8 @@ import server/db
 import server/scenarios
 import server/test_db
 import ./helpers {
-  expect_conflict, expect_to_close_first, no_truncating, refusal_of, test_keys, while_held,
-  with_closed_january, with_last_year, with_shop,
+  expect_conflict, expect_to_close_first, no_truncating, posting_of, refusal_of, test_keys,
+  while_held, with_closed_january, with_last_year, with_shop,
 }
 
 with scenarios
@@ -141,14 +141,6 @@ test "margins are by customer, net of returns, and set closed months' correction
 
 // ## In the database
 
-fn post_nothing(month: Str) -> Int {
-  db.execute("""
-    insert into posting
-      (month, own_month, reason, entry_id, cause_id, purchased, revenue, cost_of_sales, before, after)
-    values ({month}, '2027-01', 'entered', 1, 1, 0, 0, 0, '[]', '[]')
-    """)
-}
-
 test "the database itself refuses to change a closed month, or to lose a cent" {
   with_shop(shop => {
     _ = shop.buy("2027-01-05", 20, "40")
@@ -156,12 +148,12 @@ test "the database itself refuses to change a closed month, or to lose a cent" {
     with db.Pool = db.new_pool(), db.Db = test_db.of_scene() {
       expect db.execute("update posting set purchased = 41") fails _
       expect db.execute("delete from posting") fails _
-      expect post_nothing("2027-01") fails _
+      expect db.execute(posting_of(1, month: "2027-01")) fails _
       expect db.execute("update books set closed_through = '2026-12'") fails _
       expect db.execute("update books set closed_through = null") fails _
       expect db.execute("update lot set cost = 39.99") fails _
       expect db.execute("update product set cost_of_sales = 0.01") fails _
-      expect post_nothing("2027-02") == 1
+      expect db.execute(posting_of(1, month: "2027-02")) == 1
     }
   })
 }
