@@ -299,8 +299,6 @@ test "clerks who amend an entry at once each keep their change, and a retry undo
 
 // ## In the database
 
-const not_restated: Str = "code P0001"
-
 test "the database only changes an entry's details by a true and lasting record" {
   with_closed_january(() => {
     changes = `{"reference":"A"}`
@@ -309,13 +307,13 @@ test "the database only changes an entry's details by a true and lasting record"
     expect refusal_of([amendment_of(2), posting_of(2, "amended")])
       == "amendment_is_restated_and_posted"
     expect refusal_of([amendment_of(2), restatement_of(2, `{}`, lie: `{"units":6}`)])
-      == not_restated
+      == "entry_is_restated"
     expect refusal_to_amend(2, changes, "update entry set units = 6 where id = 2")
       == "entry_is_only_voided_or_restated"
     expect refusal_to_amend(2, changes, "update entry set product_id = 2 where id = 2")
       == "entry_is_only_voided_or_restated"
-    expect refusal_to_amend(2, changes, restatement_of(3, `{"units":2}`)) == not_restated
-    expect refusal_to_amend(1, changes, restatement_of(3, `{"amount":1}`)) == not_restated
+    expect refusal_to_amend(2, changes, restatement_of(3, `{"units":2}`)) == "entry_is_restated"
+    expect refusal_to_amend(1, changes, restatement_of(3, `{"amount":1}`)) == "entry_is_restated"
 
     for reference in ["A", "B", "A"] {
       expect refusal_to_amend(2, json.object().put("reference", reference).finish()) == "accepted"
@@ -324,7 +322,7 @@ test "the database only changes an entry's details by a true and lasting record"
     // An amendment that's over can't be used again.
     expect refusal_of(["update entry set reference = 'B' where id = 2"])
       == "entry_is_only_voided_or_restated"
-    expect refusal_of([restatement_of(3, `{"amount":1}`)]) == not_restated
+    expect refusal_of([restatement_of(3, `{"amount":1}`)]) == "entry_is_restated"
 
     expect refusal_of(["update amendment set note = 'Other'"]) == "amendment_is_never_changed"
     expect refusal_of([
@@ -354,7 +352,7 @@ test "the database refuses an amendment that leaves a return outside its sale, o
       expect refusal_to_amend(id, changes) == "returns_stay_within_their_sale"
     }
 
-    expect refusal_to_amend(1, `{"amount":40.01}`) == "code P0001"  // from check_totals
+    expect refusal_to_amend(1, `{"amount":40.01}`) == "totals_are_what_was_posted"
     to_cafe = `{"customer_id":2}`
     expect refusal_to_amend(2, to_cafe, restatement_of(3, to_cafe)) == "accepted"
   })

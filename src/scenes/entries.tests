@@ -5,7 +5,8 @@ import tasks
 import time { Date }
 import server/scenarios
 import ./helpers {
-  admin, fields, new_shop, posting_of, refusal_of, test_keys, with_closed_january, with_shop,
+  admin, fields, new_shop, no_writing_the_tally, posting_of, refusal_of, test_keys,
+  with_closed_january, with_shop,
 }
 import ./older_databases { books_before_the_tally, with_older_database }
 
@@ -242,7 +243,7 @@ test "a sale can be voided once its returns are, and then has no more of them" {
 test "the database ties a product's totals to its postings, and to what its purchases cost" {
   with_closed_january(() => {
     // In each of these, purchase cost still equals the cost of sales plus the value on hand.
-    rule = "code P0001"  // Only check_totals raises this.
+    rule = "totals_are_what_was_posted"
     dearer_lot: sql.Statement = "update lot set cost = cost + 1"
     bought_more: sql.Statement = "update product set purchased = purchased + 1 where id = 1"
     sold_less: sql.Statement = "update product set cost_of_sales = cost_of_sales - 1 where id = 1"
@@ -260,7 +261,7 @@ test "the database ties a product's totals to its postings, and to what its purc
     ]) == rule
 
     expect refusal_of([dearer_lot, sold_less, "update tally set posted_cost_of_sales = 7"])
-      == "code 42501"
+      == no_writing_the_tally
     expect refusal_of([dearer_lot, sold_less, posting_of(2, cost_of_sales: -1)]) == "accepted"
   })
 }

@@ -341,10 +341,12 @@ fn hold(lock: sql.Statement, length: Duration) {
 
 // ## Statements that no route would send
 
-// Sends the statements in one transaction. Returns the rule that it broke, or Postgres's code.
+// Sends the statements in one transaction. Returns the rule or the trigger that refused it, or else
+// Postgres's code.
 pub fn refusal_of(statements: [sql.Statement]) -> Text {
   with db.Pool = db.new_pool(), db.Db = test_db.of_scene() {
     db.transaction(tx => for statement in statements { tx.execute(statement) }) catch e {
+      if e.code == "P0001" { return trigger_that_refuses(statements) }
       return "{e}".strip_prefix("it broke the rule ") else "code {e.code}"
     }
   }
@@ -352,7 +354,34 @@ pub fn refusal_of(statements: [sql.Statement]) -> Text {
   "accepted"
 }
 
+// Postgres has one code for whatever a trigger raises, and the library hides the message. So this
+// sends the statements again, and then fires the triggers that wait for the commit one at a time.
+fn trigger_that_refuses(statements: [sql.Statement]) -> Text {
+  deferred: List<(Text, sql.Statement)> = [
+    ("totals_are_what_was_posted", "set constraints totals_are_what_was_posted immediate"),
+    ("new_name_has_a_key", "set constraints new_name_has_a_key immediate"),
+    ("rename_has_a_key", "set constraints rename_has_a_key immediate"),
+  ]
+
+  var firing = "entry_is_restated"  // It's the only one that doesn't wait.
+  db.transaction_no_retry(tx => {
+    for statement in statements { _ = tx.execute_and_count(statement) }
+    for (trigger, fire) in deferred {
+      firing = trigger
+      _ = tx.execute_and_count(fire)
+    }
+
+    firing = "some other trigger"
+  }) catch e {
+    expect e.code == "P0001"
+  }
+
+  firing
+}
+
 pub const no_truncating: Str = "code 55000"
+pub const no_writing_the_tally: Str = "code 42501"
+pub const not_unique: Str = "code 23505"
 
 // A posting for an entry of January 2027. Its goods before and after are each from `purchases`
 // purchases, and its cause is its own entry unless another is given.

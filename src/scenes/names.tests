@@ -8,7 +8,8 @@ import server/test_db
 import ../ledger { all_months }
 import ./helpers {
   Shop, add_account, add_name, admin, expect_bad, expect_taken, fields, new_shop, no_truncating,
-  refusal_of, refusal_to_amend, test_keys, while_held, with_server, with_shop, with_typo,
+  not_unique, refusal_of, refusal_to_amend, test_keys, while_held, with_server, with_shop,
+  with_typo,
 }
 import ./older_databases {
   books_before_amendments, books_with_look_alikes, cafe_and_clerk, older_bakeries,
@@ -140,7 +141,7 @@ test "look-alikes that were saved earlier stay apart, and no more are added" {
 
 test "the database refuses a name from an older build, which wouldn't look for its like" {
   with_server(() => {
-    rule = "code P0001"  // Only check_name_key raises this here.
+    rule = "new_name_has_a_key"
     rice: sql.Statement = "insert into product (id, name) values (1, 'Rice')"
     expect refusal_of([rice]) == rule
     expect refusal_of([rice, "insert into name_key values ('customer', 1, 'rice')"]) == rule
@@ -288,14 +289,14 @@ test "when clerks rename one customer at once, only the name that it's left with
 
 test "the database refuses exactly the name that another has" {
   with_shop(_ => {
-    expect refusal_of(["update product set name = 'Salt' where id = 1"]) == "code 23505"
-    expect refusal_of(["update customer set name = 'Cafe' where id = 1"]) == "code 23505"
+    expect refusal_of(["update product set name = 'Salt' where id = 1"]) == not_unique
+    expect refusal_of(["update customer set name = 'Cafe' where id = 1"]) == not_unique
   })
 }
 
 test "the database refuses a rename that its look-alikes couldn't find" {
   with_shop(_ => {
-    rule = "code P0001"  // from check_name_key
+    rule = "rename_has_a_key"
     tea: sql.Statement = "update product set name = 'Tea' where id = 1"
     expect refusal_of([tea]) == rule
     expect refusal_of([tea, "insert into name_key values ('product', 1, 'tea')"]) == "accepted"
