@@ -176,20 +176,10 @@ test "the database refuses each other way to reopen or rewrite a closed month" {
   })
 }
 
-test "a customer can't be renamed by replacing their row" {
-  with_closed_january(() => {
-    expect refusal_of([
-      """
-        with gone as (delete from customer where id = 1 returning id)
-        insert into customer select id, 'Bar' from gone
-        """,
-    ]) == "customer_is_never_deleted"
-  })
-}
-
 test "no row that a closed month's reports show can give its place to another" {
   // Each table's row is either deleted and put back, or moved aside for another.
-  replacement: sql.Statement = match each(0..8) {
+  way = each(0..8)
+  replacement: sql.Statement = match way {
     0 => "with gone as (delete from books returning id) insert into books select id from gone"
     1 => "update books set id = 2"
     2 => """
@@ -223,6 +213,7 @@ test "no row that a closed month's reports show can give its place to another" {
     // A mistake in one of the statements would have some other code.
     refusal = refusal_of([replacement])
     expect refusal != "accepted" and not refusal.starts_with("code 42")
+    if way == 2 { expect refusal == "customer_is_never_deleted" }
   })
 }
 
