@@ -143,7 +143,14 @@ pub const books_with_an_early_date: Sql = """
   """
 
 // The row that the build before 30-day keys saved for purchase 4 of `books_with_an_early_date`,
-// which account 2 sent under the key "k".
+// which account 2 sent under the key "k". `key` and `sum` are hashes of that key and of the
+// request, and `response` is the reply, encrypted under both. To make it again:
+// 1. Build commit 87a686a, and run it on an empty database.
+// 2. Add a clerk, and have them enter those products, the customer and the first three entries.
+// 3. Have them send POST /purchases with `idempotency-key: k` and exactly the bytes that `Shop.buy`
+//    sends, which are {"product_id":1,"date":"0026-12-20","units":4,"amount":200}.
+// 4. In psql, run `select key, encode(sum, 'hex'), encode(response, 'hex') from acted_once`.
+// The hashes come out the same each time, and the response doesn't.
 pub const older_key: Sql = """
   insert into acted_once (who, key, sum, status, rank, response)
   values ('2', repeat(chr(10), 2) || '5cc9ea7d9d58c026ab3ccd865299e3dba4aebecd44a5e2844426fe9b1281464e',
