@@ -1,14 +1,10 @@
 #!/usr/bin/env python3
 """Retries a purchase through another copy of the server, as its key grows old."""
-import os
-import subprocess
-
-from service import add_account, call, send, two_copies
+from service import add_account, call, run_sql, send, two_copies
 
 
 def age_keys(days):
-    statement = f"update acted_once set until_ms = until_ms - {days}::bigint * 86400000"
-    subprocess.run(["psql", os.environ["DATABASE_URL"], "-Xqc", statement], check=True)
+    run_sql(f"update acted_once set until_ms = until_ms - {days}::bigint * 86400000")
 
 
 with two_copies():

@@ -5,15 +5,12 @@ out, and its corrections have to be readable.
 Set LOTS for a longer run, as slow/many_lots.sh does."""
 import os
 import signal
-import subprocess
 import time
 from concurrent.futures import ThreadPoolExecutor
-from subprocess import PIPE
 
-from service import add_account, amend, call, every_item, timed, two_copies
+from service import add_account, amend, call, every_item, locked, run_sql, timed, two_copies
 
 LOTS = int(os.environ.get("LOTS", 25_000))
-PSQL = ["psql", os.environ["DATABASE_URL"], "-XqAt", "-v", "ON_ERROR_STOP=1"]
 WAITING = "select 1 from pg_stat_activity where datname = current_database() and wait_event_type = 'Lock'"
 
 
@@ -54,16 +51,13 @@ def run():
 def held_up(change):
     """Stops the first copy for 10 s in the middle of a large change, which may take 30 s to plan.
     The database can't tell that from a long calculation, whatever its cause."""
-    with ThreadPoolExecutor(1) as clerk, subprocess.Popen(PSQL, stdin=PIPE, stdout=PIPE) as locker:
-        locker.stdin.write(b"begin; lock posting; select 1;\n")
-        locker.stdin.flush()
-        assert locker.stdout.readline() == b"1\n"
-        reply = clerk.submit(change)
-        while not subprocess.check_output(PSQL + ["-c", WAITING]) and not reply.done():
-            time.sleep(0.1)
+    with ThreadPoolExecutor(1) as clerk:
+        with locked("posting"):
+            reply = clerk.submit(change)
+            while not run_sql(WAITING) and not reply.done():
+                time.sleep(0.1)
+            servers[0].send_signal(signal.SIGSTOP)
 
-        servers[0].send_signal(signal.SIGSTOP)
-        locker.stdin.close()
         time.sleep(10)
         servers[0].send_signal(signal.SIGCONT)
         return reply.result()
@@ -85,7 +79,7 @@ def stock_up(product):
           select '2020-03', '2020-03', 'entered', id, id, 2, 0, 0, '[]', goods from bought)
         update product set purchased = purchased + 1000 where id = {product};
         """
-    subprocess.run(PSQL, input=batch * (LOTS // 500), text=True, check=True)
+    run_sql(batch * (LOTS // 500))
 
 
 with two_copies() as servers:

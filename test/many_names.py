@@ -4,14 +4,12 @@ new look-alikes and renames through both, and tries the longest name allowed.
 
 Set NAMES for a longer run."""
 import os
-import subprocess
 import time
 from concurrent.futures import ThreadPoolExecutor
 
-from service import add_account, call, send, timed, two_copies
+from service import add_account, call, run_sql, send, timed, two_copies
 
 NAMES = int(os.environ.get("NAMES", 50_000))
-PSQL = ["psql", os.environ["DATABASE_URL"], "-XqAt", "-v", "ON_ERROR_STOP=1"]
 
 
 def save_older_names():
@@ -26,7 +24,7 @@ def save_older_names():
         insert into name_key select 'customer', id, '' from added;
         delete from name_key;
         """
-    subprocess.run(PSQL, input=statements, text=True, check=True)
+    run_sql(statements)
 
 
 def taken_by(kind, id):

@@ -1,4 +1,4 @@
-"""What the scripts share: starting two copies of the server, and calling them."""
+"""What the scripts share: starting two copies of the server, calling them, and reaching their database."""
 import http.client
 import json
 import os
@@ -9,6 +9,7 @@ from decimal import Decimal
 
 PORTS = [int(os.environ["PORT"]), int(os.environ["PORT"]) + 1]
 ADMIN = "an-admin-token-for-this-test"
+PSQL = ["psql", os.environ["DATABASE_URL"], "-XqAt", "-v", "ON_ERROR_STOP=1"]
 
 
 def send(token, method, path, body=None, copy=0, key=None):
@@ -40,6 +41,20 @@ def every_item(token, path):
         yield from page["items"]
         if not (after := page.get("next")):
             return
+
+
+def run_sql(statements):
+    """Returns the rows that they select, a line for each."""
+    return subprocess.check_output(PSQL, input=statements, text=True)
+
+
+@contextmanager
+def locked(table):
+    """Holds a lock on the table until the block ends."""
+    with subprocess.Popen(PSQL, stdin=subprocess.PIPE, stdout=subprocess.PIPE, text=True) as session:
+        print(f"begin; lock {table}; select 1;", file=session.stdin, flush=True)
+        assert session.stdout.readline() == "1\n"
+        yield
 
 
 def timed(label, work):
