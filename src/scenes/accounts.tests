@@ -5,11 +5,23 @@ import sql
 import server/access_test
 import server/scenarios { TestClient, anonymous }
 import server/test_db
-import ./helpers { Shop, add_account, admin, test_keys, with_server, with_shop, with_token }
+import ./helpers {
+  Shop, add_account, admin, expect_bad, test_keys, with_one_sale, with_server, with_shop,
+  with_token,
+}
 import ./older_databases { with_older_database }
 
 with scenarios
 with Keys, keys.KeyChecks = test_keys()
+
+test "an account has a name of up to 100 characters, and one of the three roles" {
+  with_server(() => {
+    body = json.object().put("role", "clerk")
+    expect admin().post("/accounts", body.put("name", "é".repeat(100)).finish()).status() == 201
+    expect_bad(admin().post("/accounts", body.put("name", "é".repeat(101)).finish()), "name")
+    expect_bad(admin().post("/accounts", `{"name":"Bo","role":"owner"}`), "role")
+  })
+}
 
 // ## Tokens
 
@@ -51,6 +63,13 @@ test "a token that was stored for the first admin is ended" {
 }
 
 // ## Roles
+
+test "a clerk who asks which months are closed is told that it's the wrong role" {
+  with_one_sale(shop => {
+    reply = shop.clerk.get("/months")
+    expect reply.status() == 403 and reply.text_at("code") == "wrong_role"
+  })
+}
 
 test "each route is only for its own role" {
   with_shop(shop => {

@@ -7,7 +7,7 @@ import server/scenarios
 import ../ledger { Booking }
 import ./helpers {
   add_account, fields, posting_of, refusal_of, refusal_to_amend, test_keys, with_closed_january,
-  with_shop,
+  with_one_sale, with_shop,
 }
 
 with scenarios
@@ -55,6 +55,22 @@ test "a sale that's entered after its month has closed is a correction" {
       == "On 2027-03-01, sale 2 (1 unit on 2027-01-10) was entered. "
         + "The margin rose by 3.00. 2027-01 was closed, so this is booked in 2027-02."
     expect shop.margins("2027-02") == "1 5.00 2.00 3.00 3.00 1"
+  })
+}
+
+test "a return that's entered after its month has closed is a correction" {
+  with_one_sale(shop => {
+    _ = shop.close("2026-02")
+    back = shop.take_back(2, "2026-02-12", 1)
+    expect back.status() == 201 and back.int_at("id") == 3
+    expect shop.margin("2026-02", 1) == "40.00"
+    expect shop.margins("2026-03") == "1 -20.00 -10.00 -10.00 -10.00 1"
+
+    expect shop.accountant.get("/corrections").text_at("items.0.reason") == "entered_late"
+    expect shop.explanations("") == [
+      "On 2027-01-07, return 3 (1 unit on 2026-02-12) was entered. The margin fell by 10.00. "
+        + "2026-02 was closed, so this is booked in 2026-03.",
+    ]
   })
 }
 

@@ -3,13 +3,28 @@ import keys
 import random
 import server/scenarios
 import ./helpers {
-  Sample, Shop, expect_early, expect_to_close_first, for_each_route, new_shop, test_keys,
-  with_last_year,
+  Sample, Shop, expect_bad, expect_early, expect_to_close_first, for_each_route, new_shop,
+  test_keys, with_last_year, with_one_sale,
 }
 import ./older_databases { books_with_an_early_date, with_older_database }
 
 with scenarios
 with Keys, keys.KeyChecks = test_keys()
+
+test "a date may be tomorrow's once that has begun somewhere, but no later" {
+  with_one_sale(shop => {
+    expect shop.buy("2027-01-08", 1, "1").status() == 201
+    for reply in [
+      shop.buy("2027-01-09", 1, "1"),
+      shop.sell("2027-01-09", 1, "1"),
+      shop.take_back(2, "2027-01-09", 1),
+      shop.amend(1, `"date":"2027-01-09"`),
+    ] {
+      expect_bad(reply, "date")
+      expect reply.text_at("code") == "future_date"
+    }
+  })
+}
 
 test "a date before 2000 is refused, but not in a filter or a report" {
   with_last_year(shop => {

@@ -5,8 +5,8 @@ import tasks
 import time { Date }
 import server/scenarios
 import ./helpers {
-  admin, fields, new_shop, no_writing_the_tally, posting_of, refusal_of, test_keys,
-  with_closed_january, with_shop,
+  admin, expect_bad, expect_conflict, expect_early, fields, new_shop, no_writing_the_tally,
+  posting_of, refusal_of, test_keys, with_closed_january, with_one_sale, with_shop,
 }
 import ./older_databases { books_before_the_tally, with_older_database }
 
@@ -44,6 +44,18 @@ test "a purchase that makes no sense is refused" {
     expect shop.buy("2027-01-05", 1, "1", product: 9).text_at("field") == "product_id"
     expect shop.buy("2027-03-01", 1, "0").int_at("id") == 1
     expect shop.buy("2000-01-01", 1, "1").text_at("date") == "2000-01-01"
+  })
+}
+
+test "a sale's customer is judged before its date, and an entry's date before its product" {
+  with_one_sale(shop => {
+    for date in ["1999-12-31", "2027-01-09"] {
+      expect_bad(shop.sell(date, 1, "1", customer: 9, product: 9), "customer_id")
+      expect_bad(shop.sell(date, 1, "1", product: 9), "date")
+      expect_bad(shop.buy(date, 1, "1", product: 9), "date")
+    }
+
+    expect_bad(shop.sell("2026-02-11", 1, "1", product: 9), "product_id")
   })
 }
 
@@ -180,6 +192,18 @@ test "a return has to be from a sale, after it, and of what the customer still h
   })
 }
 
+test "a return with more than one thing wrong gets the first refusal that applies" {
+  with_one_sale(shop => {
+    expect_early(shop.take_back(2, "1999-12-31", 5))
+    expect_conflict(shop.take_back(2, "2026-02-09", 5), "before_sale")
+    expect_conflict(shop.take_back(2, "2027-01-09", 5), "not_with_customer")
+
+    // Entry 1 is a purchase.
+    expect_early(shop.take_back(1, "1999-12-31", 5))
+    for date in ["2026-02-09", "2027-01-09"] { expect_bad(shop.take_back(1, date, 5), "sale_id") }
+  })
+}
+
 test "goods that come back can be sold again the same day" {
   with_shop(shop => {
     _ = shop.buy("2027-01-05", 5, "10")
@@ -235,6 +259,25 @@ test "a sale can be voided once its returns are, and then has no more of them" {
     expect shop.take_back(2, "2027-01-11", 1).text_at("field") == "sale_id"
     expect shop.margins("2027-01") == "1 0.00 0.00 0.00 0.00 3"
     expect shop.totals() == "20.00 0.00 20.00"
+  })
+}
+
+test "a return whose goods were sold again can only be voided after that sale" {
+  with_one_sale(shop => {
+    expect fields(shop.take_back(2, "2026-02-12", 3), "id amount cost") == "3 60.00 30.00"
+    expect fields(shop.sell("2026-02-14", 9, "180.00"), "id cost") == "4 90.00"
+
+    for (id, code, message) in [
+      (3, "out_of_stock", "too little would be in stock on 2026-02-14 for a sale of 9"),
+      (2, "not_with_customer", "the customer wouldn't have 3 of that sale to return on 2026-02-12"),
+    ] {
+      refusal = shop.void(id)
+      expect_conflict(refusal, code)
+      expect refusal.text_at("error") == message
+    }
+
+    expect shop.void(4).status() == 200 and shop.void(3).status() == 200
+    expect shop.rice_on_hand() == "6 60.00"
   })
 }
 

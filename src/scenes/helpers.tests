@@ -73,13 +73,20 @@ pub fn with_closed_january(scene: fn()) {
   })
 }
 
-// It's January 2027. Purchase 1 is 10 of Rice for 100.00 and sale 2 is 4 of those, both in February
-// 2026. Purchase 3 is 5 of Salt for 20.00, in March.
-pub fn with_last_year(scene: fn(Shop)) {
+// It's 12:30 UTC on 2027-01-07. Purchase 1 is 10 of Rice for 100.00 on 2026-02-02, and sale 2 is 4
+// of those for 80.00 on 2026-02-10.
+pub fn with_one_sale(scene: fn(Shop)) {
   with_shop(shop => {
-    scenarios.move_clock(scenarios.day * -50)
+    scenarios.move_clock(scenarios.day * -53 + 210m)
     _ = shop.buy("2026-02-02", 10, "100")
-    _ = shop.sell("2026-02-10", 4, "80")
+    expect shop.sell("2026-02-10", 4, "80").text_at("recorded_at").starts_with("2027-01-07T12:30")
+    scene(shop)
+  })
+}
+
+// Those books, and purchase 3, which is 5 of Salt for 20.00 in March.
+pub fn with_last_year(scene: fn(Shop)) {
+  with_one_sale(shop => {
     expect shop.buy("2026-03-03", 5, "20", product: 2).int_at("id") == 3
     scene(shop)
   })
@@ -174,6 +181,11 @@ pub fn Shop.record_of(self, id: Int) -> List<Text> {
 // Returns the purchase cost, the cost of sales and the value on hand.
 pub fn Shop.totals(self) -> Text {
   fields(@accountant.get("/stock"), "purchased cost_of_sales value_on_hand")
+}
+
+// Returns the units of Rice on hand, and their value.
+pub fn Shop.rice_on_hand(self) -> Text {
+  fields(@clerk.get("/products/1/stock"), "units_on_hand value_on_hand")
 }
 
 pub fn Shop.closed_through(self) -> Text { @accountant.get("/months").json_at("closed_through") }

@@ -3,6 +3,7 @@ import keys
 import server/scenarios { anonymous }
 import ./helpers {
   Sample, admin, body_for, expect_bad, fields, for_each_route, test_keys, with_last_year,
+  with_one_sale,
 }
 
 with scenarios
@@ -135,6 +136,29 @@ test "however a filter is written, it's either applied or refused" {
       "limit=5;kind=sale", "kind=&kind=sale",
     ] {
       expect shop.clerk.get("/entries?{query}").status() == 400
+    }
+  })
+}
+
+test "a blank filter is no filter, and a GET's body is ignored" {
+  with_one_sale(shop => {
+    for listed in [
+      shop.clerk.get("/entries?customer_id=&kind="),
+      shop.clerk.call("GET", "/entries", `{"kind": "sale"}`),
+    ] {
+      expect fields(listed, "size 0.id 1.id", under: "items.") == "2 1 2"
+    }
+  })
+}
+
+test "a page has from 1 to 500 entries, or up to 100 corrections" {
+  with_one_sale(shop => {
+    for path in ["/entries?limit=500", "/corrections?limit=100"] {
+      expect shop.accountant.get(path).status() == 200
+    }
+
+    for path in ["/entries?limit=0", "/entries?limit=501", "/corrections?limit=101"] {
+      expect_bad(shop.accountant.get(path), "limit")
     }
   })
 }

@@ -2,8 +2,8 @@
 import keys
 import server/scenarios { kill, start }
 import ./helpers {
-  Sample, add_account, add_name, all_rows, expect_conflict, expect_taken, for_each_route, new_shop,
-  test_keys, with_last_year, with_server, with_shop, with_typo,
+  Sample, Shop, add_account, add_name, all_rows, expect_conflict, expect_taken, for_each_route,
+  new_shop, test_keys, with_last_year, with_one_sale, with_server, with_shop, with_typo,
 }
 import ./older_databases { books_with_an_early_date, older_key, with_older_database }
 
@@ -68,6 +68,34 @@ test "a rename's retry undoes no later one, even if it changed nothing" {
     expect first.status() == 200 and shop.rename("product", 2, "Rock salt").status() == 200
     expect keyed.rename("product", 2, name).body == first.body
     expect shop.names_of("product") == "1 Rice, 2 Rock salt"
+  })
+}
+
+test "a refusal doesn't use up a key" {
+  with_one_sale(shop => {
+    keyed = shop.keyed()
+    expect_conflict(keyed.sell("2026-02-20", 8, "160.00"), "out_of_stock")
+    _ = shop.buy("2026-02-15", 5, "60.00")
+
+    sale = keyed.sell("2026-02-20", 8, "160.00")
+    expect sale.status() == 201 and sale.json_at("cost") == "84.00"
+    again = keyed.sell("2026-02-20", 8, "160.00")
+    expect again.status() == 201 and again.body == sale.body
+    expect shop.rice_on_hand() == "3 36.00"
+  })
+}
+
+test "two clerks who use one key each get their own reply" {
+  with_one_sale(shop => {
+    clerks = [shop.keyed(), Shop { ..shop, clerk: add_account("bo", "clerk") }.keyed()]
+    firsts = clerks.map(clerk => clerk.buy("2026-03-03", 5, "20.00"))
+    for at, clerk in clerks {
+      expect firsts[at].status() == 201 and firsts[at].int_at("id") == 3 + at
+      again = clerk.buy("2026-03-03", 5, "20.00")
+      expect again.status() == 201 and again.body == firsts[at].body
+    }
+
+    expect shop.clerk.get("/products/1/stock").json_at("purchased") == "140.00"
   })
 }
 
