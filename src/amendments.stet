@@ -9,7 +9,7 @@ import ./access { Clerk, Turn }
 import ./books { Change }
 import ./catalog { Paging }
 import ./details { Details, Fields }
-import ./entries { Amount, EntryReply, Reference, Units }
+import ./entries { Amount, EntryReply, Quantity, Reference, Stored }
 import ./postings { Cause }
 import ./queueing
 import ./refunds
@@ -29,7 +29,7 @@ type Note = Text where it.char_count() <= 200 and not it.is_blank()
 data Amendment is Json {
   note: Note,
   date: Date?,
-  units: Units?,
+  units: Quantity?,
   amount: Amount?,
   customer_id: Int?,
   reference: Reference?,
@@ -45,13 +45,6 @@ fn Amendment.applied_to(self, was: Details) -> Details {
   }
 }
 
-data Stored is Row { product_id: Int, entry: Entry, reference: Text? }
-
-fn Stored.details(self) -> Details {
-  Entry { date, units, amount, customer_id, .. } = @entry
-  Details { date, units, amount, customer_id, reference: @reference }
-}
-
 // An entry as it's stored, and what it's about to say.
 data Draft { stored: Stored, details: Details }
 
@@ -64,7 +57,7 @@ fn Draft.change(self) -> Change {
 
 fn amend_entry(clerk: Clerk, edit tx: Tx, id: Int, amendment: Amendment) -> EntryReply {
   turn = access.take_turn(edit tx, clerk)
-  stored = error.found(tx.one<Stored>("select * from {access.entries()} where id = {id}"))
+  stored = entries.load_stored(edit tx, id)
   check_fields(edit tx, amendment, stored.entry.kind)
   if stored.entry.is_void {
     fail error.conflict("that entry is void", code: "already_void")

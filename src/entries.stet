@@ -11,6 +11,7 @@ import server/row_ids { Id }
 import ./access { Clerk, Entries, Turn }
 import ./books { Change }
 import ./catalog { Paging }
+import ./details { Details }
 import ./portions { Money, Portion }
 import ./postings { Cause }
 import ./queueing
@@ -30,9 +31,9 @@ pub fn add_routes(edit router: http.Router<Text>) {
   routes.read(edit router, "GET /entries", list_entries)
 }
 
-pub type Units = Int where 1 <= it <= 1_000_000_000
+// What a clerk may type.
+pub type Quantity = Int where 1 <= it <= 1_000_000_000
 pub type Amount = Money where 0 <= it <= 1_000_000_000
-type Day = Date where it.year >= 1  // Postgres has no year 0.
 pub type Reference = Text where it.char_count() <= 200
 
 // An entry, and its cost as things stand.
@@ -70,6 +71,8 @@ pub fn reply_for(edit tx: Tx, id: Int, corrections: Int? = none) -> EntryReply {
 }
 
 fn show_entry(_: SignedIn<Text>, edit tx: Tx, id: Int) -> EntryReply { reply_for(edit tx, id) }
+
+type Day = Date where it.year >= 1  // Postgres has no year 0.
 
 data Filter is http.Query {
   kind: Kind? = none,
@@ -147,7 +150,7 @@ fn record(edit tx: Tx, turn: Turn, new: NewEntry) -> Created<EntryReply> {
 data NewPurchase is Json {
   product_id: Int,
   date: Date,
-  units: Units,
+  units: Quantity,
   amount: Amount,
   reference: Reference?,
 }
@@ -162,7 +165,7 @@ data NewSale is Json {
   product_id: Int,
   customer_id: Int,
   date: Date,
-  units: Units,
+  units: Quantity,
   amount: Amount,
   reference: Reference?,
 }
@@ -175,7 +178,7 @@ fn record_sale(clerk: Clerk, edit tx: Tx, new: NewSale) -> Created<EntryReply> {
   record(edit tx, turn, sale)
 }
 
-data NewReturn is Json { sale_id: Int, date: Date, units: Units, reference: Reference? }
+data NewReturn is Json { sale_id: Int, date: Date, units: Quantity, reference: Reference? }
 data Sale is Row { product_id: Int, customer_id: Int?, date: Date, kept: Kept }
 
 fn record_return(clerk: Clerk, edit tx: Tx, new: NewReturn) -> Created<EntryReply> {
@@ -213,12 +216,22 @@ fn record_return(clerk: Clerk, edit tx: Tx, new: NewReturn) -> Created<EntryRepl
   })
 }
 
-data Stored is Row { product_id: Int, entry: Entry }
+// An entry as it's saved, for a void or an amendment to change.
+pub data Stored is Row { product_id: Int, entry: Entry, reference: Text? }
+
+pub fn Stored.details(self) -> Details {
+  Entry { date, units, amount, customer_id, .. } = @entry
+  Details { date, units, amount, customer_id, reference: @reference }
+}
+
+pub fn load_stored(edit tx: Tx, id: Int) -> Stored {
+  error.found(tx.one<Stored>("select * from {access.entries()} where id = {id}"))
+}
 
 // Takes a mistaken entry out of the books. It stays on record, since postings refer to it.
 fn void_entry(clerk: Clerk, edit tx: Tx, id: Int) -> EntryReply {
   turn = access.take_turn(edit tx, clerk)
-  stored = error.found(tx.one<Stored>("select * from {access.entries()} where id = {id}"))
+  stored = load_stored(edit tx, id)
   if stored.entry.is_void {
     fail error.conflict("that entry is void already", code: "already_void")
   }
