@@ -7,9 +7,9 @@ import server/db { Page, Tx }
 import server/http { SignedIn }
 import ./access { Clerk, Turn }
 import ./books { Change }
-import ./catalog { Paging }
 import ./details { Details, Fields }
 import ./entries { Amount, EntryReply, Quantity, Reference, Stored }
+import ./limits { Paging }
 import ./postings { Cause }
 import ./queueing
 import ./refunds
@@ -17,7 +17,7 @@ import ./routes
 import ./stock { Entry, Kind }
 
 pub fn add_routes(edit router: http.Router<Text>) {
-  router.with(books.route_limits(), group => {
+  router.with(limits.for_large_entries(), group => {
     queueing.add_change(edit group, "POST /entries/:id/amend", amend_entry)
   })
 

@@ -3,22 +3,15 @@
 import error
 import json
 import sql { Row }
-import time { Date, YearMonth }
 import server/db { Tx }
-import server/http
 import server/row
 import ./access { Turn }
+import ./limits
 import ./portions { Money, Portion, total_cost }
 import ./postings { Cause, Posting }
 import ./rework { Costed, History, Revision }
+import ./spelling { spelled_date }
 import ./stock { Entry, Refusal }
-
-// One late entry can have years of sales worked out again.
-const cpu_limit = 30s
-
-// For the routes that change entries, and for those that show their goods, so that whatever was
-// saved can be read.
-pub fn route_limits() -> http.Options { http.Options { cpu: cpu_limit, memory: 2 << 30 } }
 
 // A new entry counted for nothing until now, so its `was` is void.
 pub data Change { was: Entry, now: Entry }
@@ -49,42 +42,33 @@ fn allow_time_for(edit tx: Tx, history: History) {
     + history.earlier.sum(each => each.goods.size)
   if size < 1000 { return }
 
-  ms = "{(cpu_limit * 2).ms()}"  // A busy machine takes longer than the CPU time.
+  ms = "{(limits.cpu_time * 2).ms()}"  // A busy machine takes longer than the CPU time.
   _ = tx.execute_one<Text>("select set_config('idle_in_transaction_session_timeout', {ms}, true)")
 }
 
 fn refused(refusal: Refusal) -> error.Error {
   match refusal {
     :out_of_stock(sale) => error.conflict(
-      "too little would be in stock on {spelled(sale.date)} for a sale of {sale.units}",
+      "too little would be in stock on {spelled_date(sale.date)} for a sale of {sale.units}",
       code: "out_of_stock",
     )
     :not_with_customer(entry) => error.conflict(
-      "the customer wouldn't have {entry.units} of that sale to return on {spelled(entry.date)}",
+      "the customer wouldn't have {entry.units} of that sale to return on {spelled_date(entry.date)}",
       code: "not_with_customer",
     )
   }
 }
 
-// A Sentence can hold numbers, but not a Date.
-fn spelled(date: Date) -> error.Sentence {
-  "{spelled_month(date.year_month())}-{two_digits(date.day)}"
-}
-
-pub fn spelled_month(month: YearMonth) -> error.Sentence {
-  "{two_digits(month.year / 100)}{two_digits(month.year % 100)}-{two_digits(month.month)}"
-}
-
-fn two_digits(number: Int) -> error.Sentence { "{number / 10}{number % 10}" }
-
-type Wanted {}
-type Place {}
+// These only label fragments of SQL. `stet test` checks a statement with every fragment of the type
+// that it takes, so a condition needs a different type from the part that goes inside it.
+type EntryCondition {}
+type TailCondition {}
 
 data CostedRow is Row { entry: Entry, goods: json.AsText<List<Portion>>? }
 
 // Returns entries in the order that they're costed. Only one that has just been added has no
 // costing.
-fn load_costed(edit tx: Tx, condition: sql.Fragment<Wanted>) -> List<Costed> {
+fn load_costed(edit tx: Tx, condition: sql.Fragment<EntryCondition>) -> List<Costed> {
   rows = tx.all<CostedRow>("""
     select entry.*, goods
     from {access.entries()} left join {access.costings()} on entry_id = id
@@ -103,7 +87,7 @@ fn load_history(edit tx: Tx, product_id: Int, changes: [Change]) -> History {
     each => (min(each.was.date, each.now.date), each.now.kind != :purchase, each.now.id)
   )
   (date, is_after_purchases, id) = places.min() else panic("some entry has changed")
-  in_tail: sql.Fragment<Place> =
+  in_tail: sql.Fragment<TailCondition> =
     "(date, kind <> 'purchase', id) >= ({date}, {is_after_purchases}, {id})"
   var tail = load_costed(edit tx, "product_id = {product_id} and {in_tail}")
   formers = Map.of(changes, each => (each.was.id, each.was))

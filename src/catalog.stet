@@ -4,10 +4,10 @@ import json { Json }
 import sql { Row }
 import server/db { Page, Tx }
 import server/http { Created, SignedIn }
-import server/owned
 import server/row
 import server/row_ids { Id }
 import ./access { Clerk, Customers, Products }
+import ./limits { Paging }
 import ./names
 import ./routes
 
@@ -19,9 +19,6 @@ pub fn add_routes(edit router: http.Router<Text>) {
   routes.change(edit router, "POST /customers/:id/rename", rename_customer)
   routes.read(edit router, "GET /customers", list_customers)
 }
-
-// Reads a list's `after` and `limit` from the query string.
-pub type Paging = owned.Wanted<500>
 
 type Name = Text where it.char_count() <= 200 and not it.is_blank()
 data Named is Json { name: Name }

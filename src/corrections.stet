@@ -4,10 +4,9 @@ import sql { Row }
 import time { Date, YearMonth }
 import server/db { Page, Tx }
 import server/http
-import server/owned
 import ./access { Accountant }
-import ./books
 import ./details { Details }
+import ./limits { CorrectionPaging }
 import ./portions { Money, Portion, total_cost }
 import ./postings { Posting, Reason }
 import ./routes
@@ -15,7 +14,7 @@ import ./stock { Kind }
 
 pub fn add_routes(edit router: http.Router<Text>) {
   router.with(
-    books.route_limits(),
+    limits.for_large_entries(),
     group => routes.query(edit group, "GET /corrections", list_corrections),
   )
 }
@@ -63,7 +62,7 @@ fn list_corrections(
   accountant: Accountant,
   edit tx: Tx,
   filter: Filter,
-  paging: owned.Wanted<100>,
+  paging: CorrectionPaging,
 ) -> Page<Correction> {
   var rows = accountant.postings().where("reason <> 'entered'")
   if filter.month is some(month) { rows = rows.where("month = {month}") }

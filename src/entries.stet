@@ -10,8 +10,8 @@ import server/row
 import server/row_ids { Id }
 import ./access { Clerk, Entries, Turn }
 import ./books { Change }
-import ./catalog { Paging }
 import ./details { Details }
+import ./limits { Paging }
 import ./portions { Money, Portion }
 import ./postings { Cause }
 import ./queueing
@@ -20,7 +20,7 @@ import ./routes
 import ./stock { Entry, Kind }
 
 pub fn add_routes(edit router: http.Router<Text>) {
-  router.with(books.route_limits(), group => {
+  router.with(limits.for_large_entries(), group => {
     queueing.add_change(edit group, "POST /purchases", record_purchase)
     queueing.add_change(edit group, "POST /sales", record_sale)
     queueing.add_change(edit group, "POST /returns", record_return)

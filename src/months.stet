@@ -9,11 +9,11 @@ import server/db { Page, Tx }
 import server/http
 import server/row
 import ./access { Accountant }
-import ./books
-import ./catalog { Paging }
+import ./limits { Paging }
 import ./portions { Money }
 import ./queueing
 import ./routes
+import ./spelling { spelled_month }
 
 pub fn add_routes(edit router: http.Router<Text>) {
   routes.query(edit router, "GET /months", show_closing)
@@ -40,7 +40,7 @@ fn close(accountant: Accountant, edit tx: Tx, month: YearMonth) -> Closing {
   fail match refusal {
     :already_closed => error.conflict("that month is closed already", code: "already_closed")
     :earlier_month_open(earlier) =>
-      error.conflict("close {books.spelled_month(earlier)} first", code: "earlier_month_open")
+      error.conflict("close {spelled_month(earlier)} first", code: "earlier_month_open")
   }
 }
 

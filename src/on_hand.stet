@@ -7,7 +7,7 @@ import server/db { Page, Tx }
 import server/http { SignedIn }
 import server/row
 import ./access
-import ./catalog { Paging }
+import ./limits { Paging }
 import ./portions { Money, Portion }
 import ./routes
 
