@@ -112,10 +112,8 @@ fn check_not_early(date: Date) {
   }
 }
 
-pub fn check_date(date: Date) {
-  check_not_early(date)
-
-  // No clerk's calendar is more than 14 hours ahead of UTC.
+// No clerk's calendar is more than 14 hours ahead of UTC.
+fn check_not_future(date: Date) {
   if date > time.date(Clock.now() + 14h) {
     fail error.with_field(
       error.bad_request("that date hasn't come yet", code: "future_date"),
@@ -124,26 +122,33 @@ pub fn check_date(date: Date) {
   }
 }
 
+pub fn check_date(date: Date) {
+  check_not_early(date)
+  check_not_future(date)
+}
+
+fn check_product(edit tx: Tx, id: Int) {
+  product = tx.one<Int>("select id from {access.products()} where id = {id}")
+  _ = error.check_field("product_id", product, "names no product")
+}
+
 pub fn check_customer(edit tx: Tx, id: Int) {
   customer = tx.one<Int>("select id from {access.customers()} where id = {id}")
   _ = error.check_field("customer_id", customer, "names no customer")
 }
 
+// Saves an entry whose fields have been checked. It's still refused if the stock would run short.
 fn record(edit tx: Tx, turn: Turn, new: NewEntry) -> Created<EntryReply> {
-  check_date(new.date)
-  product = tx.one<Int>("select id from {access.products()} where id = {new.product_id}")
-  product_id = error.check_field("product_id", product, "names no product")
-
   entry = row.required(tx.execute_one<Entry>("""
     insert into {turn.entries()}
       (kind, product_id, date, units, amount, reference, customer_id, sale_id, recorded_by)
-    values ({new.kind}, {product_id}, {new.date}, {new.units}, {new.amount}, {new.reference},
+    values ({new.kind}, {new.product_id}, {new.date}, {new.units}, {new.amount}, {new.reference},
       {new.customer_id}, {new.sale_id}, {turn.clerk.account_id})
     returning *
     """))
   change = Change { was: entry.voided(), now: entry }
   corrections =
-    books.settle(edit tx, turn, product_id, Cause { id: entry.id, action: :entered }, [change])
+    books.settle(edit tx, turn, new.product_id, Cause { id: entry.id, action: :entered }, [change])
   Created(reply_for(edit tx, entry.id, corrections))
 }
 
@@ -158,6 +163,8 @@ data NewPurchase is Json {
 fn record_purchase(clerk: Clerk, edit tx: Tx, new: NewPurchase) -> Created<EntryReply> {
   turn = access.take_turn(edit tx, clerk)
   NewPurchase { product_id, date, units, amount, reference } = new
+  check_date(date)
+  check_product(edit tx, product_id)
   record(edit tx, turn, NewEntry { kind: :purchase, product_id, date, units, amount, reference })
 }
 
@@ -174,6 +181,8 @@ fn record_sale(clerk: Clerk, edit tx: Tx, new: NewSale) -> Created<EntryReply> {
   check_customer(edit tx, new.customer_id)
   turn = access.take_turn(edit tx, clerk)
   NewSale { product_id, customer_id, date, units, amount, reference } = new
+  check_date(date)
+  check_product(edit tx, product_id)
   sale = NewEntry { kind: :sale, product_id, date, units, amount, reference, customer_id }
   record(edit tx, turn, sale)
 }
@@ -181,11 +190,8 @@ fn record_sale(clerk: Clerk, edit tx: Tx, new: NewSale) -> Created<EntryReply> {
 data NewReturn is Json { sale_id: Int, date: Date, units: Quantity, reference: Reference? }
 data Sale is Row { product_id: Int, customer_id: Int?, date: Date, kept: Kept }
 
-fn record_return(clerk: Clerk, edit tx: Tx, new: NewReturn) -> Created<EntryReply> {
-  turn = access.take_turn(edit tx, clerk)
-  NewReturn { sale_id, date, units, reference } = new
-  check_not_early(date)  // It would otherwise be refused as before its sale.
-  found = tx.one<Sale>("""
+fn load_sale(edit tx: Tx, sale_id: Int) -> Sale? {
+  tx.one<Sale>("""
     select sale.product_id, sale.customer_id, sale.date,
       (sale.units - coalesce(sum(back.units), 0))::bigint as units,
       sale.amount - coalesce(sum(back.amount), 0) as paid
@@ -194,7 +200,14 @@ fn record_return(clerk: Clerk, edit tx: Tx, new: NewReturn) -> Created<EntryRepl
     where sale.id = {sale_id} and sale.kind = 'sale' and not sale.is_void
     group by sale.product_id, sale.customer_id, sale.date, sale.units, sale.amount
     """)
-  sale = error.check_field("sale_id", found, "names no sale")
+}
+
+// The refusals come in this order. An early date is first, as it would also be before the sale.
+fn record_return(clerk: Clerk, edit tx: Tx, new: NewReturn) -> Created<EntryReply> {
+  turn = access.take_turn(edit tx, clerk)
+  NewReturn { sale_id, date, units, reference } = new
+  check_not_early(date)
+  sale = error.check_field("sale_id", load_sale(edit tx, sale_id), "names no sale")
   if date < sale.date {
     fail error.conflict("that's before the sale", code: "before_sale")
   }
@@ -203,6 +216,8 @@ fn record_return(clerk: Clerk, edit tx: Tx, new: NewReturn) -> Created<EntryRepl
     "the customer has {sale.kept.units} of that sale left to return",
     code: "not_with_customer",
   )
+  check_not_future(date)
+
   Sale { product_id, customer_id, .. } = sale
   record(edit tx, turn, NewEntry {
     kind: :customer_return,
