@@ -19,5 +19,8 @@ limits src/main.stet
   // An entry is only restated where the amendment is judged, and its books are settled.
   only src/amendments may use src/access.Turn.amendments, src/access.Turn.restatements
 
+  // A month is only closed where the closing is judged.
+  only src/months may use src/access.ClosingTurn.books
+
   // A name only gets its key where it's compared with the others.
   only src/catalog may use src/access.name_keys

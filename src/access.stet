@@ -114,7 +114,7 @@ pub fn name_keys() -> sql.Writable<NameKeys, sql.Everyone> { NameKeys.rows() }
 // Changes to the books take turns, by locking its one row until they commit. So a clerk costs an
 // entry from stock that nobody else is changing, and no month closes under them.
 
-type Books {}
+pub type Books {}
 Books is tables.Shared { name = "books" }
 
 data BooksRow is Row { id: Int, closed_through: YearMonth? }
@@ -127,24 +127,14 @@ pub fn closed_through(edit tx: Tx) -> YearMonth? {
   row.required(tx.find<BooksRow>(Books.rows(), 1)).closed_through
 }
 
-pub type NotClosed = already_closed | earlier_month_open(YearMonth)
+// Shows that the accountant holds the lock. It's the only way to write to that row.
+pub check ClosingTurn { pub readonly closed_through: YearMonth? }
 
-// Closes the month, and any empty ones before it, or says why not. It reads the postings under the
-// lock, so it sees those of a change that it had to wait for.
-pub fn close_through(edit tx: Tx, accountant: Accountant, month: YearMonth) -> NotClosed? {
-  var earlier = accountant.postings().where("month < {month}")
-  if lock_books(edit tx) is some(closed) {
-    if month <= closed { return :already_closed }
-    earlier = earlier.where("month > {closed}")
-  }
-
-  if tx.one<YearMonth>("select month from {earlier} order by month limit 1") is some(booked) {
-    return :earlier_month_open(booked)
-  }
-
-  tx.must_change("update {Books.rows()} set closed_through = {month} where id = 1")
-  none
+pub fn take_closing_turn(edit tx: Tx, _: Accountant) -> ClosingTurn {
+  ClosingTurn { closed_through: lock_books(edit tx) }
 }
+
+pub fn ClosingTurn.books(self) -> sql.Writable<Books, sql.Everyone> { Books.rows() }
 
 // Shows that a clerk holds the lock. It's the only way to write to the tables below.
 pub check Turn { pub readonly clerk: Clerk, pub readonly closed_through: YearMonth? }

@@ -35,13 +35,23 @@ fn close(accountant: Accountant, edit tx: Tx, month: YearMonth) -> Closing {
     fail error.conflict("that month hasn't ended", code: "not_ended")
   }
 
-  refusal = access.close_through(edit tx, accountant, month)
-    else return Closing { closed_through: month }
-  fail match refusal {
-    :already_closed => error.conflict("that month is closed already", code: "already_closed")
-    :earlier_month_open(earlier) =>
-      error.conflict("close {spelled_month(earlier)} first", code: "earlier_month_open")
+  // The postings are read under the lock, so they include those of a change that this waited for.
+  turn = access.take_closing_turn(edit tx, accountant)
+  var earlier = accountant.postings().where("month < {month}")
+  if turn.closed_through is some(closed) {
+    if month <= closed {
+      fail error.conflict("that month is closed already", code: "already_closed")
+    }
+
+    earlier = earlier.where("month > {closed}")
   }
+
+  if tx.one<YearMonth>("select month from {earlier} order by month limit 1") is some(booked) {
+    fail error.conflict("close {spelled_month(booked)} first", code: "earlier_month_open")
+  }
+
+  tx.must_change("update {turn.books()} set closed_through = {month} where id = 1")
+  Closing { closed_through: month }
 }
 
 data Figures is Json, Row {
