@@ -26,22 +26,13 @@ data Named is Json { name: Name }
 data Product is Json, Row { id: Id<Products>, name: Text }
 
 fn add_product(clerk: Clerk, edit tx: Tx, new: Named) -> Created<Product> {
-  lock_name(edit tx, :product, new.name)
-  added = row.required(tx.execute_one<Product>("""
-    insert into {access.products_for(clerk)} (name) values ({new.name}) returning *
-    """))
-  save_keys(edit tx, :product, [Listed { id: added.id.value, name: new.name }])
-  Created(added)
+  id = save_name(edit tx, :product, access.products_for(clerk), new.name)
+  Created(Product { id: Id<Products>(id), name: new.name })
 }
 
 fn rename_product(clerk: Clerk, edit tx: Tx, id: Int, new: Named) -> Product {
-  product = error.found(tx.find<Product>(access.products(), id))
-  if product.name == new.name { return product }
-
-  lock_name(edit tx, :product, new.name, own_id: id)
-  tx.must_change("update {access.products_for(clerk)} set name = {new.name} where id = {id}")
-  save_keys(edit tx, :product, [Listed { id, name: new.name }])
-  Product { ..product, name: new.name }
+  rename(edit tx, :product, access.products_for(clerk), id, new.name)
+  Product { id: Id<Products>(id), name: new.name }
 }
 
 fn list_products(_: SignedIn<Text>, paging: Paging) -> Page<Product> {
@@ -51,35 +42,58 @@ fn list_products(_: SignedIn<Text>, paging: Paging) -> Page<Product> {
 data Customer is Json, Row { id: Id<Customers>, name: Text }
 
 fn add_customer(clerk: Clerk, edit tx: Tx, new: Named) -> Created<Customer> {
-  lock_name(edit tx, :customer, new.name)
-  added = row.required(tx.execute_one<Customer>("""
-    insert into {access.customers_for(clerk)} (name) values ({new.name}) returning *
-    """))
-  save_keys(edit tx, :customer, [Listed { id: added.id.value, name: new.name }])
-  Created(added)
+  id = save_name(edit tx, :customer, access.customers_for(clerk), new.name)
+  Created(Customer { id: Id<Customers>(id), name: new.name })
 }
 
 // Closed months and earlier corrections have their own copies of the old name.
 fn rename_customer(clerk: Clerk, edit tx: Tx, id: Int, new: Named) -> Customer {
-  customer = error.found(tx.find<Customer>(access.customers(), id))
-  if customer.name == new.name { return customer }
-
-  lock_name(edit tx, :customer, new.name, own_id: id)
-  tx.must_change("update {access.customers_for(clerk)} set name = {new.name} where id = {id}")
-  save_keys(edit tx, :customer, [Listed { id, name: new.name }])
-  Customer { ..customer, name: new.name }
+  rename(edit tx, :customer, access.customers_for(clerk), id, new.name)
+  Customer { id: Id<Customers>(id), name: new.name }
 }
 
 fn list_customers(_: SignedIn<Text>, paging: Paging) -> Page<Customer> {
   db.page<Customer>(access.customers(), "id", paging.page())
 }
 
-// ## Finding a name that's taken
+// ## Keeping names apart
 
 type Kind = product | customer
 Kind is Row
 
 data Listed is Row { id: Int, name: Text }
+
+// The name that it has already isn't judged again, since it may have an older look-alike.
+fn rename<T: sql.Named>(
+  edit tx: Tx,
+  kind: Kind,
+  rows: sql.Writable<T, sql.Everyone>,
+  id: Int,
+  name: Str,
+) {
+  current = error.found(tx.find<Listed>(rows, id))
+  if current.name != name { _ = save_name(edit tx, kind, rows, name, own_id: id) }
+}
+
+// Gives the name to `own_id`, or else to a new row, unless another has it. Returns that row's id.
+fn save_name<T: sql.Named>(
+  edit tx: Tx,
+  kind: Kind,
+  rows: sql.Writable<T, sql.Everyone>,
+  name: Str,
+  own_id: Int? = none,
+) -> Int {
+  lock_name(edit tx, kind, name, own_id)
+  id = if own_id is some(renamed) {
+    tx.must_change("update {rows} set name = {name} where id = {renamed}")
+    renamed
+  } else {
+    row.required(tx.execute_one<Int>("insert into {rows} (name) values ({name}) returning id"))
+  }
+
+  save_keys(edit tx, kind, [Listed { id, name }])
+  id
+}
 
 fn listing(kind: Kind) -> sql.Rows<Listed> {
   match kind {
@@ -89,7 +103,7 @@ fn listing(kind: Kind) -> sql.Rows<Listed> {
 }
 
 // Refuses a name that any but `own_id` has. Until the commit, no other clerk can take it.
-fn lock_name(edit tx: Tx, kind: Kind, name: Str, own_id: Int? = none) {
+fn lock_name(edit tx: Tx, kind: Kind, name: Str, own_id: Int?) {
   key = names.key(name)
   tx.execute(
     "select pg_advisory_xact_lock(hashtext(current_schema() || {kind}::text), hashtext({key}))"
