@@ -1,4 +1,58 @@
-// The tables.
+// The tables and their rules as they are today, and then the migrations that got them there. Each
+// item in the lists is a rule or a trigger that's in force, so search for its name to see its SQL.
+// src/database.tests fails if the lists miss one, or have one that's gone.
+//
+// ## Entries and their costs
+// `entry` has what each purchase, sale and return says now, after any amendments. `costing` has
+// what that comes to, and `lot` has what's left of each purchase.
+// - entry_is_never_deleted
+// - entry_is_only_voided_or_restated: Its kind, product and sale never change, and its details only
+//   change as its latest restatement says. A void entry never changes.
+// - return_is_within_its_sale: A new return has its sale's product and customer, isn't before it,
+//   and doesn't take that sale's returns past its units or its amount.
+//
+// ## Amendments
+// `amendment` says who amended an entry, when and why. `restatement` has the details, before and
+// after, of each entry that it changed.
+// - entry_is_restated: Adding a restatement changes its entry, or fails if it isn't true.
+// - amendment_is_restated_and_posted: Each has a restatement and a correction for its own entry.
+// - returns_stay_within_their_sale: An amendment leaves each return within its sale, as a new one
+//   has to be.
+// - amendment_is_never_changed, amendment_is_never_deleted
+// - restatement_is_never_changed, restatement_is_never_deleted
+//
+// ## Months
+// `posting` has the lines that the reports add up. The one row of `books` says which months are
+// closed.
+// - posting_is_in_an_open_month, posting_is_never_changed, posting_is_never_deleted
+// - month_is_never_reopened, books_are_never_deleted
+// - booked_month_is_closed_by_name: A closing passes over no open month that has a posting.
+//
+// ## Totals
+// `product` has each product's purchase cost and cost of sales. `tally` has the database's own
+// count of them.
+// - purchases_are_sold_or_on_hand: Purchase cost equals the cost of sales plus that of the lots.
+// - totals_are_what_was_posted: Both totals are the sums of the product's postings, and purchase
+//   cost is also the sum of its purchases that aren't void.
+// - purchase_is_entered, purchase_is_voided, purchase_is_amended, postings_are_added: These keep
+//   the tally.
+// - tally_is_never_set: No statement may write to it.
+//
+// ## Names
+// A `product` or a `customer` can be renamed, but an index refuses exactly another's name.
+// Look-alikes are found through `name_key`. `closed_name` and `amendment_name` have customers'
+// names as they were when a month was closed, or a sale went to another customer.
+// - new_name_has_a_key, rename_has_a_key: It has to have one by the commit.
+// - old_name_loses_its_key
+// - customer_is_never_deleted, customer_keeps_its_id
+// - closing_keeps_names, amendment_keeps_names: These make the copies.
+// - closed_name_is_never_changed, closed_name_is_never_deleted
+// - amendment_name_is_never_changed, amendment_name_is_never_deleted
+//
+// ## Callers
+// `account` has each caller's role, and the hash of their token. A constraint keeps account 1 from
+// having a stored token. The library's table `acted_once` has idempotency keys.
+// - key_lasts_30_days
 import server/db
 import server/db_rules
 import server/idempotency_sql
@@ -6,9 +60,12 @@ import server/idempotency_sql
 pub type Migrations {}
 
 // At startup the server runs any of these that it hasn't run before. To change a table, add a step
-// at the end, and never edit one that has run.
+// at the end, and never edit one that has run. A comment describes its step as it was written, so
+// see the top of this file for what holds today.
 pub Migrations is db.Schema {
   steps = [
+    // ## The first tables
+
     // Another app has another id, so neither starts on the other's database. Only change it if you
     // copy this project to begin a new app.
     db.app_id("58d40bc12b9fce42"),
@@ -42,7 +99,7 @@ pub Migrations is db.Schema {
         insert into books (id) values (1)
         """,
     ),
-    // An entry is what a clerk typed, and its costing is what that comes to as things stand.
+    // An entry has what its paperwork says, as last amended. Its costing is what that comes to.
     db.step(
       "create_entry",
       """
@@ -76,6 +133,9 @@ pub Migrations is db.Schema {
         create index lot_by_product on lot (product_id, bought_on, purchase_id)
         """,
     ),
+
+    // ## Postings and closed months
+
     // A product's totals are running sums of its postings.
     db.step(
       "create_posting",
@@ -128,6 +188,9 @@ pub Migrations is db.Schema {
         """,
     ),
     db.step("index_customers_entries", "create index entry_by_customer on entry (customer_id, id)"),
+
+    // ## Voids
+
     db.step(
       "void_entries",
       """
@@ -137,9 +200,12 @@ pub Migrations is db.Schema {
           add is_void boolean not null generated always as (voided_at is not null) stored
         """,
     ),
+
+    // ## More ways that a closed month could change
+
     // Replacing the row would reopen every month.
     db_rules.on_delete("books_are_never_deleted", "books", "false").ignorable(),
-    // A closed month's reports show entries and customers' names too.
+    // No longer in force: entry_is_only_voided_or_restated replaces it, under Amendments.
     db_rules.on_update(
       "entry_is_only_voided",
       "entry",
@@ -151,7 +217,11 @@ pub Migrations is db.Schema {
             is not distinct from (old.customer_id, old.sale_id, old.reference)
         """,
     ).ignorable(),
+    // No longer in force: it's dropped under Renames, where closed months get their own copies.
     db_rules.on_update("customer_is_never_renamed", "customer", "new.name = old.name").ignorable(),
+
+    // ## The tally
+
     // A rule that added up a product's postings would slow each entry by the product's whole
     // history. So the database keeps a tally of its own, which no statement can write.
     db.step(
@@ -229,6 +299,9 @@ pub Migrations is db.Schema {
           initially deferred for each row execute function check_totals()
         """,
     ).ignorable(),
+
+    // ## Returns, the first admin's token, and replaced rows
+
     // A refund is proved right for what the customer has kept, but a query works that out.
     db_rules.on_insert(
       "return_is_within_its_sale",
@@ -257,6 +330,9 @@ pub Migrations is db.Schema {
     db_rules.on_delete("entry_is_never_deleted", "entry", "false").ignorable(),
     db_rules.on_delete("customer_is_never_deleted", "customer", "false").ignorable(),
     db_rules.on_update("customer_keeps_its_id", "customer", "new.id = old.id").ignorable(),
+
+    // ## Names that look alike
+
     // Each product's and customer's names.key, which SQL can't work out. The server adds those of
     // older rows as it starts. It's a table apart, so that adding them changes no row of the books.
     db.step(
@@ -288,6 +364,9 @@ pub Migrations is db.Schema {
           initially deferred for each row execute function check_name_key('customer')
         """,
     ),
+
+    // ## Amendments
+
     // An amendment is known by the last posting before it, which tells what any posting's entries
     // said at the time. It has a restatement for its own entry, and for each return whose refund or
     // customer follows. Adding that is what changes the entry, so none changes without its record.
@@ -391,6 +470,9 @@ pub Migrations is db.Schema {
         """,
     ),
     db_rules.drop("entry_is_only_voided"),
+
+    // ## Renames
+
     // A rename loses its old key, so like a new name it has to be given one before the commit.
     db.step(
       "renamed_product_has_a_key",
@@ -502,6 +584,9 @@ pub Migrations is db.Schema {
         create unique index customer_name_key on customer (name) where name is not null
         """,
     ).ignorable(),
+
+    // ## Closing in order, and late retries
+
     // A closing may only pass over empty months. This holds for an older build too.
     db_rules.on_update(
       "booked_month_is_closed_by_name",
