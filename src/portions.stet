@@ -36,8 +36,6 @@ pub spec fn amount_in(portions: [Portion], measure: Measure) -> Int {
   portions.sum(portion => portion.amount(measure))
 }
 
-pub fn total_units(portions: [Portion]) -> Int { portions.sum(portion => portion.units) }
-
 pub fn total_cost(portions: [Portion]) -> Money {
   claim result.units == cents_in(portions)
 

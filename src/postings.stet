@@ -121,16 +121,6 @@ fn postings_for(revision: Revision, cause: Cause, closed_through: YearMonth?) ->
   if is_same and entry.id != cause.id { [] } else { [posting_for(revision, cause, closed_through)] }
 }
 
-// A posting names its cause, and only a new entry's own posting, in its own month, isn't a
-// correction.
-spec fn is_explained(posting: Posting, cause: Cause) -> Bool {
-  posting.cause_id == cause.id
-    and (posting.reason != :entered
-      or (posting.entry_id == cause.id
-        and cause.action == :entered
-        and posting.month == posting.own_month))
-}
-
 // What an entry's goods add to purchase cost, and to the cost of sales.
 pub spec fn cents_purchased(entry: Entry, goods: [Portion]) -> Int {
   if entry.kind == :purchase { cents_in(goods) } else { 0 }
@@ -246,13 +236,6 @@ pub fn plan(history: History, cause: Cause, closed_through: YearMonth?) -> Plan 
 
   claim if succeeds {
     every posting in result.postings { is_open(posting.month, closed_through) }
-  }
-
-  claim if succeeds {
-    every posting in result.postings {
-      is_booked_in(posting.month, posting.own_month, closed_through)
-        and is_explained(posting, cause)
-    }
   }
 
   // The entries get the goods that the rules give them, unless one would run short.

@@ -1,7 +1,7 @@
 import random
 import time { Date }
 import ./model { Event, Part }
-import ./portions { Money, total_cost, total_units }
+import ./portions { Money, total_cost }
 
 type Day = Int where 1 <= it <= 4
 type Few = Int where 1 <= it <= 7
@@ -98,7 +98,7 @@ fn compare_with_model(steps: [Step]) -> Int {
     expect Map.of(kept, each => (each.entry.id, parts(each.goods))) == expected.goods
     expect books.entries.all(each => each.goods.is_empty() == each.entry.is_void)
     expect parts(books.lots) == expected.lots
-    expect total_units(books.lots) == expected.units_on_hand
+    expect books.lots.sum(lot => lot.units) == expected.units_on_hand
     expect total_cost(books.lots).units == expected.cents_on_hand
   }
 
