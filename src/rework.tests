@@ -110,7 +110,7 @@ test "entries, voids and amendments in any order cost what the model says" (step
 }
 
 // Generated lists are too short for a sale to have many returns, some of them void.
-test "so do long runs of them" {
+test "long runs of entries, voids and amendments cost what the model says" {
   var rng = random.new(u64(each(0..20))), steps = List<Step>()
   for _ in 0..165 {
     (day, units, which) = (rng.between(1, 4), rng.between(1, 7), u8(rng.below(256)))
